@@ -1,5 +1,5 @@
 // A cast says what every word means.
-import ./words { Sense, Word }
+import ./words { Ability, Sense, Word }
 
 pub type Cast { senses: List<Sense> }
   // Each word has exactly one sense, and it's a sense of that word.
@@ -20,6 +20,8 @@ pub fn Cast.sense(self, word: Word) -> Sense {
 }
 
 pub fn Cast.has(self, sense: Sense) -> Bool { @sense(sense.word) == sense }
+
+pub fn Cast.can(self, word: Word, ability: Ability) -> Bool { @sense(word).can(ability) }
 
 // The same cast, except that one word has the given sense.
 pub fn Cast.recast(self, sense: Sense) -> Cast {
