@@ -69,3 +69,7 @@ pub fn Sentence.pieces(self) -> List<Piece> {
 
   pieces
 }
+
+pub fn Sentence.words(self) -> List<Word> {
+  @pieces().filter_map(piece => if piece is :word(word, _) { some(word) } else { none })
+}

@@ -33,11 +33,13 @@ pub table Page | chapter: Chapter | title: Str {
 
 pub fn Page.sentences(self) -> List<Sentence> { [line(opening(@chapter))] + telling(self) }
 
+pub fn Page.suits(self, cast: Cast) -> Bool { all_work(@sentences(), cast) }
+
 // The page that a chapter gets with this cast.
 pub fn Chapter.page_for(self, cast: Cast) -> Page? {
-  claim if result is some(page) { page.chapter == self and all_work(page.sentences(), cast) }
+  claim if result is some(page) { page.chapter == self and page.suits(cast) }
 
-  Page.all.first_where(page => page.chapter == self and all_work(page.sentences(), cast))
+  Page.all.first_where(page => page.chapter == self and page.suits(cast))
 }
 
 fn line(text: Str, needs: [Need] = []) -> Sentence { Sentence { text, needs } }
@@ -139,8 +141,8 @@ fn telling(page: Page) -> List<Sentence> {
       ]),
     ]
     :wishes => [
-      line("How very grand the *ruler* looked, and so much taller than the *seal*!", [
-        :bigger(:ruler, :seal),
+      line("How very grand the *ruler* looked, and even taller than the *pitcher*!", [
+        :bigger(:ruler, :pitcher),
       ]),
       line("They made a birthday wish, and knocked on wood, using the *ruler* or the *bat*.", [
         :either(:ruler, :bat, :wooden),

@@ -1,9 +1,5 @@
 import ./words { Word }
 
-fn marked_words(sentence: Sentence) -> List<Word> {
-  sentence.pieces().filter_map(piece => if piece is :word(word, _) { some(word) } else { none })
-}
-
 test "every ambiguous word can be tapped" {
   for sentence in Page.all.flat_map(page => page.sentences()) {
     for piece in sentence.pieces() {
@@ -15,9 +11,7 @@ test "every ambiguous word can be tapped" {
 
 test "a sentence only asks something of the words that it prints" {
   for sentence in Page.all.flat_map(page => page.sentences()) {
-    for word in sentence.needs.flat_map(need => need.words()) {
-      expect marked_words(sentence).has(word)
-    }
+    for word in sentence.needs.flat_map(need => need.words()) { expect sentence.words().has(word) }
   }
 }
 
@@ -25,12 +19,12 @@ test "no page mentions a word before the chapter that brings it in" {
   for page in Page.all {
     // The first chapter has three words, and each of the next five adds one.
     known = Word.all[..min(3 + Int(page.chapter), Word.all.size)]
-    expect page.sentences().flat_map(marked_words).all(word => known.has(word))
+    expect page.sentences().flat_map(sentence => sentence.words()).all(word => known.has(word))
   }
 }
 
 test "every page is printed for some cast" {
-  casts = Cast().variations(Word.all).filter(cast => all_work(Page.rafters.sentences(), cast))
+  casts = Cast().variations(Word.all).filter(cast => Page.rafters.suits(cast))
   for page in Page.all {
     expect casts.any(cast => page.chapter.page_for(cast) == page)
   }

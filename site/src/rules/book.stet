@@ -1,0 +1,95 @@
+// One reader's book: the pages that have been printed so far, and what their words mean now.
+import ./cast { Cast }
+import ./sentences { Sentence }
+import ./story { Chapter, Page }
+import ./switching { Switch }
+import ./words { Sense, Word }
+
+pub type Book {
+  pub readonly pages: List<Page>,
+  pub readonly cast: Cast,
+  pub readonly pins: List<Word>,
+}
+  // The pages run through the chapters in order, from the first.
+  claim 1 <= @pages.size <= Chapter.all.size
+  claim every i in 0..@pages.size { Int(@pages[i].chapter) == i }
+  // The book's one cast makes every printed sentence work.
+  claim every page in @pages { page.suits(@cast) }
+
+pub fn can_begin(cast: Cast) -> Bool { Page.rafters.suits(cast) }
+
+pub fn Book.new(cast: Cast = Cast()) -> Book {
+  require can_begin(cast)
+
+  Book { pages: [:rafters], cast, pins: [] }
+}
+
+pub fn Book.sentences(self) -> List<Sentence> { @pages.flat_map(page => page.sentences()) }
+
+pub fn Book.is_finished(self) -> Bool { @pages.size == Chapter.all.size }
+
+// Prints the page that follows from the cast as it stands.
+pub fn Book.print_next_page(edit self) {
+  require not @is_finished()
+  claim @pages.size == old @pages.size + 1 and @pages[..old @pages.size] == old @pages
+  claim @cast == old @cast and @pins == old @pins
+
+  page = Chapter.all[@pages.size].page_for(@cast) else panic("no page suits this cast")
+  @pages.push(page)
+}
+
+pub fn Book.toggle_pin(edit self, word: Word) {
+  claim every other: Word {
+    @pins.has(other) == ((old @pins).has(other) != (other == word))
+  }
+
+  claim @pages == old @pages and @cast == old @cast
+
+  if @pins.has(word) { @pins.retain(pin => pin != word) } else { @pins.push(word) }
+}
+
+// The obstacle is a position among the book's sentences.
+pub data Impossible { obstacle: Int }
+
+pub fn Book.switch(edit self, wanted: Sense) {
+  spec asked = Switch { from: old @cast, wanted, pins: old @pins }
+  spec printed = old @sentences()
+
+  // Whatever happens, no printed word changes, and nor does any other word that's pinned.
+  claim @pages == old @pages and @sentences() == printed and @pins == old @pins
+  claim every pin in @pins {
+    pin == wanted.word or @cast.sense(pin) == (old @cast).sense(pin)
+  }
+
+  claim if succeeds { @cast.has(wanted) } else { @cast == old @cast }
+
+  // If any cast would do, the switch is made, and it changes no more words than that cast would.
+  claim every other: Cast {
+    if asked.is_answer(other, printed) {
+      succeeds and (old @cast).distance(@cast) <= (old @cast).distance(other)
+    }
+  }
+
+  claim if fails Impossible { obstacle } { asked.is_obstacle(obstacle, printed) }
+
+  switch = Switch { from: @cast, wanted, pins: @pins }
+  if switch.find_obstacle(@sentences()) is some(obstacle) { fail Impossible { obstacle } }
+  @cast = switch.nearest(@sentences()) else panic("a switch with no obstacle has an answer")
+}
+
+// The sense that tapping a word asks for. It passes over one that's impossible, which would
+// otherwise hide a third sense behind it.
+pub fn Book.next_sense(self, word: Word) -> Sense {
+  choices = @cast.sense(word).alternatives()
+  choices.first_where(sense => @allows(sense)) else choices[0]
+}
+
+fn Book.allows(self, wanted: Sense) -> Bool {
+  Switch { from: @cast, wanted, pins: @pins }.find_obstacle(@sentences()) is none
+}
+
+// The words that have been printed so far.
+pub fn Book.words(self) -> List<Word> {
+  printed = @sentences().flat_map(sentence => sentence.words())
+  Word.all.filter(word => printed.has(word))
+}
