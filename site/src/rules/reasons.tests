@@ -1,0 +1,48 @@
+import ./book { Impossible }
+
+test "flips are listed in the order that one upsets the next" {
+  var book = Book()
+  book.print_next_page()
+  book.switch(:sea_seal)
+  expect flips(Cast(), :sea_seal, book) == [
+    Flip { sense: :ballplayer, need: :bigger(:pitcher, :seal), page: 1 },
+    Flip { sense: :wooden_bat, need: :just_one(:bat, :pitcher, :snore), page: 0 },
+    Flip { sense: :elephant, need: :either(:pitcher, :trunk, :pour), page: 0 },
+  ]
+}
+
+test "a refusal names only the pins that are in the way" {
+  var book = Book()
+  book.print_next_page()
+  for word in [Word.seal, Word.trunk] { book.toggle_pin(word) }
+  expect book.switch(:wooden_bat) fails Impossible { obstacle: 2 }
+  expect refusal(book, :wooden_bat, 2).pins == [:trunk]
+}
+
+test "a refusal names no pins if the sentence is enough by itself" {
+  var book = Book()
+  for _ in 0..2 { book.print_next_page() }
+  book.toggle_pin(:pitcher)
+  expect book.switch(:paper_crane) fails Impossible { obstacle: 7 }
+  expect refusal(book, :paper_crane, 7) is Refusal { page: 2, pins: [], .. }
+}
+
+type Move = choose(Sense) | pin(Word) | turn
+
+test "every word that changes is accounted for, once" (moves: List<Move>) {
+  var book = Book()
+  for move in moves {
+    match move {
+      :pin(word) => book.toggle_pin(word)
+      :turn => if not book.is_finished() { book.print_next_page() }
+      :choose(wanted) => {
+        before = copy book.cast
+        book.switch(wanted) catch _ { continue }
+        followers =
+          Word.all.filter(word => word != wanted.word and not before.has(book.cast.sense(word)))
+        listed = flips(before, wanted, book).map(flip => flip.sense.word)
+        expect listed.sorted_by(word => Int(word)) == followers
+      }
+    }
+  }
+}
