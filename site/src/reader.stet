@@ -1,0 +1,41 @@
+// What the reader has open, and everything that they can do to it.
+import ./rules/book { Book }
+import ./rules/reasons { Flip, Refusal }
+import ./rules/words { Sense, Word }
+
+// What came of the last thing that the reader did.
+pub type News = quiet | switched(wanted: Sense, flips: List<Flip>) | refused(Refusal)
+
+pub var book = Book()
+pub var open_at = 0
+pub var news = News.quiet
+
+pub live page = @book.pages[@open_at]
+pub live is_at_end = @book.is_finished() and @open_at == @book.pages.size - 1
+
+pub fn tap(word: Word) { choose(@book.next_sense(word)) }
+
+pub fn choose(wanted: Sense) {
+  before = copy @book.cast
+  @book.switch(wanted) catch impossible {
+    @news = :refused(reasons.refusal(@book, wanted, impossible.obstacle))
+    return
+  }
+
+  @news = :switched(wanted, reasons.flips(before, wanted, @book))
+}
+
+pub fn turn_forward() {
+  if @is_at_end { return }
+  if @open_at == @book.pages.size - 1 { @book.print_next_page() }
+  turn_to(@open_at + 1)
+}
+
+pub fn turn_back() {
+  if @open_at > 0 { turn_to(@open_at - 1) }
+}
+
+pub fn turn_to(index: Int) {
+  @open_at = index
+  @news = :quiet
+}

@@ -1,0 +1,92 @@
+.spread {
+  display: grid;
+  grid-template-columns: minmax(0, 56fr) minmax(0, 44fr);
+  padding: 8px 10px 12px;
+  border-radius: 18px;
+  background: #c8493d;
+  box-shadow: 0 10px 30px #0007, inset 0 -3px #0003;
+}
+
+.picture-side, .text-side {
+  position: relative;
+  background: var(--paper);
+  box-shadow: 0 2px #d9c9ad, 0 4px var(--paper);
+}
+
+.picture-side { display: grid; align-items: center; overflow: hidden; border-radius: 10px 0 0 10px }
+
+/* These two shadows make the fold in the middle of the book. */
+.picture-side::after {
+  content: "";
+  position: absolute;
+  inset: 0;
+  background: linear-gradient(to left, #3b2b3d40, transparent 26px);
+  pointer-events: none;
+}
+
+.text-side {
+  display: grid;
+  grid-template: 1fr auto / minmax(0, 1fr);
+  gap: 8px;
+  padding: 20px 26px 14px 36px;
+  border-radius: 0 10px 10px 0;
+  background-image: linear-gradient(to right, #3b2b3d2e, transparent 26px);
+  perspective: 1400px;
+}
+
+article {
+  align-self: center;
+  font: clamp(1.05rem, 1.55vw, 1.25rem) / 1.65 var(--font-heading);
+  transform-origin: -36px 50%;
+  animation: turn 0.45s ease-out;
+}
+
+@keyframes turn { from { transform: rotateY(-55deg); opacity: 0 } }
+
+h2 { margin: 0 0 0.4em; font-size: 1.35em; font-style: italic; color: #b03a2e }
+.sentence { margin: 0 -10px; padding: 0.28em 10px; border-radius: 10px; transition: background 0.3s }
+.the-end { margin: 0.2em 0 0; font-style: italic; font-weight: bold; text-align: center; color: #b03a2e }
+.unbroken { white-space: nowrap }
+
+.word {
+  position: relative;
+  display: inline-block;
+  width: auto;
+  padding: 0 0.35em;
+  border-radius: 9px;
+  font: inherit;
+  font-weight: bold;
+  line-height: 1.35;
+  color: var(--hue);
+  background: var(--tint);
+  box-shadow: 0 2.5px var(--hue);
+  cursor: pointer;
+  transition: translate 0.1s, box-shadow 0.1s;
+}
+
+.word:hover { translate: 0 -1.5px; box-shadow: 0 4px var(--hue) }
+.word:active { translate: 0 2px; box-shadow: 0 0.5px var(--hue) }
+
+nav { display: flex; align-items: center; justify-content: space-between; gap: 6px }
+nav > button { flex: none; min-width: 44px; min-height: 44px; border-radius: 22px; font-size: 1rem; font-weight: bold }
+.numbers { display: flex; flex: 1; justify-content: center; min-width: 0 }
+
+.page-number {
+  display: grid;
+  place-items: center;
+  flex: 0 1 32px;
+  min-width: 0;
+  height: 32px;
+  border-radius: 16px;
+  font: bold 0.9rem var(--font-heading);
+}
+
+.page-number:disabled { opacity: 0.3 }
+.page-number[aria-current="page"] { background: var(--gold) }
+
+@media (max-width: 860px) {
+  .spread { grid-template-columns: minmax(0, 1fr); padding: 6px 6px 10px }
+  .picture-side { border-radius: 12px 12px 0 0 }
+  .picture-side::after { content: none }
+  .text-side { padding: 12px 16px; border-radius: 0 0 12px 12px; background-image: none }
+}

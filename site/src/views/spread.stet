@@ -1,0 +1,81 @@
+// The open book, with the picture on one side and the words on the other.
+import icons { Icon }
+import ../reader
+import ../rules/sentences { Sentence }
+import ../rules/story { Chapter }
+import ../rules/words { Word }
+
+pub view Spread() {
+  <div class="spread">
+    <div class="picture-side"></div>
+    <div class="text-side">
+      <article key={reader.page}>
+        <h2>{reader.page.title}</h2>
+        for sentence in reader.page.sentences() key sentence.text {
+          <Line sentence={sentence}/>
+        }
+        if reader.is_at_end { <p class="the-end">"The End"</p> }
+      </article>
+      <PageTurner/>
+    </div>
+  </div>
+}
+
+view Line(sentence: Sentence) {
+  <p class="sentence">
+    for i, piece in sentence.pieces() key i {
+      match piece {
+        :plain(text) => "{text}"
+        :word(word, punctuation) => <span class="unbroken">
+          <WordButton word={word}/>{punctuation}
+        </span>
+      }
+    }
+  </p>
+}
+
+view WordButton(word: Word) {
+  live sense = reader.book.cast.sense(word)
+
+  <button
+    class="plain word of-{word.name}"
+    aria-label="{word.name}: {@sense.label}"
+    on.click={reader.tap(word)}
+  >
+    {word.name}
+  </button>
+}
+
+view PageTurner() {
+  <nav aria-label="Pages">
+    <button
+      class="icon"
+      aria-label="Previous page"
+      disabled={reader.open_at == 0}
+      on.click={reader.turn_back()}
+    >
+      <Icon name={icons.arrow_left}/>
+    </button>
+    <div class="numbers">
+      for index in 0..Chapter.all.size {
+        <button
+          class="plain page-number"
+          aria-label="Page {index + 1}"
+          aria-current={if index == reader.open_at { "page" } else { "false" }}
+          disabled={index >= reader.book.pages.size}
+          on.click={reader.turn_to(index)}
+        >
+          "{index + 1}"
+        </button>
+      }
+    </div>
+    <button
+      class="primary"
+      aria-label="Next page"
+      disabled={reader.is_at_end}
+      on.click={reader.turn_forward()}
+    >
+      "Next" <Icon name={icons.arrow_right}/>
+    </button>
+  </nav>
+}
