@@ -12,9 +12,11 @@
   --blanket: #2c2552;
   --gold: #ffd166;
   --trouble: #b3261e;
+  --beat: 0.4s; /* The time between one word flipping and the next. */
 }
 
 body {
+  min-height: 100dvh;
   color: var(--ink);
   background:
     radial-gradient(circle, #ffffff1c 1.5px, transparent 2px) 0 0 / 46px 46px,

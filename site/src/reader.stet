@@ -13,6 +13,12 @@ pub var news = News.quiet
 pub live page = @book.pages[@open_at]
 pub live is_at_end = @book.is_finished() and @open_at == @book.pages.size - 1
 
+// The words that the last switch changed, in the order that they went.
+pub live changed: List<Word> = match @news {
+  :switched(wanted, flips) => [wanted.word] + flips.map(flip => flip.sense.word)
+  else => []
+}
+
 pub fn tap(word: Word) { choose(@book.next_sense(word)) }
 
 pub fn choose(wanted: Sense) {

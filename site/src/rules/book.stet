@@ -90,6 +90,6 @@ fn Book.allows(self, wanted: Sense) -> Bool {
 
 // The words that have been printed so far.
 pub fn Book.words(self) -> List<Word> {
-  printed = @sentences().flat_map(sentence => sentence.words())
+  printed = @pages.flat_map(page => page.words())
   Word.all.filter(word => printed.has(word))
 }

@@ -2,6 +2,7 @@
 // text here can see the cast, so a page reads the same whatever its words come to mean.
 import ./cast { Cast }
 import ./sentences { Need, Sentence, all_work }
+import ./words { Word }
 
 pub type Chapter = barn | yard | river | wood | lake | hall | photograph | garden
 
@@ -32,6 +33,11 @@ pub table Page | chapter: Chapter | title: Str {
 }
 
 pub fn Page.sentences(self) -> List<Sentence> { [line(opening(@chapter))] + telling(self) }
+
+pub fn Page.words(self) -> List<Word> {
+  printed = @sentences().flat_map(sentence => sentence.words())
+  Word.all.filter(word => printed.has(word))
+}
 
 pub fn Page.suits(self, cast: Cast) -> Bool { all_work(@sentences(), cast) }
 

@@ -4,10 +4,11 @@ import ../reader
 import ../rules/sentences { Sentence }
 import ../rules/story { Chapter }
 import ../rules/words { Word }
+import ../scenes/picture { Picture }
 
 pub view Spread() {
   <div class="spread">
-    <div class="picture-side"></div>
+    <div class="picture-side"><Picture page={reader.page} cast={reader.book.cast}/></div>
     <div class="text-side">
       <article key={reader.page}>
         <h2>{reader.page.title}</h2>
