@@ -1,3 +1,4 @@
+import ./views/cast_list { CastList }
 import ./views/spread { Spread }
 
 view Page() {
@@ -6,5 +7,6 @@ view Page() {
       <h1>"Which Kind of " <em>"Bat"</em> "?"</h1>
     </header>
     <Spread/>
+    <CastList/>
   </main>
 }

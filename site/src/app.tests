@@ -1,5 +1,5 @@
 import test_tabs { css, open_tab }
-import ./helpers { printed, tap_word, title, turn_pages }
+import ./helpers { meanings, printed, tap_word, title, turn_pages }
 
 with test_tabs
 
@@ -39,4 +39,23 @@ test "the book can be read from cover to cover" {
   expect title(tab) == "Cocoa by Moonlight" and tab.is_visible("The End")
   tab.click("Page 3")
   expect title(tab) == "Up and Over" and tab.texts(css("[aria-current=page]")) == ["3"]
+}
+
+test "the cast list has the words met so far, and any sense can be chosen from it" {
+  tab = open_tab("/")
+  tab.click("Make the trunk a tree trunk")
+  expect meanings(tab) == ["a furry bat", "a water jug", "a tree trunk"]
+  turn_pages(tab, 1)
+  tab.click("Make the seal a seal from the sea")
+  expect meanings(tab)
+    == ["a wooden bat", "a baseball player", "an elephant’s trunk", "a seal from the sea"]
+}
+
+test "a pinned word changes only when it's the one that's tapped" {
+  tab = open_tab("/")
+  tab.click("Pin the pitcher")
+  tap_word(tab, "bat", 1)
+  expect meanings(tab) == ["a furry bat", "a water jug", "a treasure chest"]
+  tap_word(tab, "pitcher", 2)
+  expect tab.count("pitcher: a baseball player, pinned") == 2
 }

@@ -25,3 +25,5 @@ pub fn doing(tab: BrowserTab, ability: Ability) -> List<Sense> {
     sense => tab.count(css("[data-sense={sense.name}][data-doing={ability.name}]")) > 0
   )
 }
+
+pub fn meanings(tab: BrowserTab) -> List<Text> { tab.texts(css(".meaning")) }

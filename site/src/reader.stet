@@ -4,7 +4,7 @@ import ./rules/reasons { Flip, Refusal }
 import ./rules/words { Sense, Word }
 
 // What came of the last thing that the reader did.
-pub type News = quiet | switched(wanted: Sense, flips: List<Flip>) | refused(Refusal)
+pub type News = quiet | switched(wanted: Sense, flips: List<Flip>) | refused(Refusal) | pinned(Word)
 
 pub var book = Book()
 pub var open_at = 0
@@ -22,6 +22,7 @@ pub live changed: List<Word> = match @news {
 pub fn tap(word: Word) { choose(@book.next_sense(word)) }
 
 pub fn choose(wanted: Sense) {
+  if @book.cast.has(wanted) { return }
   before = copy @book.cast
   @book.switch(wanted) catch impossible {
     @news = :refused(reasons.refusal(@book, wanted, impossible.obstacle))
@@ -29,6 +30,11 @@ pub fn choose(wanted: Sense) {
   }
 
   @news = :switched(wanted, reasons.flips(before, wanted, @book))
+}
+
+pub fn toggle_pin(word: Word) {
+  @book.toggle_pin(word)
+  @news = if @book.pins.has(word) { :pinned(word) } else { :quiet }
 }
 
 pub fn turn_forward() {

@@ -67,6 +67,28 @@ h2 { margin: 0 0 0.4em; font-size: 1.35em; font-style: italic; color: #b03a2e }
 .word:hover { translate: 0 -1.5px; box-shadow: 0 4px var(--hue) }
 .word:active { translate: 0 2px; box-shadow: 0 0.5px var(--hue) }
 
+.pinned::after {
+  content: "";
+  position: absolute;
+  top: -6px;
+  right: -4px;
+  width: 13px;
+  height: 13px;
+  border-radius: 50%;
+  background: radial-gradient(circle at 35% 30%, #ffb3ad, var(--trouble) 55%);
+  box-shadow: -1px 2px 2px #0006;
+}
+
+.rippling::before {
+  content: "";
+  position: absolute;
+  inset: 0;
+  border-radius: inherit;
+  animation: ripple 0.8s calc(var(--turn) * var(--beat)) ease-out;
+}
+
+@keyframes ripple { from { box-shadow: 0 0 0 0 var(--hue) } to { box-shadow: 0 0 0 16px transparent } }
+
 nav { display: flex; align-items: center; justify-content: space-between; gap: 6px }
 nav > button { flex: none; min-width: 44px; min-height: 44px; border-radius: 22px; font-size: 1rem; font-weight: bold }
 .numbers { display: flex; flex: 1; justify-content: center; min-width: 0 }

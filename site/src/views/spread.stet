@@ -37,13 +37,18 @@ view Line(sentence: Sentence) {
 
 view WordButton(word: Word) {
   live sense = reader.book.cast.sense(word)
+  live is_pinned = reader.book.pins.has(word)
+  live turn = reader.changed.find(word)
 
   <button
     class="plain word of-{word.name}"
-    aria-label="{word.name}: {@sense.label}"
+    class.pinned={@is_pinned}
+    aria-label={"{word.name}: {@sense.label}" + (if @is_pinned { ", pinned" } else { "" })}
     on.click={reader.tap(word)}
   >
-    {word.name}
+    <span key={@sense} class.rippling={@turn is not none} style.--turn={@turn else 0}>
+      {word.name}
+    </span>
   </button>
 }
 
