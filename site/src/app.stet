@@ -1,4 +1,5 @@
 import ./views/cast_list { CastList }
+import ./views/news { NewsStrip }
 import ./views/spread { Spread }
 
 view Page() {
@@ -7,6 +8,7 @@ view Page() {
       <h1>"Which Kind of " <em>"Bat"</em> "?"</h1>
     </header>
     <Spread/>
+    <NewsStrip/>
     <CastList/>
   </main>
 }

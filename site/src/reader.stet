@@ -13,6 +13,8 @@ pub var news = News.quiet
 pub live page = @book.pages[@open_at]
 pub live is_at_end = @book.is_finished() and @open_at == @book.pages.size - 1
 
+pub live refusal: Refusal? = if @news is :refused(it) { it } else { none }
+
 // The words that the last switch changed, in the order that they went.
 pub live changed: List<Word> = match @news {
   :switched(wanted, flips) => [wanted.word] + flips.map(flip => flip.sense.word)
@@ -35,6 +37,17 @@ pub fn choose(wanted: Sense) {
 pub fn toggle_pin(word: Word) {
   @book.toggle_pin(word)
   @news = if @book.pins.has(word) { :pinned(word) } else { :quiet }
+}
+
+pub fn unpin_and_retry() {
+  refused = @refusal else return
+  for pin in refused.pins { @book.toggle_pin(pin) }
+  choose(refused.wanted)
+}
+
+// Opens the page with the sentence that refused a switch, and keeps pointing at it.
+pub fn show_obstacle() {
+  if @refusal is some(refusal) { @open_at = refusal.page }
 }
 
 pub fn turn_forward() {

@@ -45,6 +45,20 @@ article {
 
 h2 { margin: 0 0 0.4em; font-size: 1.35em; font-style: italic; color: #b03a2e }
 .sentence { margin: 0 -10px; padding: 0.28em 10px; border-radius: 10px; transition: background 0.3s }
+.obstacle { position: relative; background: #ffe9e4; box-shadow: 0 0 0 2px var(--trouble) }
+
+.obstacle::before {
+  content: "";
+  position: absolute;
+  top: calc(50% - 12px);
+  left: -20px;
+  border: 12px solid transparent;
+  border-left: 18px solid var(--trouble);
+  animation: point 0.35s 8 alternate;
+}
+
+@keyframes point { to { translate: -8px } }
+
 .the-end { margin: 0.2em 0 0; font-style: italic; font-weight: bold; text-align: center; color: #b03a2e }
 .unbroken { white-space: nowrap }
 

@@ -23,7 +23,7 @@ pub view Spread() {
 }
 
 view Line(sentence: Sentence) {
-  <p class="sentence">
+  <p class="sentence" class.obstacle={reader.refusal?.sentence == sentence}>
     for i, piece in sentence.pieces() key i {
       match piece {
         :plain(text) => "{text}"

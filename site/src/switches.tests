@@ -1,0 +1,58 @@
+import test_tabs { css, open_tab }
+import ./helpers { meanings, tap_word, title, turn_pages }
+
+with test_tabs
+
+test "a switch lists each word that it changed, and why" {
+  tab = open_tab("/")
+  turn_pages(tab, 1)
+  tap_word(tab, "seal", 1)
+  expect tab.texts(css(".domino p")) == [
+    "The seal is a seal from the sea because you said so!",
+    "The pitcher is a baseball player so that the pitcher is bigger than the seal (page 2)",
+    "The bat is a wooden bat so that the bat or the pitcher can snore, but not both (page 1)",
+    "The trunk is an elephant’s trunk so that the pitcher or the trunk can pour (page 1)",
+  ]
+
+  // Switching it back needs no other change, so none is made.
+  tap_word(tab, "seal", 1)
+  expect tab.texts(css(".domino p")) == ["The seal is a wax seal and nothing else had to change"]
+}
+
+test "a pin that's in the way is named, and can be pulled out" {
+  tab = open_tab("/")
+  tab.click("Pin the trunk")
+  tap_word(tab, "bat", 1)
+  sentence = "The snoring went on until — SPLOSH! — water poured out of the pitcher or the trunk."
+  expect tab.texts(css(".obstacle")) == [sentence] and tab.texts(css("blockquote")) == [sentence]
+  expect tab.is_visible(
+    "That only works if the pitcher or the trunk can pour. The pin on the trunk is in the way."
+  )
+
+  tab.click("Unpin and try again")
+  expect meanings(tab) == ["a wooden bat", "a baseball player", "an elephant’s trunk"]
+  expect tab.count(css(".obstacle")) == 0 and tab.count(css(".pinned")) == 0
+}
+
+test "a sentence on another page is quoted, and can be turned to" {
+  tab = open_tab("/")
+  turn_pages(tab, 4)
+  before = meanings(tab)
+  tab.click("Make the crane a paper crane")
+  expect tab.is_visible("The crane can’t be a paper crane! Page 3 says:")
+  expect meanings(tab) == before and tab.count(css(".obstacle")) == 0
+
+  tab.click("Show me")
+  expect title(tab) == "Up and Over"
+  expect tab.texts(css(".obstacle"))
+    == ["There was no bridge, so — heave-ho! — the crane lifted the pitcher right over the water."]
+}
+
+test "a refusal goes away once its pin has been pulled out by hand" {
+  tab = open_tab("/")
+  tab.click("Pin the trunk")
+  tap_word(tab, "bat", 1)
+  expect tab.count(css(".objection")) == 1
+  tab.click("Pin the trunk")
+  expect tab.count(css(".objection")) == 0
+}

@@ -1,0 +1,75 @@
+// The strip under the book, which says what a tap did and why.
+import ../art/figure { Thumbnail }
+import ../reader
+import ../rules/reasons { Flip, Refusal }
+import ../rules/words { Sense }
+
+pub view NewsStrip() {
+  <div id="news" role="status" tabindex="-1">
+    <div class="report" key={reader.news}>
+      match reader.news {
+        :quiet => <p class="hint">{hint(reader.open_at)}</p>
+        :pinned(word) => <p class="hint">
+          "The {word.name} is pinned. Now it only changes if you switch it yourself."
+        </p>
+        :switched(wanted, flips) => <Dominoes wanted={wanted} flips={flips}/>
+        :refused(refusal) => <Objection refusal={refusal}/>
+      }
+    </div>
+  </div>
+}
+
+table hint(page_index: Int) -> Str {
+  0    => "Which kind of bat? Tap a colored word to switch what it means."
+  1    => "This page was picked to suit your cast. Which kind of seal is it?"
+  2    => "Like someone just as they are? Pin them, and then try to trick them into changing."
+  3    => "Turn back a page or two. The words are the same, but are the pictures?"
+  6    => "Everyone’s here! Your cast decides how the story ends."
+  7    => "A different cast gets a different ending."
+  else => "How many words can you flip with just one tap?"
+}
+
+view Dominoes(wanted: Sense, flips: [Flip]) {
+  <ol>
+    <Domino sense={wanted} turn={0}>
+      if flips.is_empty() { "and nothing else had to change" } else { "because you said so!" }
+    </Domino>
+    for i, flip in flips key i {
+      <Domino sense={flip.sense} turn={i + 1}>
+        "so that {flip.need.clause()} (page {flip.page + 1})"
+      </Domino>
+    }
+  </ol>
+}
+
+view Domino(sense: Sense, turn: Int, children: view()) {
+  <li class="domino of-{sense.word.name}" style.--turn={turn}>
+    <span class="thumbnail"><Thumbnail sense={sense}/></span>
+    <p><b>"The {sense.word.name} is {sense.label}"</b> " " <small>children()</small></p>
+  </li>
+}
+
+view Objection(refusal: Refusal) {
+  live wanted = refusal.wanted
+  live needs = refusal.sentence.needs.map(need => need.clause()).join(" and ")
+  live pins = refusal.pins.map(pin => "the {pin.name}").join(" and ")
+
+  <div class="objection">
+    <span class="thumbnail crossed-out"><Thumbnail sense={@wanted}/></span>
+    <div class="why">
+      <b>"The {@wanted.word.name} can’t be {@wanted.label}! Page {refusal.page + 1} says:"</b>
+      <blockquote>{refusal.sentence.plain_text()}</blockquote>
+      <small>
+        "That only works if {@needs}."
+        if refusal.pins.size == 1 { " The pin on {@pins} is in the way." }
+        if refusal.pins.size > 1 { " The pins on {@pins} are in the way." }
+      </small>
+    </div>
+    if refusal.page != reader.open_at {
+      <button on.click={reader.show_obstacle()}>"Show me"</button>
+    }
+    if not refusal.pins.is_empty() {
+      <button class="primary" on.click={reader.unpin_and_retry()}>"Unpin and try again"</button>
+    }
+  </div>
+}
