@@ -1,5 +1,5 @@
 import test_tabs { css, open_tab }
-import ./helpers { doing, drawn, tap_word }
+import ./helpers { doing, drawn, tap_word, turn_pages }
 
 with test_tabs
 
@@ -22,4 +22,27 @@ test "a thing in the picture can be tapped, and goes round all its senses" {
   tab.click(css("[data-sense=elephant]"))
   tab.click(css("[data-sense=tree]"))
   expect drawn(tab) == [:furry_bat, :jug, :chest]
+}
+
+test "the pancakes are all eaten, or none of them are" {
+  tab = open_tab("/")
+  tap_word(tab, "bat", 1)
+  turn_pages(tab, 1)
+  expect tab.count(css(".pancake")) == 10 and tab.texts(css(".score")) == ["0 eaten", "0 eaten"]
+  tap_word(tab, "seal", 1)
+  expect tab.count(css(".pancake")) == 0 and tab.texts(css(".score")) == ["5 eaten", "5 eaten"]
+  expect doing(tab, :eat) == [:furry_bat, :sea_seal]
+}
+
+test "whoever can fly tows the ferry" {
+  tab = open_tab("/")
+  tap_word(tab, "bat", 1)
+  turn_pages(tab, 2)
+  expect doing(tab, :fly) == [:bird_crane]
+  tap_word(tab, "crane", 1)
+  expect doing(tab, :fly) == [:furry_bat] and drawn(tab).has(:tower_crane)
+
+  // The pages that were already read are redrawn too.
+  tab.click("Page 1")
+  expect drawn(tab) == [:furry_bat, :jug, :elephant]
 }

@@ -2,7 +2,8 @@
 import ../art/figure { Figure }
 import ../art/props { Noise, Point }
 import ../reader
-import ../rules/words { Ability, Sense }
+import ../rules/cast { Cast }
+import ../rules/words { Ability, Sense, Word }
 
 // Where a figure's feet are. The size is a percentage, and the tilt is in degrees, leaning forward.
 pub data Spot { x: Int, y: Int, size: Int = 100, faces_left: Bool = false, tilt: Int = 0 }
@@ -82,4 +83,11 @@ view Puff() {
     d="M-50 26 a28 28 0 0 1 -6 -52 a32 32 0 0 1 54 -24 a30 30 0 0 1 52 18 a30 30 0 0 1 4 58 a30 30 0 0 1 -50 22 a32 32 0 0 1 -54 -22 Z"
     fill="white"
   />
+}
+
+// A row of the cast who have nothing to do on this page, so that their flips can still be seen.
+pub view Bystanders(cast: Cast, words: [Word], from: Spot, gap: Int) {
+  for i, word in words key word {
+    <Actor sense={cast.sense(word)} at={Spot { ..from, x: from.x + i * gap }}/>
+  }
 }

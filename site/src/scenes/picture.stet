@@ -2,12 +2,20 @@ import ../art/strokes { Inked }
 import ../rules/cast { Cast }
 import ../rules/story { Page }
 import ./barn
+import ./river
+import ./yard
 
 pub view Picture(page: Page, cast: Cast) {
   <svg viewBox="0 0 800 560" role="img" aria-label={description(page, cast)}>
     <Inked>
       match page {
         :rafters => <barn.Rafters cast={cast}/>
+        :pancakes => <yard.Pancakes cast={cast}/>
+        :delivery => <yard.Delivery cast={cast}/>
+        :runaway => <yard.Runaway cast={cast}/>
+        :airlift => <river.Airlift cast={cast}/>
+        :ferry => <river.Ferry cast={cast}/>
+        :ride => <river.Ride cast={cast}/>
         else => {}
       }
     </Inked>
