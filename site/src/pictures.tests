@@ -46,3 +46,25 @@ test "whoever can fly tows the ferry" {
   tab.click("Page 1")
   expect drawn(tab) == [:furry_bat, :jug, :elephant]
 }
+
+test "the whiskers and the plug go to whoever has them" {
+  tab = open_tab("/")
+  turn_pages(tab, 3)
+  expect doing(tab, :whiskers) == [:furry_mouse]
+  turn_pages(tab, 1)
+  expect doing(tab, :plug) == [:electric_fan] and tab.count(css(".gust")) == 1
+
+  tap_word(tab, "fan", 1)
+  expect doing(tab, :plug) == [:computer_mouse] and tab.count(css(".gust")) == 0
+  tab.click("Previous page")
+  expect doing(tab, :whiskers) == [:sea_seal]
+}
+
+test "there's an oar for each one who can row" {
+  tab = open_tab("/")
+  tap_word(tab, "bat", 1)
+  turn_pages(tab, 4)
+  expect doing(tab, :row) == [:ballplayer] and tab.count(css(".oar")) == 1
+  tap_word(tab, "fan", 1)
+  expect tab.count(css(".oar")) == 2
+}

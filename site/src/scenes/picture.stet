@@ -2,7 +2,9 @@ import ../art/strokes { Inked }
 import ../rules/cast { Cast }
 import ../rules/story { Page }
 import ./barn
+import ./lake
 import ./river
+import ./wood
 import ./yard
 
 pub view Picture(page: Page, cast: Cast) {
@@ -16,6 +18,12 @@ pub view Picture(page: Page, cast: Cast) {
         :airlift => <river.Airlift cast={cast}/>
         :ferry => <river.Ferry cast={cast}/>
         :ride => <river.Ride cast={cast}/>
+        :whiskers => <wood.Whiskers cast={cast}/>
+        :umbrella => <wood.Umbrella cast={cast}/>
+        :thunder => <wood.Thunder cast={cast}/>
+        :oars => <lake.Oars cast={cast}/>
+        :socket => <lake.Socket cast={cast}/>
+        :gale => <lake.Gale cast={cast}/>
         else => {}
       }
     </Inked>
