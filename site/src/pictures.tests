@@ -1,5 +1,6 @@
 import test_tabs { css, open_tab }
-import ./helpers { doing, drawn, tap_word, turn_pages }
+import ./helpers { doing, drawn, meanings, tap_word, turn_pages }
+import ./rules/words { Sense, Word }
 
 with test_tabs
 
@@ -67,4 +68,22 @@ test "there's an oar for each one who can row" {
   expect doing(tab, :row) == [:ballplayer] and tab.count(css(".oar")) == 1
   tap_word(tab, "fan", 1)
   expect tab.count(css(".oar")) == 2
+}
+
+test "whatever is chosen, a picture has everyone that its page names, in their one sense" (
+  choices: List<Sense>,
+) {
+  tab = open_tab("/")
+  for sense in choices {
+    choice = "Make the {sense.word.name} {sense.label}"
+    if not tab.is_disabled("Next page") { turn_pages(tab, 1) }
+    if tab.is_visible(choice) { tab.click(choice) }
+
+    in_picture = drawn(tab)
+    in_cast = meanings(tab)
+    expect in_picture.all(it => in_cast.has(it.label))
+    for word in Word.all.filter(it => tab.count(css(".word.of-{it.name}")) > 0) {
+      expect in_picture.any(it => it.word == word)
+    }
+  }
 }

@@ -2,6 +2,8 @@ import ../art/strokes { Inked }
 import ../rules/cast { Cast }
 import ../rules/story { Page }
 import ./barn
+import ./garden
+import ./hall
 import ./lake
 import ./river
 import ./wood
@@ -24,7 +26,15 @@ pub view Picture(page: Page, cast: Cast) {
         :oars => <lake.Oars cast={cast}/>
         :socket => <lake.Socket cast={cast}/>
         :gale => <lake.Gale cast={cast}/>
-        else => {}
+        :wishes => <hall.Wishes cast={cast}/>
+        :handshake => <hall.Handshake cast={cast}/>
+        :dance => <hall.Dance cast={cast}/>
+        :portrait => <hall.Portrait cast={cast}/>
+        :home_run => <garden.HomeRun cast={cast}/>
+        :seesaw => <garden.Seesaw cast={cast}/>
+        :cocoa => <garden.Cocoa cast={cast}/>
+        :hiding => <garden.Hiding cast={cast}/>
+        :fountain => <garden.Fountain cast={cast}/>
       }
     </Inked>
   </svg>
