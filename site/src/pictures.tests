@@ -1,6 +1,6 @@
-import test_tabs { css, open_tab }
-import ./helpers { doing, drawn, meanings, tap_word, turn_pages }
-import ./rules/words { Sense, Word }
+import test_tabs { BrowserTab, css, open_tab }
+import ./helpers { doing, drawn, meanings, printed, tap_word, turn_pages }
+import ./rules/words { Sense }
 
 with test_tabs
 
@@ -70,20 +70,27 @@ test "there's an oar for each one who can row" {
   expect tab.count(css(".oar")) == 2
 }
 
-test "whatever is chosen, a picture has everyone that its page names, in their one sense" (
-  choices: List<Sense>,
-) {
+// A page is turned before each choice, so this many reach the end.
+type Choices = List<Sense> where it.size <= 8
+
+test "whatever is chosen, each picture matches its page and the cast" (choices: Choices) {
   tab = open_tab("/")
   for sense in choices {
     choice = "Make the {sense.word.name} {sense.label}"
-    if not tab.is_disabled("Next page") { turn_pages(tab, 1) }
+    if not tab.is_visible(css(".the-end")) { turn_pages(tab, 1) }
     if tab.is_visible(choice) { tab.click(choice) }
-
-    in_picture = drawn(tab)
-    in_cast = meanings(tab)
-    expect in_picture.all(it => in_cast.has(it.label))
-    for word in Word.all.filter(it => tab.count(css(".word.of-{it.name}")) > 0) {
-      expect in_picture.any(it => it.word == word)
-    }
+    expect_picture_to_match(tab)
   }
+}
+
+// Everyone whom the page names is drawn once, and nobody is drawn in a sense that they don't have.
+fn expect_picture_to_match(tab: BrowserTab) {
+  (labels, text) = (meanings(tab), printed(tab).join(" "))
+  named = Sense.all.filter(sense => labels.has(sense.label) and text.contains(sense.word.name))
+  expect named.size > 0 and count_actors(tab, named) == named.size
+  expect count_actors(tab, Sense.all.filter(sense => not labels.has(sense.label))) == 0
+}
+
+fn count_actors(tab: BrowserTab, senses: [Sense]) -> Int {
+  tab.count(css(senses.map(sense => ".actor[data-sense={sense.name}]").join(", ")))
 }

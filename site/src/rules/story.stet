@@ -198,7 +198,9 @@ fn telling(page: Page) -> List<Sentence> {
       line("For all we know, it is in there still."),
     ]
     :fountain => [
-      line("Lemonade came pouring out of the *trunk*, like a fountain.", [:can(:trunk, :pour)]),
+      line("Pink lemonade came pouring out of the *trunk*, like a fountain.", [
+        :can(:trunk, :pour),
+      ]),
       line("The *seal* was right underneath, and was sticky for a week."),
     ]
   }

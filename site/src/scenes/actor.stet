@@ -36,6 +36,7 @@ table noise(ability: Ability) -> Str? {
 }
 
 // A scene says what an actor tries to do, and it's only drawn doing that if its sense is able to.
+// Tapping it is a shortcut for the pointer, since the keyboard has the words and the cards.
 pub view Actor(sense: Sense, at: Spot, tries: Ability? = none) {
   live doing = if tries is some(ability) and sense.can(ability) { tries } else { none }
   live turn = reader.changed.find(sense.word)
@@ -46,6 +47,7 @@ pub view Actor(sense: Sense, at: Spot, tries: Ability? = none) {
   <g
     key={sense}
     class="actor"
+    role="presentation"
     data-sense={sense.name}
     data-doing={@doing?.name}
     transform="translate({at.x} {at.y}) scale({F64(at.size) / 100.0})"

@@ -85,13 +85,13 @@ pub view Fountain(cast: Cast) {
   seal = cast.sense(:seal)
 
   <Garden/>
-  <ellipse cx="600" cy="518" rx="150" ry="22" fill="#fff07a" stroke="none"/>
+  <ellipse cx="600" cy="518" rx="150" ry="22" fill="#ffa8cd" stroke="none"/>
   <Actor sense={seal} at={Spot { x: 610, y: 520, size: 120, faces_left: true }}/>
   <Stream
     from={trunk.grip(cast.sense(:trunk))}
     over={(520, -10)}
     to={(596, 520 - seal.height * 6 / 5)}
-    color="#fff07a"
+    color="#ffa8cd"
   />
   <Actor sense={cast.sense(:trunk)} at={trunk} tries={:pour}/>
 }

@@ -99,7 +99,7 @@ view Hall() {
   <g stroke="none">
     <rect width="800" height="560" fill="#e3d7f3"/>
     for x in 10..800 by 53 {
-      <rect x={x} y={90 + x * 37 % 280} width="52" height="22" rx="5" fill="#d5c6ec"/>
+      <rect x={x} y={90 + x * x % 283} width="52" height="22" rx="5" fill="#d5c6ec"/>
     }
     <rect y="410" width="800" height="150" fill="#f6e2bd"/>
     <path d="M240 410 h180 l90 150 H150 Z" fill="#e98a85"/>
