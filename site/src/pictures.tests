@@ -1,6 +1,11 @@
+import json
 import test_tabs { BrowserTab, css, open_tab }
-import ./helpers { doing, drawn, meanings, printed, tap_word, turn_pages }
-import ./rules/words { Sense }
+import ./helpers { doing, drawn, meanings, printed, tap_word, title, turn_pages }
+import ./rules/book { Book, can_begin }
+import ./rules/bookmark { Bookmark }
+import ./rules/cast { Cast }
+import ./rules/story { Page }
+import ./rules/words { Sense, Word }
 
 with test_tabs
 
@@ -93,4 +98,18 @@ fn expect_picture_to_match(tab: BrowserTab) {
 
 fn count_actors(tab: BrowserTab, senses: [Sense]) -> Int {
   tab.count(css(senses.map(sense => ".actor[data-sense={sense.name}]").join(", ")))
+}
+
+test "every page has a picture" {
+  page = each(Page.all)
+  cast = Cast()
+    .variations(Word.all)
+    .first_where(it => can_begin(it) and page.chapter.page_for(it) == page)
+  var bookmark = Bookmark { book: Book(cast else panic("no cast gets this page")) }
+  while bookmark.page() != page { bookmark = bookmark.turned() }
+
+  tab = open_tab("/")
+  tab.store(:local, "bookmark", json.encode(bookmark))
+  expect title(tab) == page.title
+  expect_picture_to_match(tab)
 }

@@ -1,18 +1,20 @@
 // What the reader has open, and everything that they can do to it.
+import storage
 import ./rules/book { Book }
+import ./rules/bookmark { Bookmark }
 import ./rules/reasons { Flip, Refusal }
 import ./rules/words { Sense, Word }
 
 // What came of the last thing that the reader did.
 pub type News = quiet | switched(wanted: Sense, flips: List<Flip>) | refused(Refusal) | pinned(Word)
 
-pub var book = Book()
-pub var open_at = 0
+live saved = storage.slot("bookmark", Bookmark {}, on.outside_change: forget_recent())
 pub var news = News.quiet
 
-pub live page = @book.pages[@open_at]
-pub live is_at_end = @book.is_finished() and @open_at == @book.pages.size - 1
-
+pub live book = @saved.value.book
+pub live open_at = @saved.value.open_at
+pub live page = @saved.value.page()
+pub live is_at_end = @saved.value.is_at_end()
 pub live refusal: Refusal? = if @news is :refused(it) { it } else { none }
 
 // The words that the last switch changed, in the order that they went.
@@ -24,36 +26,43 @@ pub live changed: List<Word> = match @news {
 pub fn tap(word: Word) { choose(@book.next_sense(word)) }
 
 pub fn choose(wanted: Sense) {
-  if @book.cast.has(wanted) { return }
-  before = copy @book.cast
-  @book.switch(wanted) catch impossible {
-    @news = :refused(reasons.refusal(@book, wanted, impossible.obstacle))
-    return
-  }
-
-  @news = :switched(wanted, reasons.flips(before, wanted, @book))
-}
-
-pub fn toggle_pin(word: Word) {
-  @book.toggle_pin(word)
-  @news = if @book.pins.has(word) { :pinned(word) } else { :quiet }
+  if not @book.cast.has(wanted) { attempt(@book, wanted) }
 }
 
 pub fn unpin_and_retry() {
   refused = @refusal else return
-  for pin in refused.pins { @book.toggle_pin(pin) }
-  choose(refused.wanted)
+  var unpinned = copy @book
+  for pin in refused.pins { unpinned.toggle_pin(pin) }
+  attempt(unpinned, refused.wanted)
 }
 
-// Opens the page with the sentence that refused a switch, and keeps pointing at it.
-pub fn show_obstacle() {
-  if @refusal is some(refusal) { @open_at = refusal.page }
+fn attempt(take edited: Book, wanted: Sense) {
+  @news = {
+    edited.switch(wanted)
+    News.switched(wanted, reasons.flips(@book.cast, wanted, edited))
+  } catch impossible {
+    News.refused(reasons.refusal(edited, wanted, impossible.obstacle))
+  }
+
+  keep(edited)
+}
+
+pub fn toggle_pin(word: Word) {
+  var edited = copy @book
+  edited.toggle_pin(word)
+  @news = if edited.pins.has(word) { :pinned(word) } else { :quiet }
+  keep(edited)
+}
+
+fn keep(edited: Book) {
+  if edited == @book { return }
+  @saved.set(Bookmark { ..@saved.value, book: edited })
 }
 
 pub fn turn_forward() {
   if @is_at_end { return }
-  if @open_at == @book.pages.size - 1 { @book.print_next_page() }
-  turn_to(@open_at + 1)
+  @saved.set(@saved.value.turned())
+  @news = :quiet
 }
 
 pub fn turn_back() {
@@ -61,6 +70,16 @@ pub fn turn_back() {
 }
 
 pub fn turn_to(index: Int) {
-  @open_at = index
+  @saved.set(Bookmark { ..@saved.value, open_at: index })
   @news = :quiet
 }
+
+// Opens the page with the sentence that refused a switch, and keeps pointing at it.
+pub fn show_obstacle() {
+  if @refusal is some(refusal) {
+    @saved.set(Bookmark { ..@saved.value, open_at: refusal.page })
+  }
+}
+
+// This is for when the book is no longer the one that the reader last changed.
+fn forget_recent() { @news = :quiet }

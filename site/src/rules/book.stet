@@ -1,4 +1,5 @@
 // One reader's book: the pages that have been printed so far, and what their words mean now.
+import json { Json }
 import ./cast { Cast }
 import ./sentences { Sentence }
 import ./story { Chapter, Page }
@@ -15,6 +16,8 @@ pub type Book {
   claim every i in 0..@pages.size { Int(@pages[i].chapter) == i }
   // The book's one cast makes every printed sentence work.
   claim every page in @pages { page.suits(@cast) }
+
+pub Book is Json
 
 pub fn can_begin(cast: Cast) -> Bool { Page.rafters.suits(cast) }
 

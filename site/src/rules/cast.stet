@@ -1,10 +1,13 @@
 // A cast says what every word means.
+import json { Json }
 import ./words { Ability, Sense, Word }
 
 pub type Cast { senses: List<Sense> }
   // Each word has exactly one sense, and it's a sense of that word.
   claim @senses.size == Word.all.size
   claim every i in 0..@senses.size { Int(@senses[i].word) == i }
+
+pub Cast is Json
 
 // The cast of the first telling.
 pub fn Cast.new() -> Cast {

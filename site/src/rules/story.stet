@@ -39,6 +39,8 @@ pub fn Page.words(self) -> List<Word> {
   Word.all.filter(word => printed.has(word))
 }
 
+pub fn Page.is_ending(self) -> Bool { @chapter == :garden }
+
 pub fn Page.suits(self, cast: Cast) -> Bool { all_work(@sentences(), cast) }
 
 // The page that a chapter gets with this cast.
