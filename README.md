@@ -7,6 +7,7 @@ There are eight ambiguous words with eighteen meanings. Each of the eight pages 
 - **Tap** a colored word, or the thing in the picture, to switch its meaning. The cards under the book go straight to any meaning.
 - **Pin** a word on its card, and it only changes when you switch it yourself.
 - **Turn back** to see the old words with their new pictures.
+- **Undo** takes back switches and pins, as far as the last new page. **New book** starts again, and keeps the endings that you've found. Your place is kept in the browser.
 
 It's written in Stet, whose pages are experimental. It needs Node 22.15 or later.
 

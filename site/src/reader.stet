@@ -1,7 +1,9 @@
 // What the reader has open, and everything that they can do to it.
 import storage
+import extra/undo
 import ./rules/book { Book }
 import ./rules/bookmark { Bookmark }
+import ./rules/cast { Cast }
 import ./rules/reasons { Flip, Refusal }
 import ./rules/words { Sense, Word }
 
@@ -9,12 +11,15 @@ import ./rules/words { Sense, Word }
 pub type News = quiet | switched(wanted: Sense, flips: List<Flip>) | refused(Refusal) | pinned(Word)
 
 live saved = storage.slot("bookmark", Bookmark {}, on.outside_change: forget_recent())
+var history = undo.History<Book>.new()
 pub var news = News.quiet
 
 pub live book = @saved.value.book
 pub live open_at = @saved.value.open_at
 pub live page = @saved.value.page()
 pub live is_at_end = @saved.value.is_at_end()
+pub live endings = @saved.value.endings
+pub live can_undo = @history.can_undo()
 pub live refusal: Refusal? = if @news is :refused(it) { it } else { none }
 
 // The words that the last switch changed, in the order that they went.
@@ -56,11 +61,29 @@ pub fn toggle_pin(word: Word) {
 
 fn keep(edited: Book) {
   if edited == @book { return }
+  @history.record(@book)
   @saved.set(Bookmark { ..@saved.value, book: edited })
+}
+
+pub fn undo_last() {
+  var earlier = copy @book
+  if not @history.undo(edit earlier) { return }
+  @saved.set(Bookmark { ..@saved.value, book: earlier })
+  @news = :quiet
+}
+
+// Every book has the same first page, but those who are met after it are a surprise.
+pub fn start_new_book() {
+  casts = Cast().variations([:seal, :crane, :mouse, :fan, :ruler])
+  @saved.set(Bookmark { book: Book(casts[Random.below(casts.size)]), endings: @endings })
+  forget_recent()
 }
 
 pub fn turn_forward() {
   if @is_at_end { return }
+
+  // A new page is printed for good, so Undo mustn't bring back a book that lacks it.
+  if @open_at == @book.pages.size - 1 { @history.clear() }
   @saved.set(@saved.value.turned())
   @news = :quiet
 }
@@ -82,4 +105,7 @@ pub fn show_obstacle() {
 }
 
 // This is for when the book is no longer the one that the reader last changed.
-fn forget_recent() { @news = :quiet }
+fn forget_recent() {
+  @history.clear()
+  @news = :quiet
+}

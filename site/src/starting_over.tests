@@ -1,0 +1,65 @@
+import json
+import test_tabs { css, open_tab }
+import ./helpers { meanings, tap_word, title, turn_pages }
+import ./rules/book { Book }
+import ./rules/bookmark { Bookmark }
+import ./rules/cast { Cast }
+
+with test_tabs
+
+test "Undo takes back a whole switch, and the unpinning that allowed it" {
+  tab = open_tab("/")
+  expect tab.is_disabled("Undo")
+  tab.click("Pin the trunk")
+  tap_word(tab, "bat", 1)
+  tab.click("Unpin and try again")
+  tab.click("Undo")
+  expect meanings(tab) == ["a furry bat", "a water jug", "a treasure chest"]
+  expect tab.is_visible("trunk: a treasure chest, pinned") and tab.count(css(".domino")) == 0
+
+  // The refused tap wasn't a step, so only the pin is left to undo.
+  tab.click("Undo")
+  expect tab.is_visible("trunk: a treasure chest") and tab.is_disabled("Undo")
+}
+
+test "Undo never takes back a printed page, whichever tab printed it" {
+  (tab, other) = (open_tab("/"), open_tab("/"))
+  tap_word(tab, "bat", 1)
+  if each(true, false) { turn_pages(tab, 1) } else { turn_pages(other, 1) }
+  expect tab.is_disabled("Undo")
+}
+
+test "an unfinished book is only replaced after asking" {
+  tab = open_tab("/")
+  turn_pages(tab, 1)
+  tap_word(tab, "seal", 1)
+  tab.click("New book")
+  tab.click("Keep reading")
+  expect title(tab) == "Hide and Seal"
+
+  tab.click("New book")
+  tab.click("Start again")
+  expect meanings(tab) == ["a furry bat", "a water jug", "a treasure chest"]
+  expect tab.is_disabled("Page 2") and tab.is_disabled("Undo")
+}
+
+test "each clue leads to its ending, which is counted once and outlasts the book" {
+  batting = Cast().recast(:wooden_bat).recast(:ballplayer).recast(:elephant)
+  (cast, ending) = each(
+    (batting, "The Bun in the Sky"),
+    (batting.recast(:measuring_stick), "The Seesaw"),
+    (Cast(), "Cocoa by Moonlight"),
+    (Cast().recast(:measuring_stick), "Ready or Not"),
+    (Cast().recast(:measuring_stick).recast(:elephant), "The Lemonade Fountain"),
+  )
+
+  tab = open_tab("/")
+  tab.store(:local, "bookmark", json.encode(Bookmark { book: Book(cast) }))
+  turn_pages(tab, 7)
+  tab.click("Previous page")
+  turn_pages(tab, 1)
+
+  tab.click("New book")
+  tab.click("Endings 1/5")
+  expect tab.texts(css(".found")) == [ending] and tab.count(css(".clue")) == 4
+}

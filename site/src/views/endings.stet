@@ -1,0 +1,54 @@
+// A button that counts the endings found so far, and opens an album of them.
+import icons { Icon }
+import widgets/dialog
+import ../reader
+import ../rules/book
+import ../rules/cast { Cast }
+import ../rules/story { Page }
+import ../rules/words { Word }
+import ../scenes/picture { Picture }
+
+const all_endings: List<Page> = Page.all.filter(page => page.is_ending())
+
+pub view Endings() {
+  var is_open = false
+
+  <button on.click={@is_open = true}>
+    <Icon name={icons.star}/>"Endings {reader.endings.size}/{all_endings.size}"
+  </button>
+  if @is_open {
+    <dialog.Dialog class="album" aria-label="Your endings" on.close={@is_open = false}>
+      <h2>"Your endings"</h2>
+      <ul>
+        for ending in all_endings { <Ending page={ending}/> }
+      </ul>
+      <button class="primary" on.click={@is_open = false}>"Back to the book"</button>
+    </dialog.Dialog>
+  }
+}
+
+view Ending(page: Page) {
+  <li>
+    if reader.endings.has(page) {
+      <div class="frame" inert><Picture page={page} cast={example_cast(page)}/></div>
+      <b class="found">{page.title}</b>
+    } else {
+      <div class="frame missing">"?"</div>
+      <span class="clue">{clue(page)}</span>
+    }
+  </li>
+}
+
+fn example_cast(page: Page) -> Cast {
+  casts = Cast().variations(Word.all)
+  casts.first_where(cast => book.can_begin(cast) and page.suits(cast))
+    else panic("no cast suits it")
+}
+
+table clue(ending: Page) -> Str {
+  :home_run => "Give a queen something to swing."
+  :seesaw   => "Bring two long, thin bits of wood."
+  :cocoa    => "Bring a jug to a queen."
+  :hiding   => "No queen, and a trunk with room inside."
+  else      => "An elephant, a jug and no queen."
+}
