@@ -46,3 +46,5 @@ What each sentence needs, and what each thing can do, were written by hand in st
 | reader.stet | The state, and all that a reader can do to it |
 | views/ | The open book, the strip that explains a tap, and the cards |
 | art/, scenes/ | The figures and scenery, and each page's picture |
+
+Of Stet's parts, it uses the look, icons, dialog and extra/undo. It leaves out toasts, since a child needs an explanation to stay; tooltips, since they need a pointer to rest; and tabs, since the page numbers lead through a book that isn't all printed yet.
