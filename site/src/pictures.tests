@@ -105,7 +105,7 @@ test "every page has a picture" {
   cast = Cast()
     .variations(Word.all)
     .first_where(it => can_begin(it) and page.chapter.page_for(it) == page)
-  var bookmark = Bookmark { book: Book(cast else panic("no cast gets this page")) }
+  var bookmark = Bookmark(Book(cast else panic("no cast gets this page")))
   while bookmark.page() != page { bookmark = bookmark.turned() }
 
   tab = open_tab("/")

@@ -10,7 +10,7 @@ import ./rules/words { Sense, Word }
 // What came of the last thing that the reader did.
 pub type News = quiet | switched(wanted: Sense, flips: List<Flip>) | refused(Refusal) | pinned(Word)
 
-live saved = storage.slot("bookmark", Bookmark {}, on.outside_change: forget_recent())
+live saved = storage.slot("bookmark", Bookmark(), on.outside_change: forget_recent())
 var history = undo.History<Book>.new()
 pub var news = News.quiet
 
@@ -62,20 +62,20 @@ pub fn toggle_pin(word: Word) {
 fn keep(edited: Book) {
   if edited == @book { return }
   @history.record(@book)
-  @saved.set(Bookmark { ..@saved.value, book: edited })
+  @saved.set(@saved.value.with_book(edited))
 }
 
 pub fn undo_last() {
   var earlier = copy @book
   if not @history.undo(edit earlier) { return }
-  @saved.set(Bookmark { ..@saved.value, book: earlier })
+  @saved.set(@saved.value.with_book(earlier))
   @news = :quiet
 }
 
 // Every book has the same first page, but those who are met after it are a surprise.
 pub fn start_new_book() {
   casts = Cast().variations([:seal, :crane, :mouse, :fan, :ruler])
-  @saved.set(Bookmark { book: Book(casts[Random.below(casts.size)]), endings: @endings })
+  @saved.set(@saved.value.with_new_book(Book(casts[Random.below(casts.size)])))
   forget_recent()
 }
 
@@ -93,15 +93,13 @@ pub fn turn_back() {
 }
 
 pub fn turn_to(index: Int) {
-  @saved.set(Bookmark { ..@saved.value, open_at: index })
+  @saved.set(@saved.value.opened_at(index))
   @news = :quiet
 }
 
 // Opens the page with the sentence that refused a switch, and keeps pointing at it.
 pub fn show_obstacle() {
-  if @refusal is some(refusal) {
-    @saved.set(Bookmark { ..@saved.value, open_at: refusal.page })
-  }
+  if @refusal is some(refusal) { @saved.set(@saved.value.opened_at(refusal.page)) }
 }
 
 // This is for when the book is no longer the one that the reader last changed.

@@ -27,6 +27,24 @@ test "a saved book that breaks a rule isn't opened" {
   expect title(tab) == "Up in the Rafters" and tab.is_disabled("Page 2")
 }
 
+test "a saved book isn't opened if a pin or an ending repeats, or an ending isn't one" {
+  (pins, endings, is_opened) = each(
+    (`"trunk","bat"`, `"cocoa","seesaw"`, true),
+    (`"trunk","trunk"`, `"cocoa"`, false),
+    (`"trunk","bat","trunk"`, `"cocoa"`, false),
+    (`"trunk"`, `"cocoa","seesaw","cocoa"`, false),
+    (`"trunk"`, `"home_run","seesaw","cocoa","hiding","fountain","portrait"`, false),
+  )
+  senses = `"furry_bat","jug","chest","wax_seal","bird_crane","furry_mouse","electric_fan","queen"`
+  book = "\{\"pages\":[\"rafters\"],\"cast\":\{\"senses\":[{senses}]},\"pins\":[{pins}]}"
+
+  tab = open_tab("/")
+  tab.store(:local, "bookmark", "\{\"book\":{book},\"open_at\":0,\"endings\":[{endings}]}")
+  tab.reload()
+  expect tab.is_visible("trunk: a treasure chest, pinned") == is_opened
+  expect tab.is_visible(if is_opened { "Endings 2/5" } else { "Endings 0/5" })
+}
+
 test "the book can still be played with when nothing can be saved" {
   tab = open_tab("/")
   tab.set_storage_full(true)

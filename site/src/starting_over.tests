@@ -54,7 +54,7 @@ test "each clue leads to its ending, which is counted once and outlasts the book
   )
 
   tab = open_tab("/")
-  tab.store(:local, "bookmark", json.encode(Bookmark { book: Book(cast) }))
+  tab.store(:local, "bookmark", json.encode(Bookmark(Book(cast))))
   turn_pages(tab, 7)
   tab.click("Previous page")
   turn_pages(tab, 1)

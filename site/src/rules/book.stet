@@ -16,6 +16,9 @@ pub type Book {
   claim every i in 0..@pages.size { Int(@pages[i].chapter) == i }
   // The book's one cast makes every printed sentence work.
   claim every page in @pages { page.suits(@cast) }
+  // No word is pinned twice.
+  // allow(slow-guard): There are eight words, so the test stops by the ninth pin.
+  claim every i in 0..@pins.size { not @pins[..i].has(@pins[i]) }
 
 pub Book is Json
 
