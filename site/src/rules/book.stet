@@ -39,7 +39,14 @@ pub fn Book.print_next_page(edit self) {
   require not @is_finished()
   claim @pages.size == old @pages.size + 1 and @pages[..old @pages.size] == old @pages
   claim @cast == old @cast and @pins == old @pins
+  claim Chapter.all[old @pages.size].page_for(@cast) == @pages.last()
 
+  // There's always a next page, whatever has been switched.
+  claim never panics
+  claim terminates
+
+  // The cast still suits the first page, which is all that `page_for` needs.
+  prove @pages[0] == :rafters and Page.rafters.suits(@cast)
   page = Chapter.all[@pages.size].page_for(@cast) else panic("no page suits this cast")
   @pages.push(page)
 }

@@ -47,6 +47,15 @@ pub fn Page.suits(self, cast: Cast) -> Bool { all_work(@sentences(), cast) }
 pub fn Chapter.page_for(self, cast: Cast) -> Page? {
   claim if result is some(page) { page.chapter == self and page.suits(cast) }
 
+  // A cast that makes the first page work has a page in every chapter.
+  claim if Page.rafters.suits(cast) { result is not none }
+
+  claim every other: Page {
+    if other.chapter == self and other.suits(cast) {
+      result is some(page) and Int(page) <= Int(other)
+    }
+  }
+
   Page.all.first_where(page => page.chapter == self and page.suits(cast))
 }
 
