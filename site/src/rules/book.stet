@@ -83,6 +83,14 @@ pub fn Book.switch(edit self, wanted: Sense) {
     }
   }
 
+  // Of the casts that change equally few, it takes the one that comes first in words.stet.
+  claim every other: Cast {
+    if asked.is_answer(other, printed)
+        and (old @cast).distance(other) == (old @cast).distance(@cast) {
+      @cast == other or @cast.comes_before(other)
+    }
+  }
+
   claim if fails Impossible { obstacle } { asked.is_obstacle(obstacle, printed) }
 
   switch = Switch { from: @cast, wanted, pins: @pins }

@@ -41,6 +41,27 @@ pub fn Cast.distance(self, other: Cast) -> Int {
   Word.all.count(word => @sense(word) != other.sense(word))
 }
 
+// At the first word where the two differ, this cast has the sense that words.stet lists first.
+pub spec fn Cast.comes_before(self, other: Cast) -> Bool {
+  any word: Word {
+    Int(@sense(word)) < Int(other.sense(word)) and every earlier: Word {
+      Int(earlier) >= Int(word) or @sense(earlier) == other.sense(earlier)
+    }
+  }
+}
+
+pub spec fn is_in_order(casts: [Cast]) -> Bool {
+  every i in 0..casts.size {
+    every j in 0..i { casts[j].comes_before(casts[i]) }
+  }
+}
+
+spec fn is_ascending(words: [Word]) -> Bool {
+  every i in 0..words.size {
+    every j in 0..i { Int(words[j]) < Int(words[i]) }
+  }
+}
+
 pub spec fn differ_only_in(a: Cast, b: Cast, free: [Word]) -> Bool {
   every word: Word { free.has(word) or a.sense(word) == b.sense(word) }
 }
@@ -52,6 +73,8 @@ pub fn Cast.variations(self, free: [Word]) -> List<Cast> {
     if differ_only_in(self, other, free) { result.has(other) }
   }
 
+  claim if is_ascending(free) { is_in_order(result) }
+
   word = free.first() else return [self]
   senses = word.senses()
   var found = List<Cast>()
@@ -62,7 +85,29 @@ pub fn Cast.variations(self, free: [Word]) -> List<Cast> {
       }
     }
 
-    found.append(@recast(sense).variations(free[1..]))
+    invariant every other in found { differ_only_in(self, other, free) }
+    invariant if is_ascending(free) {
+      is_in_order(found) and every other in found { senses[..at].has(other.sense(word)) }
+    }
+
+    more = @recast(sense).variations(free[1..])
+    prove if is_ascending(free) { is_ascending(free[1..]) and not free[1..].has(word) }
+    prove if is_ascending(free) {
+      every later in more { later.sense(word) == sense }
+    }
+
+    prove every earlier in senses[..at] { Int(earlier) < Int(sense) }
+    prove if is_ascending(free) {
+      every earlier: Word { Int(earlier) >= Int(word) or not free.has(earlier) }
+    }
+
+    prove if is_ascending(free) {
+      every a in found {
+        every b in more { a.comes_before(b) }
+      }
+    }
+
+    found.append(more)
   }
 
   found

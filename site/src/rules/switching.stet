@@ -1,6 +1,6 @@
 // Finds the fewest changes that let one word switch its sense, or else the sentence that's in the
 // way. Nothing here depends on which story is being told.
-import ./cast { Cast }
+import ./cast { Cast, is_in_order }
 import ./sentences { Sentence, all_work }
 import ./words { Sense, Word }
 
@@ -19,6 +19,7 @@ pub spec fn Switch.is_candidate(self, cast: Cast) -> Bool {
 
 fn Switch.candidates(self) -> List<Cast> {
   claim every cast: Cast { result.has(cast) == @is_candidate(cast) }
+  claim is_in_order(result)
 
   free = Word.all.filter(word => word != @wanted.word and not @pins.has(word))
   @from.recast(@wanted).variations(free)
@@ -30,6 +31,15 @@ pub fn Switch.nearest(self, sentences: [Sentence]) -> Cast? {
   claim every cast: Cast {
     if @is_answer(cast, sentences) {
       result is some(best) and @from.distance(best) <= @from.distance(cast)
+    }
+  }
+
+  // Of the answers that change equally few words, it's the one that comes first.
+  claim every cast: Cast {
+    if result is some(best)
+        and @is_answer(cast, sentences)
+        and @from.distance(cast) == @from.distance(best) {
+      best == cast or best.comes_before(cast)
     }
   }
 

@@ -38,3 +38,17 @@ test "the obstacle is the sentence that rules out the last answer" {
   expect Switch { from: Cast(), wanted: :wooden_bat, pins: [:pitcher] }.find_obstacle(story) == 1
   expect Switch { from: Cast(), wanted: :tree }.find_obstacle(story) is none
 }
+
+test "of two ways that change equally few words, the one that's listed first is taken" {
+  // Either an elephant or a tree would tower over the ballplayer.
+  towering = Sentence { text: "It towers.", needs: [:bigger(:trunk, :pitcher)] }
+  expect Switch { from: Cast(), wanted: :ballplayer }.nearest([towering])
+    == Cast().recast(:ballplayer).recast(:elephant)
+
+  // Here either the bat or the pitcher could change. The earlier word gets its earlier sense, which
+  // may mean changing it or leaving it alone.
+  ballplayer = Cast().recast(:ballplayer)
+  expect Switch { from: ballplayer, wanted: :tree }.nearest([snoring]) == Cast().recast(:tree)
+  wooden_bat = Cast().recast(:wooden_bat)
+  expect Switch { from: wooden_bat, wanted: :tree }.nearest([snoring]) == Cast().recast(:tree)
+}
