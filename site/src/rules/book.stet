@@ -101,11 +101,36 @@ pub fn Book.switch(edit self, wanted: Sense) {
 // The sense that tapping a word asks for. It passes over one that's impossible, which would
 // otherwise hide a third sense behind it.
 pub fn Book.next_sense(self, word: Word) -> Sense {
+  spec current = @cast.sense(word)
+  claim result.word == word and result != current
+
+  // It's the next possible sense going round, or just the next if none is possible.
+  claim every other: Sense {
+    if other.word == word and other != current and @is_possible(other) { @is_possible(result) }
+  }
+
+  claim every other: Sense {
+    if other.word == word
+        and other != current
+        and (@is_possible(other) or not @is_possible(result)) {
+      current.steps_to(result) <= current.steps_to(other)
+    }
+  }
+
   choices = @cast.sense(word).alternatives()
   choices.first_where(sense => @allows(sense)) else choices[0]
 }
 
+// Some cast has this sense, keeps the other pinned words, and makes every printed sentence work.
+pub spec fn Book.is_possible(self, wanted: Sense) -> Bool {
+  any cast: Cast {
+    Switch { from: @cast, wanted, pins: @pins }.is_answer(cast, @sentences())
+  }
+}
+
 fn Book.allows(self, wanted: Sense) -> Bool {
+  claim result == @is_possible(wanted)
+
   Switch { from: @cast, wanted, pins: @pins }.find_obstacle(@sentences()) is none
 }
 

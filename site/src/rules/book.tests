@@ -54,3 +54,16 @@ fn expect_room_to_play(chapter: Chapter, casts: [Cast]) {
 test "until the last page, the story never fixes the bat or the newest word" {
   expect_room_to_play(:barn, Cast().variations(Word.all))
 }
+
+test "a tap goes round the senses, and asks for the next even if none is possible" {
+  var book = Book()
+  for expected in [Sense.elephant, :tree, :chest] {
+    expect book.next_sense(:trunk) == expected
+    book.switch(expected)
+  }
+
+  // With a pinned ballplayer, only an elephant can pour.
+  book.switch(:ballplayer)
+  book.toggle_pin(:pitcher)
+  expect book.next_sense(:trunk) == :tree
+}

@@ -71,8 +71,20 @@ fn Sense.is_creature(self) -> Bool {
 
 pub fn Word.senses(self) -> List<Sense> { Sense.all.filter(sense => sense.word == self) }
 
+// How far down the table the other sense is, going on from the top once the bottom is reached.
+pub spec fn Sense.steps_to(self, other: Sense) -> Int {
+  (Int(other) - Int(self)).floor_mod(Sense.all.size)
+}
+
 // The other meanings of the same word, in the order that tapping it goes round them.
 pub fn Sense.alternatives(self) -> List<Sense> {
+  claim every other: Sense { result.has(other) == (other.word == @word and other != self) }
+  claim every i in 0..result.size {
+    every j in 0..i { @steps_to(result[j]) < @steps_to(result[i]) }
+  } by {
+    cases self
+  }
+
   senses = @word.senses()
   senses.filter(other => Int(other) > Int(self)) + senses.filter(other => Int(other) < Int(self))
 }
