@@ -34,6 +34,34 @@ test "a pin that's in the way is named, and can be pulled out" {
   expect tab.count(css(".obstacle")) == 0 and tab.count(css(".pinned")) == 0
 }
 
+test "two pins that are in the way are both named and pulled out, and a third is left" {
+  tab = open_tab("/")
+  turn_pages(tab, 2)
+  for word in ["trunk", "crane", "bat"] { tab.click("Pin the {word}") }
+  tab.click("Make the seal a seal from the sea")
+  expect tab.is_visible(
+    "That only works if the pitcher is bigger than the seal. The pins on the trunk and the bat are in the way."
+  )
+
+  // That gets past page 2, but a bird can't lift a ballplayer on page 3.
+  before = meanings(tab)
+  tab.click("Unpin and try again")
+  expect meanings(tab) == before
+    and tab.texts(css(".member:has([aria-pressed=true].pin) b")) == ["crane"]
+  expect tab.is_visible(
+    "That only works if the crane can hold things and the crane is bigger than the pitcher. The pin on the crane is in the way."
+  )
+
+  tab.click("Unpin and try again")
+  expect meanings(tab) == [
+    "a wooden bat",
+    "a baseball player",
+    "an elephant’s trunk",
+    "a seal from the sea",
+    "a building crane",
+  ]
+}
+
 test "a sentence on another page is quoted, and can be turned to" {
   tab = open_tab("/")
   turn_pages(tab, 4)

@@ -1,7 +1,7 @@
 // Works out what to tell the reader about a switch.
 import ./book { Book }
 import ./cast { Cast }
-import ./sentences { Need, Sentence }
+import ./sentences { Need, Sentence, all_work }
 import ./switching { Switch }
 import ./words { Sense, Word }
 
@@ -36,6 +36,19 @@ fn next_flip(cast: Cast, after: Book) -> Flip? {
 pub data Refusal { wanted: Sense, sentence: Sentence, page: Int, pins: List<Word> }
 
 pub fn refusal(book: Book, wanted: Sense, obstacle: Int) -> Refusal {
+  claim result.wanted == wanted
+  claim 0 <= obstacle < book.sentences().size and result.sentence == book.sentences()[obstacle]
+  claim 0 <= result.page < book.pages.size
+  claim book.pages[result.page].sentences().has(result.sentence)
+  claim are_in_the_way(
+    result.pins,
+    Switch { from: book.cast, wanted, pins: book.pins },
+    book.sentences()[..=obstacle],
+  )
+
+  // No pin is named twice, and the word that's being switched is never in its own way.
+  claim result.pins.all_distinct(pin => pin) and not result.pins.has(wanted.word)
+
   sentences = book.sentences()
   sentence = sentences[obstacle]
   page = book.pages.find_where(it => it.sentences().has(sentence)) else panic("it's on some page")
@@ -44,18 +57,63 @@ pub fn refusal(book: Book, wanted: Sense, obstacle: Int) -> Refusal {
   Refusal { wanted, sentence, page, pins }
 }
 
+// The cast would be an answer if these pins were pulled out.
+spec fn works_without(pulled: [Word], cast: Cast, switch: Switch, sentences: [Sentence]) -> Bool {
+  cast.has(switch.wanted) and all_work(sentences, cast) and every pin in switch.pins {
+    pulled.has(pin) or pin == switch.wanted.word or cast.sense(pin) == switch.from.sense(pin)
+  }
+}
+
+// Pulling out these pins makes the switch possible, and sparing any one of them doesn't. There are
+// none if it's impossible whatever is pulled out.
+pub spec fn are_in_the_way(named: [Word], switch: Switch, sentences: [Sentence]) -> Bool {
+  are_pins = every pin in named { switch.pins.has(pin) }
+  are_enough = any cast: Cast { works_without(named, cast, switch, sentences) }
+  are_needed = every cast: Cast {
+    if works_without(named, cast, switch, sentences) {
+      every pin in named { cast.sense(pin) != switch.from.sense(pin) }
+    }
+  }
+
+  is_hopeless = every cast: Cast { not (cast.has(switch.wanted) and all_work(sentences, cast)) }
+
+  if is_hopeless { named.is_empty() } else { are_pins and are_enough and are_needed }
+}
+
 // Pulls out every pin, and puts them back one at a time, to see which won't go back.
 fn pins_in_the_way(switch: Switch, sentences: [Sentence]) -> List<Word> {
+  proved require switch.pins.all_distinct(pin => pin)
+  claim are_in_the_way(result, switch, sentences)
+  claim result.all_distinct(pin => pin) and not result.has(switch.wanted.word)
+
   var trial = Switch { ..switch, pins: [] }
   if trial.nearest(sentences) is none { return [] }
 
   var in_the_way = List<Word>()
-  for pin in switch.pins {
+  for at, pin in switch.pins {
+    invariant trial.from == switch.from and trial.wanted == switch.wanted
+    invariant every word: Word {
+      switch.pins[..at].has(word) == (trial.pins.has(word) or in_the_way.has(word))
+    }
+
+    invariant every word in in_the_way { not trial.pins.has(word) }
+    invariant in_the_way.all_distinct(it => it) and not in_the_way.has(switch.wanted.word)
+    invariant any cast: Cast { trial.is_answer(cast, sentences) }
+    invariant every cast: Cast {
+      if trial.is_answer(cast, sentences) {
+        every word in in_the_way { cast.sense(word) != switch.from.sense(word) }
+      }
+    }
+
     trial.pins.push(pin)
     if trial.nearest(sentences) is none {
       trial.pins.pop()
       in_the_way.push(pin)
     }
+  }
+
+  prove every cast: Cast {
+    works_without(in_the_way, cast, switch, sentences) == trial.is_answer(cast, sentences)
   }
 
   in_the_way

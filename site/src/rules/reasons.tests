@@ -19,6 +19,22 @@ test "a refusal names only the pins that are in the way" {
   expect refusal(book, :wooden_bat, 2).pins == [:trunk]
 }
 
+test "a refusal names every pin that has to come out" {
+  var book = Book()
+  book.print_next_page()
+  for word in [Word.trunk, :seal, :bat] { book.toggle_pin(word) }
+  expect book.switch(:sea_seal) fails Impossible { obstacle: 5 }
+  expect refusal(book, :sea_seal, 5).pins == [:trunk, :bat]
+}
+
+test "where pulling out either of two pins would do, only the newer is named" {
+  // One of the two has to row, and neither an electric fan nor a jug can.
+  rowing = Sentence { text: "One rows.", needs: [:either(:fan, :pitcher, :row)] }
+  (older, newer) = each((Word.fan, Word.pitcher), (Word.pitcher, Word.fan))
+  expect pins_in_the_way(Switch { from: Cast(), wanted: :tree, pins: [older, newer] }, [rowing])
+    == [newer]
+}
+
 test "a refusal names no pins if the sentence is enough by itself" {
   var book = Book()
   for _ in 0..2 { book.print_next_page() }
