@@ -106,7 +106,7 @@ test "every page has a picture" {
     .variations(Word.all)
     .first_where(it => can_begin(it) and page.chapter.page_for(it) == page)
   var bookmark = Bookmark(Book(cast else panic("no cast gets this page")))
-  while bookmark.page() != page { bookmark = bookmark.turned() }
+  while bookmark.page() != page { _ = bookmark.make(:turn_forward) }
 
   tab = open_tab("/")
   tab.store(:local, "bookmark", json.encode(bookmark))

@@ -1,17 +1,16 @@
 // What the reader has open, and everything that they can do to it.
 import storage
 import extra/undo
-import ./rules/book { Book }
 import ./rules/bookmark { Bookmark }
 import ./rules/cast { Cast }
-import ./rules/reasons { Flip, Refusal }
+import ./rules/moves { Move, News, Step }
+import ./rules/reasons { Refusal }
 import ./rules/words { Sense, Word }
 
-// What came of the last thing that the reader did.
-pub type News = quiet | switched(wanted: Sense, flips: List<Flip>) | refused(Refusal) | pinned(Word)
-
 live saved = storage.slot("bookmark", Bookmark(), on.outside_change: forget_recent())
-var history = undo.History<Book>.new()
+var history = undo.History<Step?>.new()
+
+// What came of the last thing that the reader did.
 pub var news = News.quiet
 
 pub live book = @saved.value.book
@@ -31,75 +30,53 @@ pub live changed: List<Word> = match @news {
 pub fn tap(word: Word) { choose(@book.next_sense(word)) }
 
 pub fn choose(wanted: Sense) {
-  if not @book.cast.has(wanted) { attempt(@book, wanted) }
+  if not @book.cast.has(wanted) { @news = make(:choose(wanted, [])) }
 }
 
 pub fn unpin_and_retry() {
-  refused = @refusal else return
-  var unpinned = copy @book
-  for pin in refused.pins { unpinned.toggle_pin(pin) }
-  attempt(unpinned, refused.wanted)
+  if @refusal is some(refusal) { @news = make(:choose(refusal.wanted, refusal.pins)) }
 }
 
-fn attempt(take edited: Book, wanted: Sense) {
-  @news = {
-    edited.switch(wanted)
-    News.switched(wanted, reasons.flips(@book.cast, wanted, edited))
-  } catch impossible {
-    News.refused(reasons.refusal(edited, wanted, impossible.obstacle))
-  }
-
-  keep(edited)
-}
-
-pub fn toggle_pin(word: Word) {
-  var edited = copy @book
-  edited.toggle_pin(word)
-  @news = if edited.pins.has(word) { :pinned(word) } else { :quiet }
-  keep(edited)
-}
-
-fn keep(edited: Book) {
-  if edited == @book { return }
-  @history.record(@book)
-  @saved.set(@saved.value.with_book(edited))
-}
+pub fn toggle_pin(word: Word) { @news = make(:toggle_pin(word)) }
 
 pub fn undo_last() {
-  var earlier = copy @book
-  if not @history.undo(edit earlier) { return }
-  @saved.set(@saved.value.with_book(earlier))
-  @news = :quiet
+  var last: Step? = none
+  @history.undo(edit last)
+  if last is some(step) { @news = make(:undo(step)) }
 }
 
 // Every book has the same first page, but those who are met after it are a surprise.
 pub fn start_new_book() {
   casts = Cast().variations([:seal, :crane, :mouse, :fan, :ruler])
-  @saved.set(@saved.value.with_new_book(Book(casts[Random.below(casts.size)])))
+  _ = make(:start_new(casts[Random.below(casts.size)]))
   forget_recent()
 }
 
 pub fn turn_forward() {
   if @is_at_end { return }
 
-  // A new page is printed for good, so Undo mustn't bring back a book that lacks it.
+  // A new page is printed for good, so Undo has nothing to go back to.
   if @open_at == @book.pages.size - 1 { @history.clear() }
-  @saved.set(@saved.value.turned())
-  @news = :quiet
+  @news = make(:turn_forward)
 }
 
 pub fn turn_back() {
   if @open_at > 0 { turn_to(@open_at - 1) }
 }
 
-pub fn turn_to(index: Int) {
-  @saved.set(@saved.value.opened_at(index))
-  @news = :quiet
-}
+pub fn turn_to(index: Int) { @news = make(:turn_to(index)) }
 
 // Opens the page with the sentence that refused a switch, and keeps pointing at it.
 pub fn show_obstacle() {
-  if @refusal is some(refusal) { @saved.set(@saved.value.opened_at(refusal.page)) }
+  if @refusal is some(refusal) { _ = make(:turn_to(refusal.page)) }
+}
+
+// Every change to the saved book goes through here, which app.stet claims. The move is made on the
+// newest saved book, so it can't erase a page that another tab has just printed.
+pub fn make(move: Move) -> News {
+  outcome = @saved.change(it => it.make(move))
+  if outcome.step is not none { @history.record(outcome.step) }
+  outcome.news
 }
 
 // This is for when the book is no longer the one that the reader last changed.

@@ -61,6 +61,16 @@ pub fn Book.toggle_pin(edit self, word: Word) {
   if @pins.has(word) { @pins.retain(pin => pin != word) } else { @pins.push(word) }
 }
 
+pub fn Book.unpin(edit self, words: [Word]) {
+  claim every word: Word {
+    @pins.has(word) == ((old @pins).has(word) and not words.has(word))
+  }
+
+  claim @pages == old @pages and @cast == old @cast
+
+  @pins.retain(pin => not words.has(pin))
+}
+
 // The obstacle is a position among the book's sentences.
 pub data Impossible { obstacle: Int }
 

@@ -41,6 +41,11 @@ pub fn Cast.distance(self, other: Cast) -> Int {
   Word.all.count(word => @sense(word) != other.sense(word))
 }
 
+pub proof fn comes_closer(cast: Cast, sense: Sense, goal: Cast) {
+  require goal.has(sense) and not cast.has(sense)
+  claim cast.recast(sense).distance(goal) == cast.distance(goal) - 1
+}
+
 // At the first word where the two differ, this cast has the sense that words.stet lists first.
 pub spec fn Cast.comes_before(self, other: Cast) -> Bool {
   any word: Word {

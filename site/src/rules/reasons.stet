@@ -1,6 +1,6 @@
 // Works out what to tell the reader about a switch.
 import ./book { Book }
-import ./cast { Cast }
+import ./cast { Cast, comes_closer }
 import ./sentences { Need, Sentence, all_work }
 import ./switching { Switch }
 import ./words { Sense, Word }
@@ -13,6 +13,9 @@ pub fn flips(before: Cast, wanted: Sense, after: Book) -> List<Flip> {
   var cast = before.recast(wanted)
   var found = List<Flip>()
   while next_flip(cast, after) is some(flip) {
+    decreases cast.distance(after.cast)
+
+    proof comes_closer(cast, flip.sense, after.cast)
     cast = cast.recast(flip.sense)
     found.push(flip)
   }
@@ -21,6 +24,8 @@ pub fn flips(before: Cast, wanted: Sense, after: Book) -> List<Flip> {
 }
 
 fn next_flip(cast: Cast, after: Book) -> Flip? {
+  claim if result is some(flip) { after.cast.has(flip.sense) and not cast.has(flip.sense) }
+
   for page, printed in after.pages {
     for need in printed.sentences().flat_map(sentence => sentence.needs) {
       if need.is_met(cast) { continue }

@@ -17,6 +17,16 @@ pub spec fn Switch.is_candidate(self, cast: Cast) -> Bool {
     and every pin in @pins { pin == @wanted.word or cast.sense(pin) == @from.sense(pin) }
 }
 
+// No answer changes fewer words than this one, and any that changes as few comes after it.
+pub spec fn Switch.is_nearest(self, best: Cast, sentences: [Sentence]) -> Bool {
+  @is_answer(best, sentences) and every cast: Cast {
+    if @is_answer(cast, sentences) and cast != best {
+      @from.distance(best) < @from.distance(cast)
+        or (@from.distance(best) == @from.distance(cast) and best.comes_before(cast))
+    }
+  }
+}
+
 fn Switch.candidates(self) -> List<Cast> {
   claim every cast: Cast { result.has(cast) == @is_candidate(cast) }
   claim is_in_order(result)
