@@ -1,7 +1,8 @@
-// The story, written out a second time from its English, for tests to compare with. It names senses
-// outright, and must not use the needs, abilities or heights that it's there to check.
+// The story and its rules, written out a second time from the English, for tests to compare with.
+// It names senses outright, and must not use the needs, abilities or search that it's there to
+// check.
 import ./story { Page }
-import ./words { Sense }
+import ./words { Sense, Word }
 
 // Whether each of the page's sentences makes sense. A cast is its senses, in the order of `Word`.
 pub fn makes_sense(page: Page, cast: [Sense]) -> List<Bool> {
@@ -51,4 +52,62 @@ const chapters: List<List<Page>> = [
 
 pub fn page_to_print(chapter: Int, cast: [Sense]) -> Page? {
   chapters[chapter].first_where(page => not makes_sense(page, cast).has(false))
+}
+
+// In the order of words.stet, which is how ties are settled.
+const all_casts: List<List<Sense>> = list_casts()
+
+fn list_casts() -> List<List<Sense>> {
+  var casts: List<List<Sense>> = [[]]
+  for word in Word.all {
+    senses = Sense.all.filter(sense => sense.word == word)
+    casts = casts.flat_map(cast => senses.map(sense => cast + [sense]))
+  }
+
+  casts
+}
+
+pub data PlainBook { pages: List<Page>, cast: List<Sense>, pins: List<Word> = [] }
+
+// The sentence is counted from the start of the book, and every page has three.
+pub type Verdict = made(List<Sense>) | refused(sentence: Int, pins: List<Word>)
+
+pub fn PlainBook.verdict(self, wanted: Sense) -> Verdict {
+  casts = @casts_with(wanted, @pins)
+  working = casts.filter(cast => @reach(cast) == 3 * @pages.size)
+  if working.min_by(cast => cast.count(sense => not @cast.has(sense))) is some(best) {
+    return :made(best)
+  }
+
+  sentence = casts.map(cast => @reach(cast)).max() else panic("some cast has the sense")
+  if not @gets_past(sentence, wanted, []) { return :refused(sentence, []) }
+
+  // The older pins are the first to be spared.
+  var spared = List<Word>()
+  for pin in @pins {
+    if @gets_past(sentence, wanted, spared + [pin]) { spared.push(pin) }
+  }
+
+  :refused(sentence, @pins.filter(pin => not spared.has(pin)))
+}
+
+pub fn PlainBook.sense_for_tap(self, word: Word) -> Sense {
+  senses = Sense.all.filter(sense => sense.word == word)
+  at = senses.find(@cast[Int(word)]) else panic("a word has one of its senses")
+  others = senses[at + 1..] + senses[..at]
+  others.first_where(sense => @verdict(sense) is :made(_)) else others[0]
+}
+
+fn PlainBook.casts_with(self, wanted: Sense, pins: [Word]) -> List<List<Sense>> {
+  kept = pins.filter(pin => pin != wanted.word).map(pin => @cast[Int(pin)])
+  all_casts.filter(cast => cast.has(wanted) and kept.all(sense => cast.has(sense)))
+}
+
+// How many sentences can be read with this cast before one makes no sense.
+fn PlainBook.reach(self, cast: [Sense]) -> Int {
+  @pages.flat_map(page => makes_sense(page, cast)).find(false) else (3 * @pages.size)
+}
+
+fn PlainBook.gets_past(self, sentence: Int, wanted: Sense, pins: [Word]) -> Bool {
+  @casts_with(wanted, pins).any(cast => @reach(cast) > sentence)
 }

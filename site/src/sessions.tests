@@ -1,0 +1,239 @@
+// Long sessions in two tabs, with every control, compared with a plain model after each step.
+import json
+import random
+import test_tabs { BrowserTab, css, open_tab }
+import ./helpers { meanings, printed, title }
+import ./rules/bookmark { Bookmark }
+import ./rules/plain { PlainBook }
+import ./rules/story { Page }
+import ./rules/words { Sense, Word }
+
+with test_tabs
+
+type Action =
+  | tap
+  | choose
+  | pin
+  | retry
+  | show
+  | undo
+  | next
+  | previous
+  | jump
+  | new_book
+  | reload
+  | other_tab
+
+// Each action is as likely as it's frequent here. One that the page doesn't offer is passed over.
+const actions: List<Action> = List.filled(6, Action.tap)
+  + List.filled(6, Action.choose)
+  + List.filled(7, Action.pin)
+  + List.filled(9, Action.retry)
+  + List.filled(6, Action.show)
+  + List.filled(5, Action.undo)
+  + List.filled(9, Action.next)
+  + [:previous, :jump, :new_book, :reload, :other_tab]
+
+data Saved { book: PlainBook, open_at: Int = 0, endings: List<Page> = [] }
+
+type Strip =
+  | nothing
+  | dominoes(List<Sense>)
+  | objection(wanted: Sense, sentence: Int, pins: List<Word>)
+
+// What one tab remembers for itself.
+data Recent { history: List<PlainBook> = [], strip: Strip = :nothing }
+
+data Model { saved: Saved, recent: Recent = Recent {}, in_other_tab: Recent = Recent {} }
+
+const first_cast: List<Sense> = [
+  :furry_bat, :jug, :chest, :wax_seal, :bird_crane, :furry_mouse, :electric_fan, :queen,
+]
+
+test "whatever a reader does, the page agrees with a plain model" {
+  set_time_limit(5m)
+  var rng = random.new(each(0..6))
+  var tabs: List<BrowserTab> = [open_tab("/"), open_tab("/")]
+  var model = Model { saved: Saved { book: PlainBook { pages: [:rafters], cast: first_cast } } }
+  for _ in 0..250 {
+    action = actions[rng.below(actions.size)]
+    before = copy model.saved
+    if action == :other_tab {
+      tabs.swap(0, 1)
+      model = Model { ..model, recent: model.in_other_tab, in_other_tab: model.recent }
+    } else if not model.act(tabs[0], action, rng.below(5040)) {
+      continue
+    }
+
+    if model.saved != before { model.in_other_tab = Recent {} }
+    expect_book(tabs[0], model)
+    expect_strip(tabs[0], model)
+  }
+}
+
+// Takes the action on both the page and the model. `pick` chooses its word, sense or page.
+fn Model.act(edit self, tab: BrowserTab, action: Action, pick: Int) -> Bool {
+  book = copy @saved.book
+  open_at = @saved.open_at
+  match action {
+    :tap => {
+      words = book.pages[open_at].words()
+      word = words[pick % words.size]
+      tab.click(css(".actor[data-sense={book.cast[Int(word)].name}]"))
+      @choose(book, book.sense_for_tap(word))
+    }
+    :choose => {
+      senses = Sense.all.filter(sense => met(book).has(sense.word))
+      sense = senses[pick % senses.size]
+      tab.click("Make the {sense.word.name} {sense.label}")
+      if not book.cast.has(sense) { @choose(book, sense) }
+    }
+    :pin => {
+      word = met(book)[pick % met(book).size]
+      tab.click("Pin the {word.name}")
+      pins = if book.pins.has(word) {
+        book.pins.filter(pin => pin != word)
+      } else {
+        book.pins + [word]
+      }
+
+      @change(PlainBook { ..book, pins }, :nothing)
+    }
+    :retry => {
+      :objection(wanted, _, pins) = copy @recent.strip else return false
+      if pins.is_empty() { return false }
+      tab.click("Unpin and try again")
+      @choose(PlainBook { ..book, pins: book.pins.filter(pin => not pins.has(pin)) }, wanted)
+    }
+    :show => {
+      :objection(_, sentence, _) = copy @recent.strip else return false
+      if sentence / 3 == open_at { return false }
+      tab.click("Show me")
+      @saved.open_at = sentence / 3
+    }
+    :undo => {
+      @saved.book = @recent.history.pop() else return false
+      tab.click("Undo")
+      @recent.strip = :nothing
+    }
+    :next => {
+      if open_at == 7 { return false }
+      tab.click("Next page")
+      @turn_forward()
+    }
+    :previous => {
+      if open_at == 0 { return false }
+      tab.click("Previous page")
+      @turn_to(open_at - 1)
+    }
+    :jump => {
+      tab.click("Page {pick % book.pages.size + 1}")
+      @turn_to(pick % book.pages.size)
+    }
+    :new_book => {
+      tab.click("New book")
+      if book.pages.size < 8 and pick % 3 != 0 {
+        tab.click("Keep reading")
+        return true
+      }
+
+      if book.pages.size < 8 { tab.click("Start again") }
+      cast = first_cast[..3] + saved_cast(tab)[3..]
+      @saved = Saved { book: PlainBook { pages: [:rafters], cast }, endings: @saved.endings }
+      @recent = Recent {}
+    }
+    :reload => {
+      tab.reload()
+      @recent = Recent {}
+    }
+    :other_tab => panic("the test changes tabs itself")
+  }
+
+  true
+}
+
+fn Model.choose(edit self, book: PlainBook, wanted: Sense) {
+  match book.verdict(wanted) {
+    :made(cast) =>
+      @change(PlainBook { ..book, cast }, :dominoes(cast.filter(sense => not book.cast.has(sense))))
+    :refused(sentence, pins) => @change(book, :objection(wanted, sentence, pins))
+  }
+}
+
+fn Model.change(edit self, book: PlainBook, strip: Strip) {
+  if book != @saved.book { @recent.history.push(@saved.book) }
+  @saved.book = book
+  @recent.strip = strip
+}
+
+fn Model.turn_forward(edit self) {
+  next = @saved.open_at + 1
+  if next == @saved.book.pages.size {
+    @saved.book.pages.push(
+      plain.page_to_print(next, @saved.book.cast) else panic("there's no next page")
+    )
+    @recent.history.clear()
+  }
+
+  page = @saved.book.pages[next]
+  if next == 7 and not @saved.endings.has(page) { @saved.endings.push(page) }
+  @turn_to(next)
+}
+
+fn Model.turn_to(edit self, index: Int) {
+  @saved.open_at = index
+  @recent.strip = :nothing
+}
+
+// The first page brings in three words, and each of the next five adds one.
+fn met(book: PlainBook) -> List<Word> { Word.all[..min(book.pages.size + 2, 8)] }
+
+// Those who haven't been met in a new book are a surprise, so the model has to look.
+fn saved_cast(tab: BrowserTab) -> List<Sense> {
+  bookmark = json.decode<Bookmark>(tab.stored(:local, "bookmark") else panic("nothing was saved"))
+  Word.all.map(word => bookmark.book.cast.sense(word))
+}
+
+fn expect_book(tab: BrowserTab, model: Model) {
+  Saved { book, open_at, endings } = model.saved
+  page = book.pages[open_at]
+  expect title(tab) == page.title
+  expect printed(tab) == page.sentences().map(sentence => sentence.plain_text())
+  expect tab.texts(css(".page-number[aria-current=page]")) == ["{open_at + 1}"]
+  expect tab.count(css(".page-number:not([disabled])")) == book.pages.size
+  expect meanings(tab) == met(book).map(word => copy book.cast[Int(word)].label)
+  expect tab.texts(css(".member:has(.pin[aria-pressed=true]) b"))
+    == met(book).filter(word => book.pins.has(word)).map(word => copy word.name)
+  expect tab.is_enabled("Undo") == not model.recent.history.is_empty()
+  expect tab.is_enabled("Next page") == (open_at < 7)
+  expect tab.is_visible("Endings {endings.size}/5")
+}
+
+fn expect_strip(tab: BrowserTab, model: Model) {
+  Saved { book, open_at, .. } = model.saved
+  changed: List<Sense> = if model.recent.strip is :dominoes(senses) { senses } else { [] }
+  expect tab.texts(css(".domino b")).sorted()
+    == changed.map(sense => "The {sense.word.name} is {sense.label}").sorted()
+  expect tab.texts(css(".member.changed b")) == changed.map(sense => copy sense.word.name)
+
+  :objection(wanted, sentence, pins) = model.recent.strip else {
+    expect tab.count(css(".objection, .obstacle")) == 0
+    return
+  }
+
+  page = sentence / 3
+  quoted = book.pages[page].sentences()[sentence % 3].plain_text()
+  expect tab.texts(css(".why b, .why blockquote"))
+    == ["The {wanted.word.name} can’t be {wanted.label}! Page {page + 1} says:", quoted]
+  expect tab.texts(css(".obstacle")) == if page == open_at { [quoted] } else { [] }
+  expect tab.is_visible("Show me") == (page != open_at)
+  expect tab.is_visible("Unpin and try again") == not pins.is_empty()
+
+  names = pins.map(pin => "the {pin.name}").join(" and ")
+  (_, blame) = tab.texts(css(".why small")).join("").cut('.')
+  expect blame == match pins.size {
+    0 => ""
+    1 => " The pin on {names} is in the way."
+    else => " The pins on {names} are in the way."
+  }
+}
