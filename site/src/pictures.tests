@@ -92,7 +92,9 @@ test "whatever is chosen, each picture matches its page and the cast" (choices: 
 fn expect_picture_to_match(tab: BrowserTab) {
   (labels, text) = (meanings(tab), printed(tab).join(" "))
   named = Sense.all.filter(sense => labels.has(sense.label) and text.contains(sense.word.name))
-  expect named.size > 0 and count_actors(tab, named) == named.size
+  expect named.size > 0
+  for sense in named { expect count_actors(tab, [sense]) == 1 }
+
   expect count_actors(tab, Sense.all.filter(sense => not labels.has(sense.label))) == 0
 }
 
