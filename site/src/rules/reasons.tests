@@ -1,4 +1,4 @@
-import ./book { Impossible }
+import ./book { Impossible, can_begin }
 
 test "flips are listed in the order that one upsets the next" {
   var book = Book()
@@ -61,4 +61,41 @@ test "every word that changes is accounted for, once" (moves: List<Move>) {
       }
     }
   }
+}
+
+// Each book is read to the end, and on every page each sense of a word that's been met is tried.
+test "each reason is on its page, was upset before the flip, and needs that flip" {
+  set_time_limit(2m)
+  var book = Book(each(Cast().variations(Word.all).filter(can_begin)))
+  loop {
+    for wanted in book.words().flat_map(word => book.cast.sense(word).alternatives()) {
+      var after = copy book
+      after.switch(wanted) catch _ { continue }
+      expect_true_reasons(book.cast, wanted, after)
+    }
+
+    if book.is_finished() { break }
+    book.print_next_page()
+  }
+}
+
+fn expect_true_reasons(before: Cast, wanted: Sense, after: Book) {
+  var so_far = before.recast(wanted)
+  for Flip { sense, need, page } in flips(before, wanted, after) {
+    expect after.pages[page].sentences().any(sentence => sentence.needs.has(need))
+    expect not need.is_met(so_far)
+    so_far = so_far.recast(sense)
+    expect need.is_met(so_far) and not need.is_met(after.cast.recast(before.sense(sense.word)))
+  }
+
+  expect so_far == after.cast
+}
+
+test "where a switch upsets two pages, the earlier page's flips come first" {
+  var book = Book(Cast().recast(:elephant).recast(:sea_seal))
+  book.print_next_page()
+  before = copy book.cast
+  book.switch(:wooden_bat)
+  expect flips(before, :wooden_bat, book).map(flip => (flip.sense, flip.page))
+    == [(:ballplayer, 0), (:wax_seal, 1)]
 }
