@@ -1,5 +1,6 @@
 import test_tabs { css, open_tab }
-import ./helpers { meanings, printed, tap_word, title, turn_pages }
+import ./helpers { has_drawing, meanings, printed, tap_word, title, turn_pages }
+import ./rules/words { Sense }
 
 with test_tabs
 
@@ -39,6 +40,7 @@ test "the book can be read from cover to cover" {
   expect title(tab) == "Cocoa by Moonlight" and tab.is_visible("The End")
   tab.click("Page 3")
   expect title(tab) == "Up and Over" and tab.texts(css("[aria-current=page]")) == ["3"]
+  expect not tab.is_visible("The End")
 }
 
 test "the cast list has the words met so far, and any sense can be chosen from it" {
@@ -54,8 +56,21 @@ test "the cast list has the words met so far, and any sense can be chosen from i
 test "a pinned word changes only when it's the one that's tapped" {
   tab = open_tab("/")
   tab.click("Pin the pitcher")
+  expect tab.is_visible("The pitcher is pinned. Now it only changes if you switch it yourself.")
+  expect tab.texts(css(".word.pinned")) == ["pitcher", "pitcher"]
   tap_word(tab, "bat", 1)
   expect meanings(tab) == ["a furry bat", "a water jug", "a treasure chest"]
   tap_word(tab, "pitcher", 2)
   expect tab.count("pitcher: a baseball player, pinned") == 2
+}
+
+test "the cards draw every sense as itself, and mark the ones in the cast" {
+  tab = open_tab("/")
+  turn_pages(tab, 5)
+  cast = meanings(tab)
+  for sense in Sense.all {
+    button = "[aria-label='Make the {sense.word.name} {sense.label}']"
+    expect Sense.all.filter(it => has_drawing(tab, button, it)) == [sense]
+    expect tab.attribute(css(button), "aria-pressed") == "{cast.has(sense.label)}"
+  }
 }

@@ -27,3 +27,30 @@ pub fn doing(tab: BrowserTab, ability: Ability) -> List<Sense> {
 }
 
 pub fn meanings(tab: BrowserTab) -> List<Text> { tab.texts(css(".meaning")) }
+
+// A color that's in just this sense's drawing, by which a test can tell what was really drawn.
+table telltale(sense: Sense) -> Str {
+  :furry_bat       => "#a58bd6"
+  :wooden_bat      => "#e8b06a"
+  :jug             => "#5aa7e8"
+  :ballplayer      => "#eef1f7"
+  :chest           => "#b06f3a"
+  :elephant        => "#aab6d4"
+  :tree            => "#a06a3e"
+  :wax_seal        => "#d9363e"
+  :sea_seal        => "#8fb4c8"
+  :bird_crane      => "#e6ecf5"
+  :tower_crane     => "#ffc531"
+  :paper_crane     => "#4fc7b8"
+  :furry_mouse     => "#c4a58e"
+  :computer_mouse  => "#f4f1fa"
+  :electric_fan    => "#f0fbff"
+  :sports_fan      => "#4aa653"
+  :queen           => "#8a5fd0"
+  :measuring_stick => "#f7d577"
+}
+
+// Whether the sense's drawing is inside what the selector picks.
+pub fn has_drawing(tab: BrowserTab, selector: Str, sense: Sense) -> Bool {
+  tab.count(css("{selector} [fill='{telltale(sense)}']")) > 0
+}

@@ -1,7 +1,7 @@
 // Every page's picture, with every cast that could be reading it.
 import json { Json }
 import test_tabs { BrowserTab, css, open_tab }
-import ./helpers { title }
+import ./helpers { has_drawing, title }
 import ./rules/book { can_begin }
 import ./rules/cast { Cast }
 import ./rules/story { Chapter, Page }
@@ -40,7 +40,7 @@ fn actor(sense: Sense) -> Text { ".actor[data-sense={sense.name}]" }
 // Everyone whom the page names is drawn once. The others who have been met may look on, and nobody
 // else is there.
 fn expect_actors(tab: BrowserTab, page: Page, met: [Sense]) {
-  drawn = met.filter(sense => tab.count(css(actor(sense))) > 0)
+  drawn = met.filter(sense => has_drawing(tab, actor(sense), sense))
   expect tab.count(css(".actor")) == drawn.size
 
   named = met.filter(sense => page.words().has(sense.word))
@@ -127,17 +127,20 @@ fn expect_places(tab: BrowserTab, page: Page, cast: Cast) {
 
 // Things that are only in a picture for some casts, with the senses that each bring one.
 table props(page: Page) -> List<(Text, List<Sense>)> {
-  :rafters  => [(css(".stream"), [:jug, :elephant]), (noise("Zzz…"), [:furry_bat, :ballplayer])]
-  :pancakes => [(noise("5 eaten"), [:furry_bat, :sea_seal]), (noise("Yum!"), [:furry_bat, :sea_seal])]
-  :delivery => [(noise("Clap clap!"), [:sea_seal, :ballplayer])]
-  :umbrella => [(noise("Atishoo!"), [:furry_mouse, :ballplayer])]
-  :thunder  => [(noise("Eeeek!"), [:furry_mouse, :sea_seal]), (noise("(not a peep)"), [:wax_seal])]
-  :oars     => [(css(".oar"), [:sports_fan, :ballplayer])]
-  :socket   => [(css(".gust"), [:electric_fan])]
-  :gale     => [(css(".gust"), [:electric_fan, :elephant])]
-  :wishes   => [(noise("Knock knock!"), [:measuring_stick, :wooden_bat])]
-  :dance    => [(noise("(not one step)"), [:electric_fan])]
-  else      => []
+  :rafters   => [(css(".stream"), [:jug, :elephant]), (noise("Zzz…"), [:furry_bat, :ballplayer])]
+  :pancakes  => [(noise("5 eaten"), [:furry_bat, :sea_seal]), (noise("Yum!"), [:furry_bat, :sea_seal])]
+  :delivery  => [(noise("Clap clap!"), [:sea_seal, :ballplayer])]
+  :umbrella  => [(noise("Atishoo!"), [:furry_mouse, :ballplayer])]
+  :thunder   => [(noise("Eeeek!"), [:furry_mouse, :sea_seal]), (noise("(not a peep)"), [:wax_seal])]
+  :oars      => [(css(".oar"), [:sports_fan, :ballplayer])]
+  :socket    => [(css(".gust"), [:electric_fan]), (css(".sail.full"), [:electric_fan])]
+  :gale      => [(css(".gust"), [:electric_fan, :elephant])]
+  :wishes    => [(noise("Knock knock!"), [:measuring_stick, :wooden_bat])]
+  :dance     => [(noise("(not one step)"), [:electric_fan])]
+  :whiskers  => [(noise("Twitch, twitch"), [:furry_mouse, :sea_seal])]
+  :handshake => [(noise("Er…"), [:queen, :sports_fan])]
+  :cocoa     => [(noise("Slurp!"), [:queen])]
+  else       => []
 }
 
 fn noise(text: Str) -> Text { css(".noise", text: text) }

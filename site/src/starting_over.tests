@@ -45,21 +45,47 @@ test "an unfinished book is only replaced after asking" {
 
 test "each clue leads to its ending, which is counted once and outlasts the book" {
   batting = Cast().recast(:wooden_bat).recast(:ballplayer).recast(:elephant)
-  (cast, ending) = each(
-    (batting, "The Bun in the Sky"),
-    (batting.recast(:measuring_stick), "The Seesaw"),
-    (Cast(), "Cocoa by Moonlight"),
-    (Cast().recast(:measuring_stick), "Ready or Not"),
-    (Cast().recast(:measuring_stick).recast(:elephant), "The Lemonade Fountain"),
+  (cast, ending, clue) = each(
+    (batting, "The Bun in the Sky", "Give a queen something to swing."),
+    (batting.recast(:measuring_stick), "The Seesaw", "Bring two long, thin bits of wood."),
+    (Cast(), "Cocoa by Moonlight", "Bring a jug to a queen."),
+    (Cast().recast(:measuring_stick), "Ready or Not", "No queen, and a trunk with room inside."),
+    (
+      Cast().recast(:measuring_stick).recast(:elephant),
+      "The Lemonade Fountain",
+      "An elephant, a jug and no queen.",
+    ),
   )
 
   tab = open_tab("/")
   tab.store(:local, "bookmark", json.encode(Bookmark(Book(cast))))
+  tab.click("Endings 0/5")
+  expect tab.texts(css(".clue")).has(clue)
+  tab.click("Back to the book")
+
   turn_pages(tab, 7)
+  picture = tab.attribute(css("svg[role=img]"), "aria-label")
   tab.click("Previous page")
   turn_pages(tab, 1)
 
   tab.click("New book")
   tab.click("Endings 1/5")
   expect tab.texts(css(".found")) == [ending] and tab.count(css(".clue")) == 4
+  expect not tab.texts(css(".clue")).has(clue)
+  expect tab.attribute(css(".album svg[role=img]"), "aria-label") == picture
+}
+
+test "new books have the same first page, and different surprises after it" {
+  tab = open_tab("/")
+  var later = Set<Text>()
+  for _ in 0..12 {
+    tab.click("New book")
+    tab.click("Start again")
+    turn_pages(tab, 5)
+    expect meanings(tab)[..3] == ["a furry bat", "a water jug", "a treasure chest"]
+    for meaning in meanings(tab)[3..] { later.add(meaning) }
+  }
+
+  // That's every sense of the other five words.
+  expect later.size == 11
 }

@@ -1,5 +1,6 @@
 import test_tabs { css, open_tab }
-import ./helpers { meanings, tap_word, title, turn_pages }
+import ./helpers { has_drawing, meanings, tap_word, title, turn_pages }
+import ./rules/words { Sense }
 
 with test_tabs
 
@@ -14,6 +15,13 @@ test "a switch lists each word that it changed, and why" {
     "The trunk is an elephant’s trunk so that the pitcher or the trunk can pour (page 1)",
   ]
 
+  // Each has its drawing in the list, and they change in the picture in the same order.
+  for turn, sense in [Sense.sea_seal, :ballplayer, :wooden_bat, :elephant] {
+    expect has_drawing(tab, ".domino:nth-child({turn + 1})", sense)
+    style = tab.attribute(css(".actor[data-sense={sense.name}]"), "style") else ""
+    expect style.contains("--turn: {turn}")
+  }
+
   // Switching it back needs no other change, so none is made.
   tap_word(tab, "seal", 1)
   expect tab.texts(css(".domino p")) == ["The seal is a wax seal and nothing else had to change"]
@@ -24,6 +32,7 @@ test "a pin that's in the way is named, and can be pulled out" {
   tab.click("Pin the trunk")
   tap_word(tab, "bat", 1)
   sentence = "The snoring went on until — SPLOSH! — water poured out of the pitcher or the trunk."
+  expect has_drawing(tab, ".crossed-out", :wooden_bat)
   expect tab.texts(css(".obstacle")) == [sentence] and tab.texts(css("blockquote")) == [sentence]
   expect tab.is_visible(
     "That only works if the pitcher or the trunk can pour. The pin on the trunk is in the way."

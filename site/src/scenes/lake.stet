@@ -76,6 +76,8 @@ view Gust(from: Point) {
 view Sail(is_full: Bool) {
   <Tube d="M565 445 V70" color="#bd7b4a" width={8}/>
   <path
+    class="sail"
+    class.full={is_full}
     d={
       if is_full {
         "M572 90 C720 150 730 320 672 400 H572 Q630 250 572 90 Z"
