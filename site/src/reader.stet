@@ -72,7 +72,7 @@ pub fn show_obstacle() {
 }
 
 // Every change to the saved book goes through here, which app.stet claims. The move is made on the
-// newest saved book, so it can't erase a page that another tab has just printed.
+// newest saved book, even if another tab has just saved it and this one hasn't yet heard.
 pub fn make(move: Move) -> News {
   outcome = @saved.change(it => it.make(move))
   if outcome.step is not none { @history.record(outcome.step) }

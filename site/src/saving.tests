@@ -25,6 +25,11 @@ test "a saved book that breaks a rule isn't opened" {
   tab.store(:local, "bookmark", text.replace(good, bad))
   tab.reload()
   expect title(tab) == "Up in the Rafters" and tab.is_disabled("Page 2")
+
+  // The fresh book can be read, and the damaged one is set aside.
+  turn_pages(tab, 1)
+  expect title(tab) == "Hide and Seal"
+  expect tab.stored(:local, "bookmark.unread") == text.replace(good, bad)
 }
 
 test "a saved book isn't opened if a pin or an ending repeats, or an ending isn't one" {
@@ -51,6 +56,11 @@ test "the book can still be played with when nothing can be saved" {
   tap_word(tab, "bat", 1)
   turn_pages(tab, 1)
   expect title(tab) == "Pancakes First"
+
+  tap_word(tab, "seal", 1)
+  expect meanings(tab)[3] == "a seal from the sea"
+  tab.click("Undo")
+  expect meanings(tab)[3] == "a wax seal" and title(tab) == "Pancakes First"
 }
 
 test "two tabs share one book, and a stale refusal is dropped" {
