@@ -120,8 +120,4 @@ fn Bookmark.turn_forward(edit self) {
 }
 
 // The album never holds more than the story's five endings.
-pub proof fn endings_fit_the_album(bookmark: Bookmark) {
-  claim bookmark.endings.size <= 5
-
-  pigeonhole(bookmark.endings, page => page, [Page.home_run, :seesaw, :cocoa, :hiding, :fountain])
-}
+pub proof fn endings_fit_the_album(bookmark: Bookmark) { claim bookmark.endings.size <= 5 }

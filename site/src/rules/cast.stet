@@ -41,6 +41,7 @@ pub fn Cast.distance(self, other: Cast) -> Int {
   Word.all.count(word => @sense(word) != other.sense(word))
 }
 
+// Giving a word the goal's sense leaves one word fewer to change.
 pub proof fn comes_closer(cast: Cast, sense: Sense, goal: Cast) {
   require goal.has(sense) and not cast.has(sense)
   claim cast.recast(sense).distance(goal) == cast.distance(goal) - 1
@@ -95,6 +96,7 @@ pub fn Cast.variations(self, free: [Word]) -> List<Cast> {
       is_in_order(found) and every other in found { senses[..at].has(other.sense(word)) }
     }
 
+    // The new casts agree with those found so far up to this word, and have a later sense of it.
     more = @recast(sense).variations(free[1..])
     prove if is_ascending(free) { is_ascending(free[1..]) and not free[1..].has(word) }
     prove if is_ascending(free) {
