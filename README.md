@@ -17,33 +17,56 @@ It's written in Stet, whose pages are experimental. It needs Node 22.15 or later
 
 ## The rules
 
-These are proved, in site/src/rules, of every call that returns.
+### Proved
 
-- **A switch never changes the printed words.** The pages so far, and their sentences, are the same after it. Turning to a new page adds one page, and changes no meaning.
+Everything that a reader does to the book is a *move*: a switch, a pin, an Undo, a page turn or a new book. These are proved of every move, from every book, in site/src/rules.
+
+- **The printed words never change.** Until a new book is begun, the pages so far stay as they are, through Undo and "Unpin and try again" too. Only turning past the last one adds a page, and turning changes no meaning.
 - **A thing keeps one sense throughout the book.** A book has one sense for each word, and with those senses every printed sentence has what it needs.
-- **A switch changes as few other meanings as it can, and no other pinned one.** If any cast at all would do, the switch is made, and no such cast changes fewer words.
-- **Otherwise nothing changes, and a sentence is named.** Reading from the start, the switch is possible up to that sentence, and impossible once it's included.
+- **A pinned word keeps its meaning,** unless the move switches that word, undoes a switch of that word, pulls out its pin, or begins a new book.
+- **A switch changes as few other meanings as it can.** If any cast at all would do, the switch is made, and no such cast changes fewer words. A tie goes to the cast that comes first in words.stet: at the first word where two differ, the one with the earlier sense.
+- **Otherwise no meaning changes, and a sentence is named,** with a page that it's on. Reading from the start, the switch is possible up to that sentence, and impossible once it's included.
+- **The pins named in a refusal are just those in the way.** Pulling them all out gets past that sentence, and sparing any one of them doesn't. None are named if no unpinning would get past it.
+- **A tap asks for the word's next possible sense,** going round in the order of words.stet. If none is possible, it asks for the next.
+- **There's always a next page,** up to the eighth, and it's the first in its chapter that suits the cast. No move panics or goes on forever, short of running out of memory or stack.
+- **Undoing a step brings back the book as it was before that step.** If the book isn't as the step left it, nothing happens.
+- **An ending is counted when it's turned to, once, and no move loses it.** There are never more than five.
 
-These are only tested.
+Two more are claimed of the whole page, in app.stet, and rely on Stet's experimental model of pages.
 
-- There's always a next page, and each of the 22 pages suits some cast. The story never fixes the bat or the newest word before the last page. These are tried with every cast.
-- Which sense a tap asks for, the reasons given for each flip, and which pins are said to be in the way.
-- Everything that the page shows, including that the pictures match the cast and that the sentence it marks is the one that was named.
+- **Only `reader.make` saves anything.** The compiler checks that. Its three lines apply a move to the newest saved book, and are themselves only tested.
+- **A new book is only begun** after the page has found the old one finished, or the reader has confirmed.
 
-What each sentence needs, and what each thing can do, were written by hand in story.stet and words.stet. The proofs take those as given: nothing checks them against the English, except that a sentence only asks something of words that it prints.
+### Where the proofs stop
+
+- They take the hand-written tables as given: what each sentence needs in story.stet, and what each thing can do in words.stet. Tests compare those with a second reading of the English, in rules/plain.tests and rules/words.tests, for every page and cast. So a change to the story has to be made in both, and a mistake that both share would pass.
+- The claims share a few short functions with the code, which are only tested: when a need is met, which sentences a book has, and how many words two casts differ in.
+- No claim says which move a control makes, which step Undo is given, or what a view draws.
+
+### Checked as the page runs
+
+- A saved book is checked as it's read: its pages are in order and suit its cast, it's open at one of them, no pin or ending repeats, and its endings are endings. If it fails, the reader gets a fresh book with no endings, and the old text is set aside under "bookmark.unread".
+- A new book's cast is checked to suit the first page.
+
+### Only tested
+
+- **The controls,** and what the page shows after each. Six fixed sessions of up to 250 steps, in two tabs, are compared with a plain model (sessions.tests). The tabs take turns: if two save within a few milliseconds, the browser may lose one's move.
+- **The pictures,** for every page with every cast that suits it (scenes.tests). Everyone who's named is drawn once, in the right sense, doing what the sentence says, and above, behind or taller than another where it says so. No test judges whether a drawing looks like its subject.
+- **The reasons given for each flip.** Every word that changed is listed once, with a need that it mends.
+- **The story.** Each of the 22 pages suits some cast, and the story never fixes the bat or the newest word before the last page. These are tried with every cast.
 
 ## Choices that the brief left open
 
 - Every page that has been turned to counts, even when you've gone back to an earlier one.
-- Of two ways that change equally few words, the one that comes first in words.stet is taken.
-- Tapping a word with three senses passes over one that's impossible.
+- Where pulling out either of two pins would do, the newer one is named.
+- "Unpin and try again" may be refused by a later sentence. The pins then stay out, and Undo puts them back.
 
 ## Where things are
 
 | In site/src | |
 |-|-|
-| rules/ | The dictionary, the story, the search and the book. No vars or views. |
-| reader.stet | The state, and all that a reader can do to it |
+| rules/ | The dictionary, the story, the search, the book and the moves. No vars or views. |
+| reader.stet | The state, and the move that each control makes |
 | views/ | The open book, the strip that explains a tap, and the cards |
 | art/, scenes/ | The figures and scenery, and each page's picture |
 
