@@ -28,13 +28,13 @@ Everything that a reader does to the book is a *move*: a switch, a pin, an Undo,
 - **Otherwise no meaning changes, and a sentence is named,** with a page that it's on. Reading from the start, the switch is possible up to that sentence, and impossible once it's included.
 - **The pins named in a refusal are just those in the way.** Pulling them all out gets past that sentence, and sparing any one of them doesn't. None are named if no unpinning would get past it.
 - **A tap asks for the word's next possible sense,** going round in the order of words.stet. If none is possible, it asks for the next.
-- **There's always a next page,** up to the eighth, and it's the first in its chapter that suits the cast. No move panics or goes on forever, short of running out of memory or stack.
+- **There's always a next page** until an ending is reached, and it's the first in its chapter that suits the cast. No move panics or goes on forever, short of running out of memory or stack.
 - **Undoing a step brings back the book as it was before that step.** If the book isn't as the step left it, nothing happens.
 - **An ending is counted when it's turned to, once, and no move loses it.** There are never more than five.
 
 Two more are claimed of the whole page, in app.stet, and rely on Stet's experimental model of pages.
 
-- **Only `reader.make` saves anything.** The compiler checks that. Its three lines apply a move to the newest saved book, and are themselves only tested.
+- **Only `reader.make` changes the saved book.** The compiler checks that. Its three lines apply a move to the newest saved book, and are themselves only tested.
 - **A new book is only begun** after the page has found the old one finished, or the reader has confirmed.
 
 ### Where the proofs stop

@@ -32,7 +32,11 @@ pub fn Book.new(cast: Cast = Cast()) -> Book {
 
 pub fn Book.sentences(self) -> List<Sentence> { @pages.flat_map(page => page.sentences()) }
 
-pub fn Book.is_finished(self) -> Bool { @pages.size == Chapter.all.size }
+pub fn Book.is_finished(self) -> Bool {
+  claim result == @pages[@pages.size - 1].is_ending()
+
+  @pages.size == Chapter.all.size
+}
 
 // Prints the page that follows from the cast as it stands.
 pub fn Book.print_next_page(edit self) {

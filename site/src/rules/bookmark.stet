@@ -21,7 +21,11 @@ pub fn Bookmark.new(take book: Book = Book()) -> Bookmark { Bookmark { book } }
 
 pub fn Bookmark.page(self) -> Page { @book.pages[@open_at] }
 
-pub fn Bookmark.is_at_end(self) -> Bool { @book.is_finished() and @open_at == @book.pages.size - 1 }
+pub fn Bookmark.is_at_end(self) -> Bool {
+  claim result == @page().is_ending()
+
+  @book.is_finished() and @open_at == @book.pages.size - 1
+}
 
 // This is the only way to change a bookmark, so what it claims is true of all that a reader does.
 pub fn Bookmark.make(edit self, move: Move) -> Outcome {
