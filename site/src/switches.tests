@@ -71,6 +71,25 @@ test "two pins that are in the way are both named and pulled out, and a third is
   ]
 }
 
+test "“Unpin and try again” works the first time, even if the pins block different sentences" {
+  tab = open_tab("/")
+  for word in ["pitcher", "trunk"] { tab.click("Pin the {word}") }
+  tap_word(tab, "bat", 1)
+  tab.click("Unpin and try again")
+  expect meanings(tab) == ["a wooden bat", "a baseball player", "an elephant’s trunk"]
+}
+
+test "a pin isn't blamed for a switch that a later page rules out anyway" {
+  tab = open_tab("/")
+  turn_pages(tab, 7)
+  tab.click("Pin the trunk")
+  tap_word(tab, "bat", 3)
+  expect tab.texts(css(".obstacle"))
+    == ["Hot cocoa poured out of the pitcher, and the ruler drank every drop."]
+  expect tab.is_visible("That only works if the pitcher can pour and the ruler can drink.")
+  expect not tab.is_visible("Unpin and try again")
+}
+
 test "a sentence on another page is quoted, and can be turned to" {
   tab = open_tab("/")
   turn_pages(tab, 4)
