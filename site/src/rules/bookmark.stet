@@ -55,6 +55,9 @@ pub fn Bookmark.make(edit self, move: Move) -> Outcome {
           and page.is_ending()))
   }
 
+  // A switch that's refused costs the reader nothing, not even a pin.
+  claim if result.news is :refused(_) { @book == was }
+
   claim if move is :choose(wanted, unpinning) {
     moves.answers(@book, result.news, was.cast, wanted) and every word: Word {
       @book.pins.has(word) == (was.pins.has(word) and not unpinning.has(word))

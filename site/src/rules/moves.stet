@@ -90,3 +90,11 @@ pub fn choose(book: Book, wanted: Sense, unpinning: [Word]) -> (Step, News) {
 
   (Step { before: book, after, switched: wanted.word }, news)
 }
+
+// A pin is never blamed in vain: pulling out those that a refusal names gets the switch made.
+pub proof fn unpinning_gets_the_switch(book: Book, wanted: Sense, unpinning: [Word]) {
+  claim if choose(book, wanted, unpinning) is (step, :refused(refusal))
+      and not refusal.pins.is_empty() {
+    choose(step.after, wanted, refusal.pins).0.after.cast.has(wanted)
+  }
+}
