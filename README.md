@@ -25,8 +25,8 @@ Everything that a reader does to the book is a *move*: a switch, a pin, an Undo,
 - **A thing keeps one sense throughout the book.** A book has one sense for each word, and with those senses every printed sentence has what it needs.
 - **A pinned word keeps its meaning,** unless the move switches that word, undoes a switch of that word, pulls out its pin, or begins a new book.
 - **A switch changes as few other meanings as it can.** If any cast at all would do, the switch is made, and no such cast changes fewer words. A tie goes to the cast that comes first in words.stet: at the first word where two differ, the one with the earlier sense.
-- **Otherwise no meaning changes, and a sentence is named,** with a page that it's on. Reading from the start, the switch is possible up to that sentence, and impossible once it's included.
-- **The pins named in a refusal are just those in the way.** Pulling them all out gets past that sentence, and sparing any one of them doesn't. None are named if no unpinning would get past it.
+- **Otherwise nothing changes, not even a pin, and a sentence is named,** with a page that it's on. Reading from the start, the switch is possible up to that sentence, and impossible once it's included. If no unpinning would allow the switch, that's reckoned with all the pins out.
+- **The pins named in a refusal are just those in the way.** Pulling them all out gets the switch made, and sparing any one of them doesn't. None are named if no unpinning would allow it.
 - **A tap asks for the word's next possible sense,** going round in the order of words.stet. If none is possible, it asks for the next.
 - **There's always a next page** until an ending is reached, and it's the first in its chapter that suits the cast. No move panics or goes on forever, short of running out of memory or stack.
 - **Undoing a step brings back the book as it was before that step.** If the book isn't as the step left it, nothing happens.
@@ -59,7 +59,7 @@ Two more are claimed of the whole page, in app.stet, and rely on Stet's experime
 
 - Every page that has been turned to counts, even when you've gone back to an earlier one.
 - Where pulling out either of two pins would do, the newer one is named.
-- "Unpin and try again" may be refused by a later sentence. The pins then stay out, and Undo puts them back.
+- A refusal quotes one sentence, but names every pin that has to come out, even one that only blocks a later sentence.
 
 ## Where things are
 

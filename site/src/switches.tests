@@ -43,25 +43,19 @@ test "a pin that's in the way is named, and can be pulled out" {
   expect tab.count(css(".obstacle")) == 0 and tab.count(css(".pinned")) == 0
 }
 
-test "two pins that are in the way are both named and pulled out, and a third is left" {
+test "the pins that are in the way are all named and pulled out, and another is left" {
   tab = open_tab("/")
   turn_pages(tab, 2)
-  for word in ["trunk", "crane", "bat"] { tab.click("Pin the {word}") }
+  for word in ["trunk", "crane", "seal", "bat"] { tab.click("Pin the {word}") }
   tab.click("Make the seal a seal from the sea")
-  expect tab.is_visible(
-    "That only works if the pitcher is bigger than the seal. The pins on the trunk and the bat are in the way."
-  )
 
-  // That gets past page 2, but a bird can't lift a ballplayer on page 3.
-  before = meanings(tab)
-  tab.click("Unpin and try again")
-  expect meanings(tab) == before
-    and tab.texts(css(".member:has([aria-pressed=true].pin) b")) == ["crane"]
+  // Two of them block page 2, and the crane's is named because a bird can't lift a ballplayer.
   expect tab.is_visible(
-    "That only works if the crane can hold things and the crane is bigger than the pitcher. The pin on the crane is in the way."
+    "That only works if the pitcher is bigger than the seal. The pins on the trunk and the crane and the bat are in the way."
   )
 
   tab.click("Unpin and try again")
+  expect tab.texts(css(".member:has([aria-pressed=true].pin) b")) == ["seal"]
   expect meanings(tab) == [
     "a wooden bat",
     "a baseball player",

@@ -75,8 +75,7 @@ pub fn Book.unpin(edit self, words: [Word]) {
   @pins.retain(pin => not words.has(pin))
 }
 
-// The obstacle is a position among the book's sentences.
-pub data Impossible { obstacle: Int }
+pub data Impossible {}
 
 pub fn Book.switch(edit self, wanted: Sense) {
   spec asked = Switch { from: old @cast, wanted, pins: old @pins }
@@ -105,11 +104,8 @@ pub fn Book.switch(edit self, wanted: Sense) {
     }
   }
 
-  claim if fails Impossible { obstacle } { asked.is_obstacle(obstacle, printed) }
-
-  switch = Switch { from: @cast, wanted, pins: @pins }
-  if switch.find_obstacle(@sentences()) is some(obstacle) { fail Impossible { obstacle } }
-  @cast = switch.nearest(@sentences()) else panic("a switch with no obstacle has an answer")
+  switch = Switch { from: copy @cast, wanted, pins: @pins }
+  @cast = switch.nearest(@sentences()) else fail Impossible {}
 }
 
 // The sense that tapping a word asks for. It passes over one that's impossible, which would

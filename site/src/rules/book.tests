@@ -15,7 +15,7 @@ test "the next page follows from the cast, and then stays as it was printed" {
 test "a pin makes a switch impossible until it's pulled out" {
   var book = Book()
   book.toggle_pin(:trunk)
-  expect book.switch(:wooden_bat) fails Impossible { obstacle: 2 }
+  expect book.switch(:wooden_bat) fails Impossible {}
   book.toggle_pin(:trunk)
   book.switch(:wooden_bat)
   expect book.cast.has(:elephant)

@@ -59,9 +59,7 @@ pub fn Bookmark.make(edit self, move: Move) -> Outcome {
   claim if result.news is :refused(_) { @book == was }
 
   claim if move is :choose(wanted, unpinning) {
-    moves.answers(@book, result.news, was.cast, wanted) and every word: Word {
-      @book.pins.has(word) == (was.pins.has(word) and not unpinning.has(word))
-    }
+    moves.answers(@book, result.news, was, wanted, unpinning)
   }
 
   claim if move is :toggle_pin(word) {

@@ -29,3 +29,12 @@ test "only a page that has been printed can be turned to" {
     expect bookmark.open_at == open_at
   }
 }
+
+// Another tab may have put in a pin since the refusal that named these.
+test "pins stay in if pulling them out isn't enough" {
+  var bookmark = Bookmark()
+  for word in [Word.pitcher, :trunk] { _ = bookmark.make(:toggle_pin(word)) }
+  outcome = bookmark.make(:choose(:wooden_bat, [:pitcher]))
+  expect bookmark.book.pins == [:pitcher, :trunk] and outcome.step is none
+  expect outcome.news is :refused(refusal) and refusal.pins == [:pitcher, :trunk]
+}

@@ -1,7 +1,7 @@
 // All that a reader can do to a book, and what comes of it.
 import ./book { Book, can_begin }
 import ./cast { Cast }
-import ./reasons { Flip, Refusal, are_in_the_way }
+import ./reasons { Flip, Refusal, works_without }
 import ./switching { Switch }
 import ./words { Sense, Word }
 
@@ -51,43 +51,38 @@ pub fn toggle_pin(book: Book, word: Word) -> (Step, News) {
   (Step { before: book, after, switched: none }, news)
 }
 
-// The book and the news are what the rules ask for, when a sense is wanted from this cast.
-pub spec fn answers(book: Book, news: News, from: Cast, wanted: Sense) -> Bool {
-  asked = Switch { from, wanted, pins: book.pins }
-  printed = book.sentences()
+// The book and the news are what the rules ask for, when a sense is wanted from the book as it was,
+// with some of its pins pulled out.
+pub spec fn answers(book: Book, news: News, was: Book, wanted: Sense, unpinning: [Word]) -> Bool {
+  asked = Switch { from: was.cast, wanted, pins: was.pins }
+  printed = was.sentences()
   match news {
-    :switched(sense, _) => sense == wanted and asked.is_nearest(book.cast, printed)
-    :refused(refusal) => book.cast == from
-      and 0 <= refusal.page < book.pages.size
-      and book.pages[refusal.page].sentences().has(refusal.sentence)
-      and refusal.wanted == wanted
-      and any at in 0..printed.size {
-        asked.is_obstacle(at, printed)
-          and refusal.sentence == printed[at]
-          and are_in_the_way(refusal.pins, asked, printed[..=at])
+    :switched(sense, _) => sense == wanted
+      and Switch { ..asked, pins: book.pins }.is_nearest(book.cast, printed)
+      and every word: Word {
+        book.pins.has(word) == (was.pins.has(word) and not unpinning.has(word))
       }
+    :refused(refusal) => book == was
+      and refusal.wanted == wanted
+      and refusal.is_true_of(was)
+      and every cast: Cast { not works_without(unpinning, cast, asked, printed) }
     :quiet | :pinned(_) => false
   }
 }
 
-// Pulls out some pins and tries a switch. They stay out even if it's refused.
+// Pulls out some pins and makes a switch, or else does neither.
 pub fn choose(book: Book, wanted: Sense, unpinning: [Word]) -> (Step, News) {
   claim result.0.before == book and result.0.switched == wanted.word
-  claim every word: Word {
-    result.0.after.pins.has(word) == (book.pins.has(word) and not unpinning.has(word))
-  }
-
-  claim answers(result.0.after, result.1, book.cast, wanted)
+  claim answers(result.0.after, result.1, book, wanted, unpinning)
 
   var after = copy book
   after.unpin(unpinning)
-  news = {
-    after.switch(wanted)
-    News.switched(wanted, reasons.flips(book.cast, wanted, after))
-  } catch impossible {
-    News.refused(reasons.refusal(after, wanted, impossible.obstacle))
+  after.switch(wanted) catch _ {
+    unchanged = Step { before: book, after: book, switched: wanted.word }
+    return (unchanged, :refused(reasons.refusal(book, wanted)))
   }
 
+  news = News.switched(wanted, reasons.flips(book.cast, wanted, after))
   (Step { before: book, after, switched: wanted.word }, news)
 }
 

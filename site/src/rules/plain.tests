@@ -73,22 +73,20 @@ pub data PlainBook { pages: List<Page>, cast: List<Sense>, pins: List<Word> = []
 pub type Verdict = made(List<Sense>) | refused(sentence: Int, pins: List<Word>)
 
 pub fn PlainBook.verdict(self, wanted: Sense) -> Verdict {
-  casts = @casts_with(wanted, @pins)
-  working = casts.filter(cast => @reach(cast) == 3 * @pages.size)
+  working = @casts_with(wanted, @pins).filter(cast => @reach(cast) == 3 * @pages.size)
   if working.min_by(cast => cast.count(sense => not @cast.has(sense))) is some(best) {
     return :made(best)
   }
 
-  sentence = casts.map(cast => @reach(cast)).max() else panic("some cast has the sense")
-  if not @gets_past(sentence, wanted, []) { return :refused(sentence, []) }
+  if not @is_possible(wanted, []) { return :refused(@furthest(wanted, []), []) }
 
   // The older pins are the first to be spared.
   var spared = List<Word>()
   for pin in @pins {
-    if @gets_past(sentence, wanted, spared + [pin]) { spared.push(pin) }
+    if @is_possible(wanted, spared + [pin]) { spared.push(pin) }
   }
 
-  :refused(sentence, @pins.filter(pin => not spared.has(pin)))
+  :refused(@furthest(wanted, @pins), @pins.filter(pin => not spared.has(pin)))
 }
 
 pub fn PlainBook.sense_for_tap(self, word: Word) -> Sense {
@@ -108,6 +106,10 @@ fn PlainBook.reach(self, cast: [Sense]) -> Int {
   @pages.flat_map(page => makes_sense(page, cast)).find(false) else (3 * @pages.size)
 }
 
-fn PlainBook.gets_past(self, sentence: Int, wanted: Sense, pins: [Word]) -> Bool {
-  @casts_with(wanted, pins).any(cast => @reach(cast) > sentence)
+fn PlainBook.furthest(self, wanted: Sense, pins: [Word]) -> Int {
+  @casts_with(wanted, pins).map(cast => @reach(cast)).max() else panic("some cast has the sense")
+}
+
+fn PlainBook.is_possible(self, wanted: Sense, pins: [Word]) -> Bool {
+  @furthest(wanted, pins) == 3 * @pages.size
 }

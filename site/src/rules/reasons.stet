@@ -37,33 +37,46 @@ fn next_flip(cast: Cast, after: Book) -> Flip? {
   none
 }
 
-// `pins` are the ones to pull out to get past the sentence. It's empty if that wouldn't help.
+// `pins` are the ones to pull out to get the switch made. It's empty if that wouldn't help.
 pub data Refusal { wanted: Sense, sentence: Sentence, page: Int, pins: List<Word> }
 
-pub fn refusal(book: Book, wanted: Sense, obstacle: Int) -> Refusal {
-  claim result.wanted == wanted
-  claim 0 <= obstacle < book.sentences().size and result.sentence == book.sentences()[obstacle]
-  claim 0 <= result.page < book.pages.size
-  claim book.pages[result.page].sentences().has(result.sentence)
-  claim are_in_the_way(
-    result.pins,
-    Switch { from: book.cast, wanted, pins: book.pins },
-    book.sentences()[..=obstacle],
-  )
+// The refusal names the pins that are in the way, and the sentence where the switch becomes
+// impossible. If it names no pins, that sentence is in the way even with all of them out.
+pub spec fn Refusal.is_true_of(self, book: Book) -> Bool {
+  asked = Switch { from: book.cast, wanted: @wanted, pins: book.pins }
+  blamed = if @pins.is_empty() { Switch { ..asked, pins: [] } } else { asked }
+  printed = book.sentences()
+
+  are_in_the_way(@pins, asked, printed)
+    and 0 <= @page < book.pages.size
+    and book.pages[@page].sentences().has(@sentence)
+    and any at in 0..printed.size { blamed.is_obstacle(at, printed) and @sentence == printed[at] }
+}
+
+pub fn refusal(book: Book, wanted: Sense) -> Refusal {
+  proved require not book.is_possible(wanted)
+  claim result.wanted == wanted and result.is_true_of(book)
 
   // No pin is named twice, and the word that's being switched is never in its own way.
   claim result.pins.all_distinct(pin => pin) and not result.pins.has(wanted.word)
 
   sentences = book.sentences()
+  asked = Switch { from: book.cast, wanted, pins: book.pins }
+  pins = pins_in_the_way(asked, sentences)
+  blamed = if pins.is_empty() { Switch { ..asked, pins: [] } } else { asked }
+  obstacle = blamed.find_obstacle(sentences) else panic("an impossible switch has an obstacle")
   sentence = sentences[obstacle]
   page = book.pages.find_where(it => it.sentences().has(sentence)) else panic("it's on some page")
-  pins =
-    pins_in_the_way(Switch { from: book.cast, wanted, pins: book.pins }, sentences[..=obstacle])
   Refusal { wanted, sentence, page, pins }
 }
 
 // The cast would be an answer if these pins were pulled out.
-spec fn works_without(pulled: [Word], cast: Cast, switch: Switch, sentences: [Sentence]) -> Bool {
+pub spec fn works_without(
+  pulled: [Word],
+  cast: Cast,
+  switch: Switch,
+  sentences: [Sentence],
+) -> Bool {
   cast.has(switch.wanted) and all_work(sentences, cast) and every pin in switch.pins {
     pulled.has(pin) or pin == switch.wanted.word or cast.sense(pin) == switch.from.sense(pin)
   }

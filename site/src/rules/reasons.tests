@@ -1,4 +1,4 @@
-import ./book { Impossible, can_begin }
+import ./book { can_begin }
 
 test "flips are listed in the order that one upsets the next" {
   var book = Book()
@@ -15,16 +15,16 @@ test "a refusal names only the pins that are in the way" {
   var book = Book()
   book.print_next_page()
   for word in [Word.seal, Word.trunk] { book.toggle_pin(word) }
-  expect book.switch(:wooden_bat) fails Impossible { obstacle: 2 }
-  expect refusal(book, :wooden_bat, 2).pins == [:trunk]
+  expect refusal(book, :wooden_bat)
+    == Refusal { wanted: :wooden_bat, sentence: book.sentences()[2], page: 0, pins: [:trunk] }
 }
 
 test "a refusal names every pin that has to come out" {
   var book = Book()
   book.print_next_page()
   for word in [Word.trunk, :seal, :bat] { book.toggle_pin(word) }
-  expect book.switch(:sea_seal) fails Impossible { obstacle: 5 }
-  expect refusal(book, :sea_seal, 5).pins == [:trunk, :bat]
+  expect refusal(book, :sea_seal)
+    == Refusal { wanted: :sea_seal, sentence: book.sentences()[5], page: 1, pins: [:trunk, :bat] }
 }
 
 test "where pulling out either of two pins would do, only the newer is named" {
@@ -39,8 +39,8 @@ test "a refusal names no pins if the sentence is enough by itself" {
   var book = Book()
   for _ in 0..2 { book.print_next_page() }
   book.toggle_pin(:pitcher)
-  expect book.switch(:paper_crane) fails Impossible { obstacle: 7 }
-  expect refusal(book, :paper_crane, 7) is Refusal { page: 2, pins: [], .. }
+  expect refusal(book, :paper_crane)
+    == Refusal { wanted: :paper_crane, sentence: book.sentences()[7], page: 2, pins: [] }
 }
 
 type Move = choose(Sense) | pin(Word) | turn
