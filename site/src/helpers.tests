@@ -1,5 +1,9 @@
+import json
 import test_tabs { BrowserTab, css }
-import ./rules/words { Ability, Sense }
+import ./rules/book { can_begin }
+import ./rules/cast { Cast }
+import ./rules/story { Chapter, Page }
+import ./rules/words { Ability, Sense, Word }
 
 // Taps a word in one of the open page's sentences, which are counted from 1.
 pub fn tap_word(tab: BrowserTab, word: Str, sentence: Int) {
@@ -13,6 +17,24 @@ pub fn turn_pages(tab: BrowserTab, count: Int) {
 pub fn title(tab: BrowserTab) -> Text { tab.texts(css("article h2")).join("") }
 
 pub fn printed(tab: BrowserTab) -> List<Text> { tab.texts(css(".sentence")) }
+
+pub fn met_by(page: Page) -> List<Word> { Word.all[..min(3 + Int(page.chapter), Word.all.size)] }
+
+// Every cast that could be reading the page, as far as the words that have been met go.
+pub fn casts_for(page: Page) -> List<Cast> {
+  Cast().variations(met_by(page)).filter(cast => can_begin(cast) and page.suits(cast))
+}
+
+// A saved book that's open at the page. That needn't be the one that this cast would print, since
+// it may have been switched since.
+pub fn saved_text(page: Page, cast: Cast) -> Text {
+  at = Int(page.chapter)
+  pages = Chapter.all[..at].filter_map(chapter => chapter.page_for(cast)) + [page]
+  names = pages.map(it => copy it.name)
+  json.fill(`{"book":{"pages":?,"cast":?,"pins":[]},"open_at":?}`, names, cast, at)
+}
+
+pub fn actor(sense: Sense) -> Text { ".actor[data-sense={sense.name}]" }
 
 // The senses that are in the picture.
 pub fn drawn(tab: BrowserTab) -> List<Sense> {

@@ -1,6 +1,8 @@
 // What a reader can really see and reach, which takes a browser with layout.
-import test_tabs { css, open_tab }
-import ./helpers { turn_pages }
+import test_tabs { BrowserTab, css, open_tab }
+import ./helpers { actor, casts_for, drawn, saved_text, turn_pages }
+import ./rules/story { Page }
+import ./rules/words { Sense }
 
 with test_tabs
 
@@ -12,4 +14,36 @@ test "tapping the seal that peeps out from behind the pitcher switches the seal"
   tab.pointer_down()
   tab.pointer_up()
   expect tab.texts(css(".domino b")).first() == "The seal is a seal from the sea"
+}
+
+// A tap goes to the shape that's on top, so this leaves it to the figure that can be seen there.
+test "in every picture, no unseen part of a figure lies over another figure" {
+  set_time_limit(5m)
+  page = each(Page.all)
+  tab = open_tab("/")
+  tab.set_reduced_motion(true)
+
+  casts = casts_for(page)
+  tab.store(:local, "bookmark", saved_text(page, casts[0]))
+  words = drawn(tab).map(sense => sense.word)
+  var seen = Set<List<Sense>>()
+  for cast in casts {
+    // Casts that differ only in those who aren't in the picture have the same one.
+    senses = words.map(word => cast.sense(word))
+    if seen.has(senses) { continue }
+
+    tab.store(:local, "bookmark", saved_text(page, cast))
+    for sense in senses { expect_to_cover_nobody(tab, sense) }
+    seen.add(senses)
+  }
+}
+
+fn expect_to_cover_nobody(tab: BrowserTab, sense: Sense) {
+  unseen = css("{actor(sense)} :is([fill=transparent], [stroke=transparent], [opacity='0'])")
+  if tab.count(unseen) == 0 { return }
+
+  figures = tab.bounding_boxes(css(".actor"))
+  at = figures.find(tab.bounding_box(css(actor(sense)))) else panic("it's one of the figures")
+  covers = tab.bounding_boxes(unseen).any(shape => figures[..at].any(it => it.overlaps(shape)))
+  expect (sense, covers) == (sense, false)
 }

@@ -1,10 +1,8 @@
 // Every page's picture, with every cast that could be reading it.
-import json { Json }
 import test_tabs { BrowserTab, css, open_tab }
-import ./helpers { has_drawing, title }
-import ./rules/book { can_begin }
+import ./helpers { actor, casts_for, has_drawing, met_by, saved_text, title }
 import ./rules/cast { Cast }
-import ./rules/story { Chapter, Page }
+import ./rules/story { Page }
 import ./rules/words { Ability, Sense, Word }
 
 with test_tabs
@@ -12,8 +10,7 @@ with test_tabs
 test "each picture shows its cast doing what the page says" {
   set_time_limit(5m)
   page = each(Page.all)
-  met = Word.all[..min(3 + Int(page.chapter), Word.all.size)]
-  casts = Cast().variations(met).filter(cast => can_begin(cast) and page.suits(cast))
+  (met, casts) = (met_by(page), casts_for(page))
   expect casts.size > 0
 
   tab = open_tab("/")
@@ -26,16 +23,6 @@ test "each picture shows its cast doing what the page says" {
     expect_props(tab, page, cast)
   }
 }
-
-// The page needn't be the one that this cast would print, since it may have been switched since.
-fn saved_text(page: Page, cast: Cast) -> Text {
-  at = Int(page.chapter)
-  pages = Chapter.all[..at].filter_map(chapter => chapter.page_for(cast)) + [page]
-  names = pages.map(it => copy it.name)
-  json.fill(`{"book":{"pages":?,"cast":?,"pins":[]},"open_at":?}`, names, cast, at)
-}
-
-fn actor(sense: Sense) -> Text { ".actor[data-sense={sense.name}]" }
 
 // Everyone whom the page names is drawn once. The others who have been met may look on, and nobody
 // else is there.
