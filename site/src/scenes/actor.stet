@@ -58,14 +58,7 @@ pub view Actor(sense: Sense, at: Spot, tries: Ability? = none) {
     <g class="arrival">
       <g class="motion">
         <g transform="scale({@facing} 1) rotate({at.tilt})">
-          <rect
-            x="-45"
-            y={-sense.height}
-            width="90"
-            height={sense.height}
-            fill="transparent"
-            stroke="none"
-          />
+          if sense is :wooden_bat | :tower_crane { <TapMargin height={sense.height}/> }
           <Figure sense={sense} doing={@doing}/>
         </g>
       </g>
@@ -77,6 +70,12 @@ pub view Actor(sense: Sense, at: Spot, tries: Ability? = none) {
       <g transform="rotate({at.tilt * @facing}) translate(0 {-sense.height / 2})"><Puff/></g>
     }
   </g>
+}
+
+// More room for a finger, round a figure that's too thin to tap. It would take the taps of anyone
+// behind it too, so the other figures go without, and no scene puts anyone there.
+view TapMargin(height: Int) {
+  <rect x="-45" y={-height} width="90" height={height} fill="transparent" stroke="none"/>
 }
 
 view Puff() {
