@@ -47,3 +47,17 @@ fn expect_to_cover_nobody(tab: BrowserTab, sense: Sense) {
   covers = tab.bounding_boxes(unseen).any(shape => figures[..at].any(it => it.overlaps(shape)))
   expect (sense, covers) == (sense, false)
 }
+
+test "on a phone, a tap that's refused brings the reason onto the screen" {
+  tab = open_tab("/")
+  tab.resize(390, 664)
+  turn_pages(tab, 7)
+  tab.click("Page 1")
+  tab.click(css(actor(:furry_bat)))
+  expect is_on_screen(tab, css(".objection"), 664)
+}
+
+fn is_on_screen(tab: BrowserTab, target: Str, screen_height: Int) -> Bool {
+  box = tab.bounding_box(target)
+  box.y.round() >= 0.0 and (box.y + box.height).round() <= F64(screen_height)
+}
