@@ -61,3 +61,34 @@ fn is_on_screen(tab: BrowserTab, target: Str, screen_height: Int) -> Bool {
   box = tab.bounding_box(target)
   box.y.round() >= 0.0 and (box.y + box.height).round() <= F64(screen_height)
 }
+
+type Control = figure | word | card
+
+test "on any screen, a refusal is seen wherever it was asked for, and so is its sentence" {
+  set_time_limit(2m)
+  (width, height) = each((320, 568), (390, 664), (844, 390), (768, 950), (1280, 560))
+  target = match each(Control.all) {
+    :figure => css(actor(:bird_crane))
+    :word => css(".word.of-crane")
+    :card => "Make the crane a paper crane"
+  }
+
+  // With the wooden bat pinned, the crane that flew the ferry's rope can't be anything else.
+  tab = open_tab("/")
+  tab.set_reduced_motion(true)
+  tab.resize(width, height)
+  tab.click("Make the bat a wooden bat")
+  turn_pages(tab, 6)
+  tab.click("Pin the bat")
+
+  // The second refusal is the same as the first, and comes after the reader has scrolled away.
+  for _ in 0..2 {
+    tab.hover(css("h1"))
+    tab.click(target)
+    expect is_on_screen(tab, css(".objection"), height)
+  }
+
+  tab.hover("Pin the ruler")
+  tab.click("Show me")
+  expect is_on_screen(tab, css(".obstacle"), height)
+}
