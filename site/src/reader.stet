@@ -30,11 +30,18 @@ pub live changed: List<Word> = match @news {
 pub fn tap(word: Word) { choose(@book.next_sense(word)) }
 
 pub fn choose(wanted: Sense) {
-  if not @book.cast.has(wanted) { @news = make(:choose(wanted, [])) }
+  if not @book.cast.has(wanted) { ask_for(wanted, []) }
 }
 
 pub fn unpin_and_retry() {
-  if @refusal is some(refusal) { @news = make(:choose(refusal.wanted, refusal.pins)) }
+  if @refusal is some(refusal) { ask_for(refusal.wanted, copy refusal.pins) }
+}
+
+fn ask_for(wanted: Sense, unpinning: [Word]) {
+  @news = make(:choose(wanted, unpinning))
+
+  // A refusal may change nothing else that's in sight.
+  if @news is :refused(_) { Window.scroll_into_view("news") }
 }
 
 pub fn toggle_pin(word: Word) { @news = make(:toggle_pin(word)) }
@@ -68,7 +75,10 @@ pub fn turn_to(index: Int) { @news = make(:turn_to(index)) }
 
 // Opens the page with the sentence that refused a switch, and keeps pointing at it.
 pub fn show_obstacle() {
-  if @refusal is some(refusal) { _ = make(:turn_to(refusal.page)) }
+  if @refusal is some(refusal) {
+    _ = make(:turn_to(refusal.page))
+    Window.scroll_into_view("obstacle")
+  }
 }
 
 // Every change to the saved book goes through here, which app.stet claims. The move is made on the
