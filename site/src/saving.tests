@@ -50,6 +50,21 @@ test "a saved book isn't opened if a pin or an ending repeats, or an ending isn'
   expect tab.is_visible(if is_opened { "Endings 2/5" } else { "Endings 0/5" })
 }
 
+test "the endings outlast a saved book that can't be opened" {
+  tab = open_tab("/")
+  turn_pages(tab, 7)
+  text = tab.stored(:local, "bookmark") else panic("nothing was saved")
+
+  // Another edition of the story had a page that this one doesn't.
+  tab.store(:local, "bookmark", text.replace("runaway", "picnic"))
+  tab.reload()
+  expect title(tab) == "Up in the Rafters" and tab.is_visible("Endings 1/5")
+
+  turn_pages(tab, 1)
+  tab.reload()
+  expect title(tab) == "Hide and Seal" and tab.is_visible("Endings 1/5")
+}
+
 test "the book can still be played with when nothing can be saved" {
   tab = open_tab("/")
   tab.set_storage_full(true)
