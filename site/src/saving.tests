@@ -1,5 +1,6 @@
 import test_tabs { css, open_tab }
 import ./helpers { meanings, tap_word, title, turn_pages }
+import ./rules/story { Page }
 
 with test_tabs
 
@@ -63,6 +64,28 @@ test "the endings outlast a saved book that can't be opened" {
   turn_pages(tab, 1)
   tab.reload()
   expect title(tab) == "Hide and Seal" and tab.is_visible("Endings 1/5")
+}
+
+test "whichever name in a save is spoiled, each ending that can still be read is kept" {
+  set_time_limit(2m)
+  cast = `{"senses":["furry_bat","jug","chest","wax_seal","bird_crane","furry_mouse","electric_fan","queen"]}`
+  book = "\{\"pages\":[\"rafters\",\"runaway\"],\"cast\":{cast},\"pins\":[\"trunk\"]}"
+  text = "\{\"book\":{book},\"open_at\":1,\"endings\":[\"seesaw\",\"cocoa\"]}"
+
+  // A name is replaced by one that's unknown, or that belongs somewhere else.
+  var parts: List<Text> = text.split('"').list().map(part => copy part)
+  at = 2 * each(0..parts.size / 2) + 1
+  if parts[at] == "endings" { return }
+  parts[at] = each("picnic", "portrait", "wooden_bat")
+  spoiled = parts.join("\"")
+
+  tab = open_tab("/")
+  tab.store(:local, "bookmark", spoiled)
+  tab.click("Pin the bat")
+  tab.reload()
+  kept = [Page.seesaw, :cocoa].filter(page => spoiled.contains(page.name))
+  tab.click("Endings {kept.size}/5")
+  expect tab.texts(css(".found")) == kept.map(page => copy page.title)
 }
 
 test "the book can still be played with when nothing can be saved" {
