@@ -45,7 +45,7 @@ Two more are claimed of the whole page, in app.stet, and rely on Stet's experime
 
 ### Checked as the page runs
 
-- A saved book is checked as it's read: its pages are in order and suit its cast, it's open at one of them, no pin or ending repeats, and its endings are endings. If it fails, the reader gets a fresh book with no endings, and the old text is set aside under "bookmark.unread".
+- A saved book is checked as it's read: its pages are in order and suit its cast, it's open at one of them, no pin or ending repeats, and its endings are endings. If it fails, the reader gets a fresh book, and keeps the endings that can still be read, which is only tested. The old text is set aside under "bookmark.replaced", or under "bookmark.unread" if it had no such endings.
 - A new book's cast is checked to suit the first page.
 
 ### Only tested

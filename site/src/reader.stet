@@ -7,7 +7,7 @@ import ./rules/moves { Move, News, Step }
 import ./rules/reasons { Refusal }
 import ./rules/words { Sense, Word }
 
-live saved = storage.slot("bookmark", Bookmark(), on.outside_change: forget_recent())
+live saved = storage.slot("bookmark", Bookmark(), from_text: Bookmark.read, on.outside_change: forget_recent())
 var history = undo.History<Step?>.new()
 
 // What came of the last thing that the reader did.

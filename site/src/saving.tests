@@ -34,12 +34,12 @@ test "a saved book that breaks a rule isn't opened" {
 }
 
 test "a saved book isn't opened if a pin or an ending repeats, or an ending isn't one" {
-  (pins, endings, is_opened) = each(
-    (`"trunk","bat"`, `"cocoa","seesaw"`, true),
-    (`"trunk","trunk"`, `"cocoa"`, false),
-    (`"trunk","bat","trunk"`, `"cocoa"`, false),
-    (`"trunk"`, `"cocoa","seesaw","cocoa"`, false),
-    (`"trunk"`, `"home_run","seesaw","cocoa","hiding","fountain","portrait"`, false),
+  (pins, endings, is_opened, kept) = each(
+    (`"trunk","bat"`, `"cocoa","seesaw"`, true, 2),
+    (`"trunk","trunk"`, `"cocoa"`, false, 1),
+    (`"trunk","bat","trunk"`, `"cocoa"`, false, 1),
+    (`"trunk"`, `"cocoa","seesaw","cocoa"`, false, 2),
+    (`"trunk"`, `"home_run","seesaw","cocoa","hiding","fountain","portrait"`, false, 5),
   )
   senses = `"furry_bat","jug","chest","wax_seal","bird_crane","furry_mouse","electric_fan","queen"`
   book = "\{\"pages\":[\"rafters\"],\"cast\":\{\"senses\":[{senses}]},\"pins\":[{pins}]}"
@@ -48,7 +48,7 @@ test "a saved book isn't opened if a pin or an ending repeats, or an ending isn'
   tab.store(:local, "bookmark", "\{\"book\":{book},\"open_at\":0,\"endings\":[{endings}]}")
   tab.reload()
   expect tab.is_visible("trunk: a treasure chest, pinned") == is_opened
-  expect tab.is_visible(if is_opened { "Endings 2/5" } else { "Endings 0/5" })
+  expect tab.is_visible("Endings {kept}/5")
 }
 
 test "the endings outlast a saved book that can't be opened" {
@@ -64,6 +64,7 @@ test "the endings outlast a saved book that can't be opened" {
   turn_pages(tab, 1)
   tab.reload()
   expect title(tab) == "Hide and Seal" and tab.is_visible("Endings 1/5")
+  expect tab.stored(:local, "bookmark.replaced") == text.replace("runaway", "picnic")
 }
 
 test "whichever name in a save is spoiled, each ending that can still be read is kept" {

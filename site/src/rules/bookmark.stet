@@ -19,6 +19,19 @@ pub Bookmark is Json
 
 pub fn Bookmark.new(take book: Book = Book()) -> Bookmark { Bookmark { book } }
 
+// The part of a saved bookmark that's worth having even if the rest can't be read.
+data Album { endings: List<Text> }
+Album is Json
+
+// Reads a saved bookmark. One that breaks a rule gives a fresh book, with the endings that it names.
+pub fn Bookmark.read(text: Str) -> Bookmark? {
+  if json.try_decode<Bookmark>(text) is some(bookmark) { return bookmark }
+
+  album = try json.try_decode<Album>(text)
+  endings = Page.all.filter(page => page.is_ending() and album.endings.has(page.name))
+  if endings.is_empty() { none } else { Bookmark { endings } }
+}
+
 pub fn Bookmark.page(self) -> Page { @book.pages[@open_at] }
 
 pub fn Bookmark.is_at_end(self) -> Bool {
