@@ -92,3 +92,15 @@ test "on any screen, a refusal is seen wherever it was asked for, and so is its 
   tab.click("Show me")
   expect is_on_screen(tab, css(".obstacle"), height)
 }
+
+test "no screen scrolls sideways" {
+  set_time_limit(2m)
+  tab = open_tab("/")
+  tab.set_reduced_motion(true)
+  turn_pages(tab, 7)
+  tab.click("Make the bat a wooden bat")
+  for width in [320, 390, 560, 561, 860, 861, 1050, 1051, 1280] {
+    tab.resize(width, 700)
+    expect (width, tab.overflows_horizontally(css("html"))) == (width, false)
+  }
+}
