@@ -15,7 +15,7 @@ b { font: bold 1.05rem var(--font-heading); color: var(--hue) }
 .pin {
   position: absolute;
   top: -5px;
-  right: -4px;
+  right: -2px;
   display: grid;
   place-items: center;
   width: 36px;
