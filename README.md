@@ -41,7 +41,8 @@ Two more are claimed of the whole page, in app.stet, and rely on Stet's experime
 
 - They take the hand-written tables as given: what each sentence needs in story.stet, and what each thing can do in words.stet. Tests compare those with a second reading of the English, in rules/plain.tests and rules/words.tests, for every page and cast. So a change to the story has to be made in both, and a mistake that both share would pass.
 - The claims share a few short functions with the code, which are only tested: when a need is met, which sentences a book has, and how many words two casts differ in.
-- No claim says which move a control makes, which step Undo is given, or what a view draws.
+- No claim says which move a control makes, which step Undo is given, or what a view draws. Nor does one say that a saved book is read back as it was saved.
+- The book that's found to be finished is the one that the tab shows. If another tab has begun a new one, and this one hasn't yet heard, "New book" replaces that without asking.
 
 ### Checked as the page runs
 
@@ -62,6 +63,12 @@ Two more are claimed of the whole page, in app.stet, and rely on Stet's experime
 - Every page that has been turned to counts, even when you've gone back to an earlier one.
 - Where pulling out either of two pins would do, the newer one is named.
 - A refusal quotes one sentence, but names every pin that has to come out, even one that only blocks a later sentence.
+
+## Questions for the owner
+
+- Should "New book" ask before it replaces a *finished* book? Today one tap does it, with no Undo, and only the ending is kept.
+- Should the album draw each ending with the cast that found it? Today it uses the first cast that suits the page, so its seal may not be the child's.
+- Is "either the seal or the pitcher" true if both clap? Today every "or" allows both, and the picture shows both. With only one allowed, more words would flip.
 
 ## Where things are
 

@@ -7,7 +7,9 @@ import ./rules/moves { Move, News, Step }
 import ./rules/reasons { Refusal }
 import ./rules/words { Sense, Word }
 
-live saved = storage.slot("bookmark", Bookmark(), from_text: Bookmark.read, on.outside_change: forget_recent())
+live saved =
+  storage.slot("bookmark", Bookmark(), from_text: Bookmark.read, on.outside_change: forget_recent())
+
 var history = undo.History<Step?>.new()
 
 // What came of the last thing that the reader did.
@@ -40,7 +42,7 @@ pub fn unpin_and_retry() {
 fn ask_for(wanted: Sense, unpinning: [Word]) {
   @news = make(:choose(wanted, unpinning))
 
-  // A refusal may change nothing else that's in sight.
+  // On a small screen the strip may be out of sight, and the tap would seem to do nothing.
   if @news is :refused(_) { Window.scroll_into_view("news") }
 }
 

@@ -23,7 +23,8 @@ pub fn Bookmark.new(take book: Book = Book()) -> Bookmark { Bookmark { book } }
 data Album { endings: List<Text> }
 Album is Json
 
-// Reads a saved bookmark. One that breaks a rule gives a fresh book, with the endings that it names.
+// Reads a saved bookmark. One that breaks a rule gives a fresh book, with the endings that it
+// names.
 pub fn Bookmark.read(text: Str) -> Bookmark? {
   if json.try_decode<Bookmark>(text) is some(bookmark) { return bookmark }
 

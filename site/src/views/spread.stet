@@ -25,7 +25,11 @@ pub view Spread() {
 view Line(sentence: Sentence) {
   live is_obstacle = reader.refusal?.sentence == sentence
 
-  <p id={if @is_obstacle { "obstacle" } else { none }} class="sentence" class.obstacle={@is_obstacle}>
+  <p
+    id={if @is_obstacle { "obstacle" } else { none }}
+    class="sentence"
+    class.obstacle={@is_obstacle}
+  >
     for i, piece in sentence.pieces() key i {
       match piece {
         :plain(text) => "{text}"
