@@ -17,6 +17,10 @@ It's written in Stet, whose pages are experimental. It needs Node 22.15 or later
 
 ## The rules
 
+- **The album draws each ending with the cast that the book had when that page was printed.** Printing it again in a later book replaces the picture, and nothing else does. If no cast was saved, or it can't be read or wouldn't be given that ending, the ending still counts, and is drawn with the first cast that would be.
+- **"New book" always asks.** For a finished book, it says that the ending stays in the album and the pages won't be kept. "Keep reading" changes nothing, not even what Undo can take back.
+- **"Or" allows both,** unless the sentence says that there's only one. Where two things have to be alike, a flip or a refusal says that they "can both eat, or neither can", and likewise for squealing and dancing.
+
 ### Proved
 
 Everything that a reader does to the book is a *move*: a switch, a pin, an Undo, a page turn or a new book. These are proved of every move, from every book, in site/src/rules.
@@ -63,12 +67,6 @@ Two more are claimed of the whole page, in app.stet, and rely on Stet's experime
 - Every page that has been turned to counts, even when you've gone back to an earlier one.
 - Where pulling out either of two pins would do, the newer one is named.
 - A refusal quotes one sentence, but names every pin that has to come out, even one that only blocks a later sentence.
-
-## Questions for the owner
-
-- Should "New book" ask before it replaces a *finished* book? Today one tap does it, with no Undo, and only the ending is kept.
-- Should the album draw each ending with the cast that found it? Today it uses the first cast that suits the page, so its seal may not be the child's.
-- Is "either the seal or the pitcher" true if both clap? Today every "or" allows both, and the picture shows both. With only one allowed, more words would flip.
 
 ## Where things are
 
