@@ -76,3 +76,6 @@ table telltale(sense: Sense) -> Str {
 pub fn has_drawing(tab: BrowserTab, selector: Str, sense: Sense) -> Bool {
   tab.count(css("{selector} [fill='{telltale(sense)}']")) > 0
 }
+
+// This was saved before the album kept casts.
+pub const older_save = `{"book":{"pages":["rafters"],"cast":{"senses":["furry_bat","jug","chest","sea_seal","bird_crane","furry_mouse","electric_fan","queen"]},"pins":["trunk"]},"open_at":0,"endings":["hiding"]}`

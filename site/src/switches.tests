@@ -1,5 +1,5 @@
 import test_tabs { css, open_tab }
-import ./helpers { has_drawing, meanings, tap_word, title, turn_pages }
+import ./helpers { doing, has_drawing, meanings, older_save, printed, tap_word, title, turn_pages }
 import ./rules/words { Sense }
 
 with test_tabs
@@ -105,4 +105,38 @@ test "a refusal goes away once its pin has been pulled out by hand" {
   expect tab.count(css(".objection")) == 1
   tab.click("Pin the trunk")
   expect tab.count(css(".objection")) == 0
+}
+
+test "“or” allows both, and the page says so" {
+  tab = open_tab("/")
+  tab.store(:local, "bookmark", older_save)
+  tab.click("Pin the trunk")
+  tab.click("Make the bat a wooden bat")
+  turn_pages(tab, 1)
+  expect title(tab) == "Special Delivery"
+  expect printed(tab).last() == "Somebody clapped. Was it the seal, or the pitcher, or both?"
+  expect tab.texts(css(".sentence:nth-of-type(3) button")) == ["seal", "pitcher"]
+  expect doing(tab, :clap) == [:ballplayer, :sea_seal]
+
+  tap_word(tab, "seal", 3)
+  expect tab.texts(css(".domino p")) == ["The seal is a wax seal and nothing else had to change"]
+  expect doing(tab, :clap) == [:ballplayer]
+}
+
+test "a flip and a refusal both say that two things can both eat, or neither can" {
+  tab = open_tab("/")
+  tab.click("Make the bat a wooden bat")
+  turn_pages(tab, 1)
+  tab.click("Make the seal a seal from the sea")
+  expect tab.texts(css(".domino p")) == [
+    "The seal is a seal from the sea because you said so!",
+    "The bat is a furry bat so that the seal and the bat can both eat, or neither can (page 2)",
+    "The pitcher is a water jug so that the bat or the pitcher can snore, but not both (page 1)",
+  ]
+
+  tab.click("Pin the bat")
+  tab.click("Make the seal a wax seal")
+  expect tab.is_visible(
+    "That only works if the seal and the bat can both eat, or neither can. The pin on the bat is in the way."
+  )
 }

@@ -32,7 +32,8 @@ pub fn Need.clause(self) -> Text {
     :can(word, ability) => "the {word.name} {ability.phrase}"
     :either(a, b, ability) => "the {a.name} or the {b.name} {ability.phrase}"
     :just_one(a, b, ability) => "the {a.name} or the {b.name} {ability.phrase}, but not both"
-    :alike(a, b, ability) => "the {a.name} {ability.phrase} just when the {b.name} {ability.phrase}"
+    // The story only asks this of abilities whose names are verbs.
+    :alike(a, b, verb) => "the {a.name} and the {b.name} can both {verb.name}, or neither can"
     :bigger(a, b) => "the {a.name} is bigger than the {b.name}"
   }
 }

@@ -91,7 +91,7 @@ fn telling(page: Page) -> List<Sentence> {
       line("The *trunk* picked up the *seal*, and underneath it said, “Come to the castle!”", [
         :can(:trunk, :hold), :bigger(:trunk, :seal),
       ]),
-      line("Somebody clapped, and it was either the *seal* or the *pitcher*.", [
+      line("Somebody clapped. Was it the *seal*, or the *pitcher*, or both?", [
         :either(:seal, :pitcher, :clap),
       ]),
     ]

@@ -66,7 +66,7 @@ fn explained(page: Page) -> List<Text> {
 // imply, changes only what the reader is told.
 test explained {
   :rafters   => ["the bat or the pitcher can snore, but not both", "the pitcher or the trunk can pour"]
-  :pancakes  => ["the seal can eat just when the bat can eat"]
+  :pancakes  => ["the seal and the bat can both eat, or neither can"]
   :delivery  => ["the trunk can hold things", "the trunk is bigger than the seal", "the seal or the pitcher can clap"]
   :runaway   => ["the pitcher is bigger than the seal"]
   :airlift   => ["the crane can hold things", "the crane is bigger than the pitcher"]
@@ -74,13 +74,13 @@ test explained {
   :ride      => ["the trunk is bigger than the crane"]
   :whiskers  => ["the mouse or the seal has whiskers, but not both"]
   :umbrella  => ["the crane can hold things", "the mouse or the pitcher can sneeze"]
-  :thunder   => ["the mouse can squeal just when the seal can squeal"]
+  :thunder   => ["the mouse and the seal can both squeal, or neither can"]
   :oars      => ["the fan or the pitcher can row"]
   :socket    => ["the fan or the mouse has a plug, but not both"]
   :gale      => ["the fan or the trunk can blow a gale"]
   :wishes    => ["the ruler is bigger than the pitcher", "the ruler or the bat is made of wood"]
   :handshake => ["the ruler or the fan has hands, but not both"]
-  :dance     => ["the ruler can dance just when the fan can dance"]
+  :dance     => ["the ruler and the fan can both dance, or neither can"]
   :portrait  => []
   :home_run  => ["the pitcher can throw", "the ruler can hold things", "the bat is made of wood"]
   :seesaw    => ["the ruler is made of wood", "the bat is made of wood"]
