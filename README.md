@@ -39,14 +39,14 @@ Everything that a reader does to the book is a *move*: a switch, a pin, an Undo,
 Two more are claimed of the whole page, in app.stet, and rely on Stet's experimental model of pages.
 
 - **Only `reader.make` changes the saved book.** The compiler checks that. Its three lines apply a move to the newest saved book, and are themselves only tested.
-- **A new book is only begun** after the page has found the old one finished, or the reader has confirmed.
+- **A new book is only begun** after the reader has said yes.
 
 ### Where the proofs stop
 
 - They take the hand-written tables as given: what each sentence needs in story.stet, and what each thing can do in words.stet. Tests compare those with a second reading of the English, in rules/plain.tests and rules/words.tests, for every page and cast. So a change to the story has to be made in both, and a mistake that both share would pass.
 - The claims share a few short functions with the code, which are only tested: when a need is met, which sentences a book has, and how many words two casts differ in.
 - No claim says which move a control makes, which step Undo is given, or what a view draws. Nor does one say that a saved book is read back as it was saved.
-- The book that's found to be finished is the one that the tab shows. If another tab has begun a new one, and this one hasn't yet heard, "New book" replaces that without asking.
+- The question that "New book" asks describes the book that the tab shows. A yes replaces the newest saved book, even if another tab has just changed that.
 
 ### Checked as the page runs
 

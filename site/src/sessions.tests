@@ -132,12 +132,12 @@ fn Model.act(edit self, tab: BrowserTab, action: Action, pick: Int) -> Bool {
     }
     :new_book => {
       tab.click("New book")
-      if book.pages.size < 8 and pick % 3 != 0 {
+      if pick % 3 != 0 {
         tab.click("Keep reading")
         return true
       }
 
-      if book.pages.size < 8 { tab.click("Start again") }
+      tab.click("Start again")
       cast = first_cast[..3] + saved_cast(tab)[3..]
       @saved = Saved { book: PlainBook { pages: [:rafters], cast }, endings: @saved.endings }
       @recent = Recent {}

@@ -1,6 +1,6 @@
 import json
 import test_tabs { css, open_tab }
-import ./helpers { meanings, tap_word, title, turn_pages }
+import ./helpers { meanings, older_save, tap_word, title, turn_pages }
 import ./rules/book { Book }
 import ./rules/bookmark { Bookmark }
 import ./rules/cast { Cast }
@@ -34,6 +34,7 @@ test "an unfinished book is only replaced after asking" {
   turn_pages(tab, 1)
   tap_word(tab, "seal", 1)
   tab.click("New book")
+  expect tab.is_visible("This one isn’t finished, and its pages won’t be kept.")
   tab.click("Keep reading")
   expect title(tab) == "Hide and Seal"
 
@@ -41,6 +42,36 @@ test "an unfinished book is only replaced after asking" {
   tab.click("Start again")
   expect meanings(tab) == ["a furry bat", "a water jug", "a treasure chest"]
   expect tab.is_disabled("Page 2") and tab.is_disabled("Undo")
+}
+
+test "a finished book is only replaced after asking, and “Keep reading” changes nothing" {
+  tab = open_tab("/")
+  turn_pages(tab, 7)
+  tab.click("Pin the seal")
+  (screen, saved) = (tab.screen(), tab.stored(:local, "bookmark"))
+  tab.click("New book")
+  expect tab.is_visible("This one’s ending stays in the album, but its pages won’t be kept.")
+  if each(true, false) { tab.click("Keep reading") } else { tab.press("escape") }
+  expect tab.screen() == screen and tab.stored(:local, "bookmark") == saved
+  expect title(tab) == "Cocoa by Moonlight" and tab.count(css(".pin[aria-pressed=true]")) == 1
+  tab.click("Undo")
+  expect tab.count(css(".pin[aria-pressed=true]")) == 0
+
+  tab.click("New book")
+  tab.click("Start again")
+  expect title(tab) == "Up in the Rafters" and tab.is_disabled("Page 2")
+  expect tab.is_visible("Endings 1/5")
+}
+
+test "a tab that's out of date doesn't replace another tab's book unasked" {
+  tab = open_tab("/")
+  turn_pages(tab, 7)
+  tab.store(:local, "bookmark", older_save, is_heard: false)
+  expect title(tab) == "Cocoa by Moonlight"
+  tab.click("New book")
+  expect tab.stored(:local, "bookmark") == older_save
+  tab.click("Keep reading")
+  expect tab.stored(:local, "bookmark") == older_save
 }
 
 test "each clue leads to its ending, which is counted once and outlasts the book" {
@@ -69,6 +100,7 @@ test "each clue leads to its ending, which is counted once and outlasts the book
   turn_pages(tab, 1)
 
   tab.click("New book")
+  tab.click("Start again")
   tab.click("Endings 1/5")
   expect tab.texts(css(".found")) == [ending] and tab.count(css(".clue")) == 4
   expect not tab.texts(css(".clue")).has(clue)

@@ -19,12 +19,17 @@ pub view Toolbar() {
 action start_over() {
   skip if running
 
-  is_sure = reader.book.is_finished()
-    or await dialog.confirm(
-      "Start a new book?",
-      detail: "This one isn’t finished, and its pages won’t be kept.",
-      accept: "Start again",
-      decline: "Keep reading",
-    )
+  detail = if reader.book.is_finished() {
+    "This one’s ending stays in the album, but its pages won’t be kept."
+  } else {
+    "This one isn’t finished, and its pages won’t be kept."
+  }
+
+  is_sure = await dialog.confirm(
+    "Start a new book?",
+    detail: detail,
+    accept: "Start again",
+    decline: "Keep reading",
+  )
   if is_sure { reader.start_new_book() }
 }
