@@ -79,3 +79,13 @@ pub fn has_drawing(tab: BrowserTab, selector: Str, sense: Sense) -> Bool {
 
 // This was saved before the album kept casts.
 pub const older_save = `{"book":{"pages":["rafters"],"cast":{"senses":["furry_bat","jug","chest","sea_seal","bird_crane","furry_mouse","electric_fan","queen"]},"pins":["trunk"]},"open_at":0,"endings":["hiding"]}`
+
+// A group that draws what's in it as a mirror would.
+const mirror = "[transform*='scale(-']"
+
+// How many of the things that the selector picks are inside an odd number of mirrors.
+pub fn count_mirrored(tab: BrowserTab, selector: Str) -> Int {
+  inside = [1, 2, 3].map(depth => tab.count(css("{mirror} ".repeat(depth) + selector)))
+  expect inside[2] == 0
+  inside[0] - inside[1]
+}

@@ -1,6 +1,6 @@
 import json
 import test_tabs { BrowserTab, css, open_tab }
-import ./helpers { doing, drawn, meanings, printed, tap_word, title, turn_pages }
+import ./helpers { count_mirrored, doing, drawn, meanings, printed, tap_word, title, turn_pages }
 import ./rules/book { Book, can_begin }
 import ./rules/bookmark { Bookmark }
 import ./rules/cast { Cast }
@@ -73,6 +73,19 @@ test "there's an oar for each one who can row" {
   expect doing(tab, :row) == [:ballplayer] and tab.count(css(".oar")) == 1
   tap_word(tab, "fan", 1)
   expect tab.count(css(".oar")) == 2
+}
+
+test "the fan's foam “1” reads the right way round when he faces left" {
+  tab = open_tab("/")
+  turn_pages(tab, 4)
+  tab.click("Make the fan a sports fan")
+  turn_pages(tab, 2)
+  expect title(tab) == "Say Cheese!"
+
+  // He faces left, so his green jersey and hat are mirrored.
+  expect count_mirrored(tab, "[fill='#4aa653']") == 2
+  expect tab.count(css("[data-sense=sports_fan] .lettering")) == 1
+  expect count_mirrored(tab, ".lettering") == 0
 }
 
 // A page is turned before each choice, so this many reach the end.
