@@ -1,13 +1,13 @@
 // Every page's picture, with every cast that could be reading it.
 import test_tabs { BrowserTab, css, open_tab }
-import ./helpers { actor, casts_for, has_drawing, met_by, saved_text, title }
+import ./helpers { actor, casts_for, count_mirrored, has_drawing, met_by, saved_text, title }
 import ./rules/cast { Cast }
 import ./rules/story { Page }
 import ./rules/words { Ability, Sense, Word }
 
 with test_tabs
 
-test "each picture shows its cast doing what the page says" {
+test "each picture shows its cast doing what the page says, with no writing mirrored" {
   set_time_limit(5m)
   page = each(Page.all)
   (met, casts) = (met_by(page), casts_for(page))
@@ -21,6 +21,9 @@ test "each picture shows its cast doing what the page says" {
     expect_deeds(tab, page, cast)
     expect_places(tab, page, cast)
     expect_props(tab, page, cast)
+
+    // A letter or a digit is either text, or a path that has this class.
+    expect (page, count_mirrored(tab, ":is(text, .lettering)")) == (page, 0)
   }
 }
 
