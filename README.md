@@ -56,7 +56,7 @@ Two more are claimed of the whole page, in app.stet, and rely on Stet's experime
 ### Only tested
 
 - **The controls,** and what the page shows after each. Six fixed sessions of up to 250 steps, in two tabs, are compared with a plain model (sessions.tests). The tabs take turns: if two save within a few milliseconds, the browser may lose one's move.
-- **The pictures,** for every page with every cast that suits it (scenes.tests). Everyone who's named is drawn once, in the right sense, doing what the sentence says, and above, behind or taller than another where it says so. No test judges whether a drawing looks like its subject.
+- **The pictures,** for every page with every cast that suits it (scenes.tests). Everyone who's named is drawn once, in the right sense, doing what the sentence says, and above, behind or taller than another where it says so. No letter or digit is mirrored. No test judges whether a drawing looks like its subject.
 - **A tap on a picture goes to the figure that's seen there.** No unseen shape lies over another figure, on any page with any cast (layout.tests, in Chromium).
 - **A refusal is scrolled into sight,** and so is its sentence after "Show me", on five sizes of screen (layout.tests).
 - **The reasons given for each flip.** Every word that changed is listed once, with a need that it mends.

@@ -4,8 +4,9 @@ import ./objects
 import ./people
 import ./strokes { Inked }
 
-// Draws a sense standing on the origin and facing right, as tall as the dictionary says it is.
-pub view Figure(sense: Sense, doing: Ability? = none) {
+// Draws a sense standing on the origin and facing right, as tall as the dictionary says it is. If
+// the caller mirrors it, the writing on it is drawn backwards, so that it reads the right way.
+pub view Figure(sense: Sense, doing: Ability? = none, is_mirrored: Bool = false) {
   live eyes_shut = doing is some(:snore | :sneeze | :squeal)
   live is_plugged_in = doing is some(:plug)
 
@@ -25,7 +26,7 @@ pub view Figure(sense: Sense, doing: Ability? = none) {
     :furry_mouse => <animals.FurryMouse eyes_shut={@eyes_shut}/>
     :computer_mouse => <objects.ComputerMouse is_plugged_in={@is_plugged_in}/>
     :electric_fan => <objects.ElectricFan is_plugged_in={@is_plugged_in}/>
-    :sports_fan => <people.SportsFan eyes_shut={@eyes_shut}/>
+    :sports_fan => <people.SportsFan eyes_shut={@eyes_shut} is_mirrored={is_mirrored}/>
     :queen => <people.Queen eyes_shut={@eyes_shut}/>
     :measuring_stick => <objects.MeasuringStick/>
   }

@@ -53,14 +53,16 @@ pub view Ballplayer(eyes_shut: Bool) {
   <circle cx="6" cy="-212" r="6" fill="white" stroke="none"/>
 }
 
-pub view SportsFan(eyes_shut: Bool) {
+pub view SportsFan(eyes_shut: Bool, is_mirrored: Bool) {
   <Legs trousers="#4d6a9e" shoes="#ffd23f"/>
   <Tube d="M-26 -128 L-54 -138 L-60 -166" color="#4aa653" width={15}/>
   <path
     d="M-72 -160 Q-88 -180 -80 -196 H-66 V-222 a8 8 0 0 1 16 0 V-190 Q-36 -186 -48 -160 Z"
     fill="#ff8a3d"
   />
-  <path class="lettering" d="M-67 -184 l5 -4 v20" stroke="white" stroke-width="4"/>
+  <g transform="translate(-64 -188) scale({if is_mirrored { -1 } else { 1 }} 1)">
+    <path class="lettering" d="M-3 4 l5 -4 v20" stroke="white" stroke-width="4"/>
+  </g>
   <Tube d="M26 -128 L44 -108 L60 -114" color="#4aa653" width={15}/>
   <circle cx="68" cy="-117" r="10" fill={pale_skin}/>
   <path d="M-33 -72 Q-42 -144 0 -144 Q42 -144 33 -72 Z" fill="#4aa653"/>

@@ -59,7 +59,7 @@ pub view Actor(sense: Sense, at: Spot, tries: Ability? = none) {
       <g class="motion">
         <g transform="scale({@facing} 1) rotate({at.tilt})">
           if sense is :wooden_bat | :tower_crane { <TapMargin height={sense.height}/> }
-          <Figure sense={sense} doing={@doing}/>
+          <Figure sense={sense} doing={@doing} is_mirrored={@facing < 0}/>
         </g>
       </g>
       if @doing is some(ability) and noise(ability) is some(text) {
