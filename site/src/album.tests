@@ -1,0 +1,58 @@
+import test_tabs { css, open_tab }
+import ./helpers { drawn, in_album, older_save, start_again, title, turn_pages }
+import ./rules/words { Sense }
+
+with test_tabs
+
+test "the album draws an ending with the child's own cast, long after that book has gone" {
+  tab = open_tab("/")
+  turn_pages(tab, 5)
+  tab.click("Make the ruler a measuring stick")
+  turn_pages(tab, 2)
+  expect title(tab) == "The Seesaw"
+
+  cast: List<Sense> = [
+    :wooden_bat, :ballplayer, :sea_seal, :computer_mouse, :sports_fan, :measuring_stick,
+  ]
+  expect in_album(tab, :seesaw) == cast
+  start_again(tab)
+  tab.reload()
+  expect in_album(tab, :seesaw) == cast
+}
+
+test "an ending's picture is replaced when it's printed again, and not before" {
+  tab = open_tab("/")
+  turn_pages(tab, 4)
+  tab.click("Make the fan a sports fan")
+  turn_pages(tab, 1)
+  tab.click("Make the ruler a measuring stick")
+  tab.click("Make the trunk a tree trunk")
+  turn_pages(tab, 2)
+  expect title(tab) == "Ready or Not"
+  expect in_album(tab, :hiding) == [:tree, :furry_mouse, :measuring_stick]
+
+  tab.click("Make the trunk a treasure chest")
+  tab.click("Previous page")
+  turn_pages(tab, 1)
+  expect drawn(tab) == [:chest, :furry_mouse, :measuring_stick]
+  expect in_album(tab, :hiding) == [:tree, :furry_mouse, :measuring_stick]
+
+  start_again(tab)
+  turn_pages(tab, 4)
+  tab.click("Make the fan a sports fan")
+  turn_pages(tab, 1)
+  tab.click("Make the ruler a measuring stick")
+  tab.click("Make the trunk a treasure chest")
+  turn_pages(tab, 2)
+  expect title(tab) == "Ready or Not" and tab.is_visible("Endings 1/5")
+  expect drawn(tab).has(:chest) and in_album(tab, :hiding) == drawn(tab)
+}
+
+test "an older save opens as it was, and its ending has a cast that would be given it" {
+  tab = open_tab("/")
+  tab.store(:local, "bookmark", older_save)
+  tab.reload()
+  expect title(tab) == "Up in the Rafters" and tab.is_visible("trunk: a treasure chest, pinned")
+  expect tab.is_visible("Endings 1/5")
+  expect in_album(tab, :hiding) == [:chest, :furry_mouse, :measuring_stick]
+}
