@@ -1,5 +1,8 @@
 import test_tabs { css, open_tab }
-import ./helpers { drawn, in_album, older_save, start_again, title, turn_pages }
+import ./helpers {
+  casts_for, drawn, in_album, older_save, saved_text, start_again, title, turn_pages,
+}
+import ./rules/story { Page }
 import ./rules/words { Sense }
 
 with test_tabs
@@ -55,4 +58,17 @@ test "an older save opens as it was, and its ending has a cast that would be giv
   expect title(tab) == "Up in the Rafters" and tab.is_visible("trunk: a treasure chest, pinned")
   expect tab.is_visible("Endings 1/5")
   expect in_album(tab, :hiding) == [:chest, :furry_mouse, :measuring_stick]
+}
+
+test "whichever cast finishes a book, the album has the picture that was printed" {
+  set_time_limit(5m)
+  tab = open_tab("/")
+  for cast in casts_for(:portrait) {
+    tab.store(:local, "bookmark", saved_text(:portrait, cast))
+    turn_pages(tab, 1)
+    heading = title(tab)
+    ending = Page.all.first_where(page => page.title == heading) else panic("it's some page")
+    printed = drawn(tab)
+    expect in_album(tab, ending) == printed
+  }
 }

@@ -90,10 +90,16 @@ pub fn count_mirrored(tab: BrowserTab, selector: Str) -> Int {
   inside[0] - inside[1]
 }
 
+pub fn open_album(tab: BrowserTab) { tab.click(css(".toolbar > button:nth-of-type(2)")) }
+
+pub fn album_place(ending: Page) -> Text {
+  ".album li:nth-child({Int(ending) - Int(Page.home_run) + 1})"
+}
+
 // Opens the album, and gives the senses that are drawn in an ending's picture.
 pub fn in_album(tab: BrowserTab, ending: Page) -> List<Sense> {
-  tab.click(css(".toolbar > button:nth-of-type(2)"))
-  place = ".album li:nth-child({Int(ending) - Int(Page.home_run) + 1})"
+  open_album(tab)
+  place = album_place(ending)
   expect tab.texts(css("{place} .found")) == [copy ending.title]
   senses = Sense.all.filter(sense => tab.count(css("{place} {actor(sense)}")) > 0)
   tab.click("Back to the book")

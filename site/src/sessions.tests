@@ -2,7 +2,7 @@
 import json
 import random
 import test_tabs { BrowserTab, css, open_tab }
-import ./helpers { meanings, printed, title }
+import ./helpers { actor, album_place, meanings, open_album, printed, title }
 import ./rules/bookmark { Bookmark }
 import ./rules/plain { PlainBook }
 import ./rules/story { Page }
@@ -34,7 +34,8 @@ const actions: List<Action> = List.filled(6, Action.tap)
   + List.filled(9, Action.next)
   + [:previous, :jump, :new_book, :reload, :other_tab]
 
-data Saved { book: PlainBook, open_at: Int = 0, endings: List<Page> = [] }
+// Each ending has the cast that the book had when it was last printed.
+data Saved { book: PlainBook, open_at: Int = 0, endings: Map<Page, List<Sense>> = Map() }
 
 type Strip =
   | nothing
@@ -68,6 +69,7 @@ test "whatever a reader does, the page agrees with a plain model" {
     if model.saved != before { model.in_other_tab = Recent {} }
     expect_book(tabs[0], model)
     expect_strip(tabs[0], model)
+    if model.saved != before or action == :reload { expect_album(tabs[0], model) }
   }
 }
 
@@ -132,7 +134,7 @@ fn Model.act(edit self, tab: BrowserTab, action: Action, pick: Int) -> Bool {
     }
     :new_book => {
       tab.click("New book")
-      if pick % 3 != 0 {
+      if pick % 3 >= (if book.pages.size == 8 { 2 } else { 1 }) {
         tab.click("Keep reading")
         return true
       }
@@ -173,10 +175,9 @@ fn Model.turn_forward(edit self) {
       plain.page_to_print(next, @saved.book.cast) else panic("there's no next page")
     )
     @recent.history.clear()
+    if next == 7 { @saved.endings[@saved.book.pages[7]] = @saved.book.cast }
   }
 
-  page = @saved.book.pages[next]
-  if next == 7 and not @saved.endings.has(page) { @saved.endings.push(page) }
   @turn_to(next)
 }
 
@@ -207,6 +208,20 @@ fn expect_book(tab: BrowserTab, model: Model) {
   expect tab.is_enabled("Undo") == not model.recent.history.is_empty()
   expect tab.is_enabled("Next page") == (open_at < 7)
   expect tab.is_visible("Endings {endings.size}/5")
+}
+
+fn expect_album(tab: BrowserTab, model: Model) {
+  if model.saved.endings.is_empty() { return }
+
+  open_album(tab)
+  for ending, cast in model.saved.endings {
+    place = album_place(ending)
+    figures = tab.count(css("{place} .actor"))
+    expect figures >= ending.words().size
+    expect tab.count(css("{place} :is({cast.map(actor).join(", ")})")) == figures
+  }
+
+  tab.click("Back to the book")
 }
 
 fn expect_strip(tab: BrowserTab, model: Model) {
