@@ -17,7 +17,7 @@ It's written in Stet, whose pages are experimental. It needs Node 22.15 or later
 
 ## The rules
 
-- **The album draws each ending with the cast that the book had when that page was printed.** Printing it again in a later book replaces the picture, and nothing else does. If no cast was saved, or it can't be read or wouldn't be given that ending, the ending still counts, and is drawn with the first cast that would be.
+- **The album draws each ending with the cast that the book had when that page was printed.** Printing it again in a later book replaces the picture, and nothing else does. If no cast was saved, or it can't be read or wouldn't be given that ending, the ending still counts, and is drawn with a stock cast that would be.
 - **"New book" always asks.** For a finished book, it says that the ending stays in the album and the pages won't be kept. "Keep reading" changes nothing, not even what Undo can take back.
 - **"Or" allows both,** unless the sentence says that there's only one. Where two things have to be alike, a flip or a refusal says that they "can both eat, or neither can", and likewise for squealing and dancing.
 
@@ -35,6 +35,7 @@ Everything that a reader does to the book is a *move*: a switch, a pin, an Undo,
 - **There's always a next page** until an ending is reached, and it's the first in its chapter that suits the cast. No move panics or goes on forever, short of running out of memory or stack.
 - **Undoing a step brings back the book as it was before that step.** If the book isn't as the step left it, nothing happens.
 - **An ending is counted when it's turned to, once, and no move loses it.** There are never more than five.
+- **An ending's picture in the album changes only when that ending is printed again,** and then takes the book's cast. Its cast, saved or stock, always suits the page, and is one that would be given that ending.
 
 Two more are claimed of the whole page, in app.stet, and rely on Stet's experimental model of pages.
 
@@ -50,7 +51,7 @@ Two more are claimed of the whole page, in app.stet, and rely on Stet's experime
 
 ### Checked as the page runs
 
-- A saved book is checked as it's read: its pages are in order and suit its cast, it's open at one of them, no pin or ending repeats, and its endings are endings. If it fails, the reader gets a fresh book, and keeps the endings that can still be read, which is only tested. The old text is set aside under "bookmark.replaced", or under "bookmark.unread" if it had no such endings.
+- A saved book is checked as it's read: its pages are in order and suit its cast, it's open at one of them, no pin or ending repeats, and its endings are endings. If it fails, the reader gets a fresh book, and keeps the endings and the album's casts that can still be read. A cast in the album that can't be read, or wouldn't be given its ending, is left out, and the book and the ending are kept. What's kept is only tested. The old text is set aside under "bookmark.replaced", or under "bookmark.unread" if it had no such endings.
 - A new book's cast is checked to suit the first page.
 
 ### Only tested
@@ -59,6 +60,7 @@ Two more are claimed of the whole page, in app.stet, and rely on Stet's experime
 - **The pictures,** for every page with every cast that suits it (scenes.tests). Everyone who's named is drawn once, in the right sense, doing what the sentence says, and above, behind or taller than another where it says so. No letter or digit is mirrored. No test judges whether a drawing looks like its subject.
 - **A tap on a picture goes to the figure that's seen there.** No unseen shape lies over another figure, on any page with any cast (layout.tests, in Chromium).
 - **A refusal is scrolled into sight,** and so is its sentence after "Show me", on five sizes of screen (layout.tests).
+- **The album draws the cast that was kept,** for every cast that can finish a book (album.tests).
 - **The reasons given for each flip.** Every word that changed is listed once, with a need that it mends.
 - **The story.** Each of the 22 pages suits some cast, and the story never fixes the bat or the newest word before the last page. These are tried with every cast.
 

@@ -72,3 +72,17 @@ test "whichever cast finishes a book, the album has the picture that was printed
     expect in_album(tab, ending) == printed
   }
 }
+
+test "a spoiled cast in the album doesn't cost the reader the book or the ending" {
+  tab = open_tab("/")
+  turn_pages(tab, 7)
+  tab.click("Pin the seal")
+  text = tab.stored(:local, "bookmark") else panic("nothing was saved")
+  (rest, casts) = text.cut_text(`"casts"`)
+  spoiled =
+    (casts else panic("no cast was saved")).replace("queen", each("king", "measuring_stick"))
+  tab.store(:local, "bookmark", "{rest}\"casts\"{spoiled}")
+  tab.reload()
+  expect title(tab) == "Cocoa by Moonlight" and tab.count(css(".pin[aria-pressed=true]")) == 1
+  expect in_album(tab, :cocoa) == [:furry_bat, :jug, :queen]
+}

@@ -9,9 +9,7 @@ import ./views/toolbar { Toolbar }
 claim never uses Storage.set except [reader.make]
 
 // No book is replaced until the reader has said yes.
-claim before reader.make(move) {
-  move is not :start_new(_) or dialog.confirm returned true
-}
+claim before reader.make(move) { move is not :start_new(_) or dialog.confirm returned true }
 
 view Page() {
   <main class="light">

@@ -5,6 +5,7 @@ import ./rules/bookmark { Bookmark }
 import ./rules/cast { Cast }
 import ./rules/moves { Move, News, Step }
 import ./rules/reasons { Refusal }
+import ./rules/story { Page }
 import ./rules/words { Sense, Word }
 
 live saved =
@@ -28,6 +29,8 @@ pub live changed: List<Word> = match @news {
   :switched(wanted, flips) => [wanted.word] + flips.map(flip => flip.sense.word)
   else => []
 }
+
+pub fn cast_of(ending: Page) -> Cast { @saved.value.cast_of(ending) }
 
 pub fn tap(word: Word) { choose(@book.next_sense(word)) }
 

@@ -1,5 +1,6 @@
 import json { Json }
 import ./book { Book }
+import ./cast { Cast }
 import ./moves { Move, News, Outcome, Step }
 import ./story { Page }
 import ./words { Word }
@@ -9,28 +10,65 @@ pub type Bookmark {
   pub readonly book: Book = Book(),
   pub readonly open_at: Int = 0,
   pub readonly endings: List<Page> = [],
+  // The cast that each ending was last printed with. An older save has endings and no casts.
+  casts: Map<Page, Cast> = Map(),
 } where 0 <= open_at < book.pages.size
   // Only endings are counted, and each of them once.
   claim every page in @endings { page.is_ending() }
   // allow(slow-guard): There are five endings, so the test stops by the sixth.
   claim every i in 0..@endings.size { not @endings[..i].has(@endings[i]) }
+  claim every ending, cast in @casts { ending.is_given_to(cast) }
 
 pub Bookmark is Json
 
 pub fn Bookmark.new(take book: Book = Book()) -> Bookmark { Bookmark { book } }
 
-// The part of a saved bookmark that's worth having even if the rest can't be read.
-data Album { endings: List<Text> }
-Album is Json
+// The parts of a saved bookmark that are worth having even if the rest can't be read.
+data WithoutCasts is Json { book: Book = Book(), open_at: Int = 0, endings: List<Page> = [] }
+data OnlyEndings is Json { endings: List<Text> }
+data OnlyCasts is Json { casts: List<json.RawJson> }
 
-// Reads a saved bookmark. One that breaks a rule gives a fresh book, with the endings that it
-// names.
+// Reads a saved bookmark. A cast in the album that's spoiled is left out, and costs nothing else.
+// If anything else breaks a rule, it gives a fresh book, and keeps what can be read of the album.
 pub fn Bookmark.read(text: Str) -> Bookmark? {
   if json.try_decode<Bookmark>(text) is some(bookmark) { return bookmark }
 
-  album = try json.try_decode<Album>(text)
-  endings = Page.all.filter(page => page.is_ending() and album.endings.has(page.name))
+  var bookmark = read_without_casts(text) else try read_only_endings(text)
+  saved = json.try_decode<OnlyCasts>(text) else return bookmark
+  for entry in saved.casts {
+    (ending, cast) = json.try_decode<(Page, Cast)>(entry.text()) else continue
+    if ending.is_given_to(cast) { bookmark.casts[ending] = cast }
+  }
+
+  bookmark
+}
+
+// Reading it again as a Bookmark checks that type's rules.
+fn read_without_casts(text: Str) -> Bookmark? {
+  json.try_decode<Bookmark>(json.encode(try json.try_decode<WithoutCasts>(text)))
+}
+
+fn read_only_endings(text: Str) -> Bookmark? {
+  saved = try json.try_decode<OnlyEndings>(text)
+  endings = Page.all.filter(page => page.is_ending() and saved.endings.has(page.name))
   if endings.is_empty() { none } else { Bookmark { endings } }
+}
+
+// The cast that the album draws an ending with.
+pub fn Bookmark.cast_of(self, ending: Page) -> Cast {
+  claim if ending.is_ending() { ending.suits(result) and ending.is_given_to(result) }
+
+  @casts.get(ending) else stand_in(ending)
+}
+
+const batting = Cast().recast(:wooden_bat).recast(:ballplayer).recast(:elephant)
+
+table stand_in(ending: Page) -> Cast {
+  :home_run => batting
+  :seesaw   => batting.recast(:measuring_stick)
+  :cocoa    => Cast()
+  :hiding   => Cast().recast(:measuring_stick)
+  else      => Cast().recast(:measuring_stick).recast(:elephant)
 }
 
 pub fn Bookmark.page(self) -> Page { @book.pages[@open_at] }
@@ -44,12 +82,12 @@ pub fn Bookmark.is_at_end(self) -> Bool {
 // This is the only way to change a bookmark, so what it claims is true of all that a reader does.
 pub fn Bookmark.make(edit self, move: Move) -> Outcome {
   spec was = old @book
+  spec is_printing =
+    move is :turn_forward and old @open_at == was.pages.size - 1 and not was.is_finished()
 
   // Until a new book is begun, the printed pages stay as they are, and only turning past the last
   // of them adds one.
   claim if move is not :start_new(_) {
-    is_printing =
-      move is :turn_forward and old @open_at == was.pages.size - 1 and not was.is_finished()
     @book.pages.size == was.pages.size + (if is_printing { 1 } else { 0 })
       and @book.pages[..was.pages.size] == was.pages
   }
@@ -67,6 +105,12 @@ pub fn Bookmark.make(edit self, move: Move) -> Outcome {
           and not old @is_at_end()
           and page == @page()
           and page.is_ending()))
+  }
+
+  // Printing an ending puts the book's cast in the album, and nothing else changes a picture there.
+  claim every page: Page {
+    is_printed = is_printing and page == @page() and page.is_ending()
+    @cast_of(page) == if is_printed { was.cast } else { (old self).cast_of(page) }
   }
 
   // A switch that's refused costs the reader nothing, not even a pin.
@@ -116,7 +160,7 @@ pub fn Bookmark.make(edit self, move: Move) -> Outcome {
     :turn_forward => @turn_forward()
     // Another tab may just have begun a new book, which doesn't have this page.
     :turn_to(index) => if 0 <= index < @book.pages.size { @open_at = index }
-    :start_new(cast) => self = Bookmark { book: Book(cast), endings: @endings }
+    :start_new(cast) => self = Bookmark { ..self, book: Book(cast), open_at: 0 }
   }
 
   Outcome {}
@@ -131,11 +175,14 @@ fn Bookmark.take_step(edit self, made: (Step, News)) -> Outcome {
 // Goes on one page, which is printed if it's the first time there.
 fn Bookmark.turn_forward(edit self) {
   if @is_at_end() { return }
-  if @open_at == @book.pages.size - 1 { @book.print_next_page() }
+  is_first_time = @open_at == @book.pages.size - 1
+  if is_first_time { @book.print_next_page() }
 
   @open_at += 1
   page = @page()
-  if page.is_ending() and not @endings.has(page) { @endings.push(page) }
+  if not page.is_ending() { return }
+  if not @endings.has(page) { @endings.push(page) }
+  if is_first_time { @casts[page] = @book.cast }
 }
 
 // The album never holds more than the story's five endings.

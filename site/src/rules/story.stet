@@ -1,5 +1,6 @@
 // The story. Each chapter can be told in a few ways, and one of them is printed as its page. No
 // text here can see the cast, so a page reads the same whatever its words come to mean.
+import json { Json }
 import ./cast { Cast }
 import ./sentences { Need, Sentence, all_work }
 import ./words { Word }
@@ -32,6 +33,8 @@ pub table Page | chapter: Chapter | title: Str {
   fountain     | :garden          | "The Lemonade Fountain"
 }
 
+pub Page is Json
+
 pub fn Page.sentences(self) -> List<Sentence> { [line(opening(@chapter))] + telling(self) }
 
 pub fn Page.words(self) -> List<Word> {
@@ -42,6 +45,12 @@ pub fn Page.words(self) -> List<Word> {
 pub fn Page.is_ending(self) -> Bool { @chapter == :garden }
 
 pub fn Page.suits(self, cast: Cast) -> Bool { all_work(@sentences(), cast) }
+
+// Whether a book that has this cast would be given this page. That asks more than `suits`, since an
+// earlier page of the chapter may suit it too.
+pub fn Page.is_given_to(self, cast: Cast) -> Bool {
+  Page.rafters.suits(cast) and @chapter.page_for(cast) == self
+}
 
 // The page that a chapter gets with this cast.
 pub fn Chapter.page_for(self, cast: Cast) -> Page? {

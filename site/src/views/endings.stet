@@ -2,10 +2,7 @@
 import icons { Icon }
 import widgets/dialog
 import ../reader
-import ../rules/book
-import ../rules/cast { Cast }
 import ../rules/story { Page }
-import ../rules/words { Word }
 import ../scenes/picture { Picture }
 
 const all_endings: List<Page> = Page.all.filter(page => page.is_ending())
@@ -30,19 +27,13 @@ pub view Endings() {
 view Ending(page: Page) {
   <li>
     if reader.endings.has(page) {
-      <div class="frame" inert><Picture page={page} cast={example_cast(page)}/></div>
+      <div class="frame" inert><Picture page={page} cast={reader.cast_of(page)}/></div>
       <b class="found">{page.title}</b>
     } else {
       <div class="frame missing">"?"</div>
       <span class="clue">{clue(page)}</span>
     }
   </li>
-}
-
-fn example_cast(page: Page) -> Cast {
-  casts = Cast().variations(Word.all)
-  casts.first_where(cast => book.can_begin(cast) and page.suits(cast))
-    else panic("no cast suits it")
 }
 
 table clue(ending: Page) -> Str {
