@@ -86,3 +86,12 @@ test "a spoiled cast in the album doesn't cost the reader the book or the ending
   expect title(tab) == "Cocoa by Moonlight" and tab.count(css(".pin[aria-pressed=true]")) == 1
   expect in_album(tab, :cocoa) == [:furry_bat, :jug, :queen]
 }
+
+test "a switch's puff of smoke is in the book, and never in the album" {
+  tab = open_tab("/")
+  tab.store(:local, "bookmark", older_save)
+  tab.click("Make the trunk a tree trunk")
+  expect tab.is_visible(css(".spread .puff"))
+  tab.click("Endings 1/5")
+  expect not tab.is_visible(css(".album .puff"))
+}
