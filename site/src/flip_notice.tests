@@ -1,6 +1,8 @@
 // The notice that says which words flipped, while their reasons are off the screen.
 import test_tabs { BoundingBox, BrowserTab, css, open_tab }
-import ./helpers { tap_word }
+import ./helpers { actor, saved_text, tap_word }
+import ./rules/cast { Cast }
+import ./rules/words { Word }
 
 with test_tabs
 
@@ -28,5 +30,65 @@ test "on a phone, the screen says which words flipped, and one tap shows why" {
 
   tab.click(notice)
   expect tab.bounding_boxes(reasons).all(it => is_within(it, 390, 664))
+  expect not tab.is_visible(notice)
+}
+
+type Control = figure | word | card
+
+test "on any screen, a switch shows either its reasons or a notice that's clear of the tap" {
+  set_time_limit(3m)
+  (width, height) = each((320, 568), (390, 664), (844, 390), (768, 950), (1280, 560), (1280, 800))
+  control = each(Control.all)
+  tab = open_tab("/")
+  tab.set_reduced_motion(true)
+  tab.resize(width, height)
+
+  // The trunk flips nobody, and the mouse flips nearly everybody.
+  for word in [Word.trunk, :bat, :mouse] {
+    target = target_for(control, word)
+    for is_at_top in [true, false] {
+      tab.store(:local, "bookmark", saved_text(:portrait, Cast()))
+      tab.hover(target)
+      box = tab.bounding_box(target)
+
+      // It stops just short of the edge, so that the test's own click has no need to scroll.
+      distance = if is_at_top { box.y - 4.0 } else { box.y + box.height + 4.0 - F64(height) }
+      tab.scroll_by(target, 0.0, distance)
+
+      heading = tab.bounding_box(css("h1"))
+      tab.click(target)
+
+      // The cards are under the reasons, so the browser may scroll to keep them where they were.
+      if control != :card { expect tab.bounding_box(css("h1")) == heading }
+      expect_reasons_or_notice(tab, target, width, height)
+    }
+  }
+}
+
+fn target_for(control: Control, word: Word) -> Text {
+  match control {
+    :figure => css(word.senses().map(actor).join(", "))
+    :word => css(".word.of-{word.name}")
+    :card => "Make the {word.name} {Cast().sense(word).alternatives()[0].label}"
+  }
+}
+
+fn expect_reasons_or_notice(tab: BrowserTab, tapped: Str, width: Int, height: Int) {
+  flipped = tab.texts(css(".domino:not(:first-child) b")).map(it => copy it.words().list()[1])
+  if flipped.is_empty() or tab.bounding_boxes(reasons).all(it => is_within(it, width, height)) {
+    expect not tab.is_visible(notice)
+    return
+  }
+
+  named = Word.all.filter(word => tab.has_text(notice, word.name)).map(word => copy word.name)
+  expect named.sorted() == flipped.sorted()
+  box = tab.bounding_box(notice)
+  expect is_within(box, width, height) and not box.overlaps(tab.bounding_box(tapped))
+
+  // If there are more reasons than the screen holds, they fill it.
+  tab.click(notice)
+  all = tab.bounding_box(css("#news"))
+  expect (min(all.y + all.height, F64(height)) - max(all.y, 0.0)).round()
+    == min(all.height, F64(height)).round()
   expect not tab.is_visible(notice)
 }
