@@ -104,3 +104,12 @@ test "no screen scrolls sideways" {
     expect (width, tab.overflows_horizontally(css("html"))) == (width, false)
   }
 }
+
+test "a word stays raised wherever the pointer rests on it, even at its bottom edge" {
+  tab = open_tab("/")
+  tab.set_reduced_motion(true)
+  word = css(".word.of-trunk")
+  height = tab.bounding_box(word).height
+  tab.point_at(word, 20.0, height - each(0.6, 1.0, 1.4, 2.0, 10.0))
+  expect tab.texts(css(".word:hover")) == ["trunk"]
+}
