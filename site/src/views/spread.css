@@ -81,6 +81,9 @@ h2 { margin: 0 0 0.4em; font-size: 1.35em; font-style: italic; color: #b03a2e }
 .word:hover { translate: 0 -1.5px; box-shadow: 0 4px var(--hue) }
 .word:active { translate: 0 2px; box-shadow: 0 0.5px var(--hue) }
 
+/* This keeps a raised word under a pointer at its bottom edge, or it would drop and rise forever. */
+.word:hover::before { content: ""; position: absolute; inset: 0 0 -2px }
+
 .pinned::after {
   content: "";
   position: absolute;
