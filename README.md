@@ -19,6 +19,7 @@ It's written in Stet, whose pages are experimental. It needs Node 22.15 or later
 
 - **The album draws each ending with the cast that the book had when that page was printed.** Printing it again in a later book replaces the picture, and nothing else does. If no cast was saved, or it can't be read or wouldn't be given that ending, the ending still counts, and is drawn with a stock cast that would be.
 - **"New book" always asks.** For a finished book, it says that the ending stays in the album and the pages won't be kept. "Keep reading" changes nothing, not even what Undo can take back.
+- **If the reasons for a switch's flips aren't all in sight, a notice names the words that flipped.** One tap on it scrolls to the reasons, and nothing scrolls unasked. It keeps to the half of the screen that wasn't tapped. It goes with the explanation, or once the reasons have been in sight, and doesn't come back for that switch.
 - **"Or" allows both,** unless the sentence says that there's only one. Where two things have to be alike, a flip or a refusal says that they "can both eat, or neither can", and likewise for squealing and dancing.
 
 ### Proved
@@ -60,6 +61,7 @@ Two more are claimed of the whole page, in app.stet, and rely on Stet's experime
 - **The pictures,** for every page with every cast that suits it (scenes.tests). Everyone who's named is drawn once, in the right sense, doing what the sentence says, and above, behind or taller than another where it says so. No letter or digit is mirrored. No test judges whether a drawing looks like its subject.
 - **A tap on a picture goes to the figure that's seen there.** No unseen shape lies over another figure, on any page with any cast (layout.tests, in Chromium).
 - **A refusal is scrolled into sight,** and so is its sentence after "Show me", on five sizes of screen (layout.tests).
+- **The notice of flips,** from a word, a figure and a card, at the top and the bottom of six sizes of screen (flip_notice.tests, in Chromium). Most other tests pretend that the reasons are in sight.
 - **The album draws the cast that was kept,** for every cast that can finish a book (album.tests).
 - **The reasons given for each flip.** Every word that changed is listed once, with a need that it mends.
 - **The story.** Each of the 22 pages suits some cast, and the story never fixes the bat or the newest word before the last page. These are tried with every cast.
@@ -76,7 +78,7 @@ Two more are claimed of the whole page, in app.stet, and rely on Stet's experime
 |-|-|
 | rules/ | The dictionary, the story, the search, the book and the moves. No vars or views. |
 | reader.stet | The state, and the move that each control makes |
-| views/ | The open book, the strip that explains a tap, and the cards |
+| views/ | The open book, the strip that explains a tap, its notice, and the cards |
 | art/, scenes/ | The figures and scenery, and each page's picture |
 
-Of Stet's parts, it uses the look, icons, dialog and extra/undo. It leaves out toasts, since a child needs an explanation to stay; tooltips, since they need a pointer to rest; and tabs, since the page numbers lead through a book that isn't all printed yet.
+Of Stet's parts, it uses the look, icons, dialog and extra/undo. It leaves out toasts, since a child needs an explanation to stay, and a toast keeps to one corner, whatever was tapped there; widgets/floating, since a notice beside the tapped word would hide the sentence; tooltips, since they need a pointer to rest; and tabs, since the page numbers lead through a book that isn't all printed yet.

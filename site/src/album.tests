@@ -1,11 +1,12 @@
 import test_tabs { css, open_tab }
 import ./helpers {
-  casts_for, drawn, in_album, older_save, saved_text, start_again, title, turn_pages,
+  FullSight, casts_for, drawn, in_album, older_save, saved_text, start_again, title, turn_pages,
 }
 import ./rules/story { Page }
 import ./rules/words { Sense }
+import ./views/flip_notice { Sight }
 
-with test_tabs
+with test_tabs, Sight = FullSight {}
 
 test "the album draws an ending with the child's own cast, long after that book has gone" {
   tab = open_tab("/")

@@ -1,9 +1,12 @@
 import widgets/dialog
 import ./reader
 import ./views/cast_list { CastList }
+import ./views/flip_notice { RealSight, Sight }
 import ./views/news { NewsStrip }
 import ./views/spread { Spread }
 import ./views/toolbar { Toolbar }
+
+with Sight = RealSight {}
 
 // No handler, on any screen, can change the saved book except by one of the proved moves.
 claim never uses Storage.set except [reader.make]

@@ -1,8 +1,8 @@
 import test_tabs { css, open_tab }
-import ./helpers { has_drawing, meanings, printed, tap_word, title, turn_pages }
+import ./helpers { FullSight, has_drawing, meanings, printed, tap_word, title, turn_pages }
 import ./rules/words { Sense }
 
-with test_tabs
+with test_tabs, Sight = FullSight {}
 
 const first_page: List<Text> = [
   "Once upon a time, high in the rafters of a barn, there was a bat.",

@@ -1,6 +1,6 @@
 // The notice that says which words flipped, while their reasons are off the screen.
-import test_tabs { BoundingBox, BrowserTab, css, open_tab }
-import ./helpers { actor, saved_text, tap_word }
+import test_tabs { BoundingBox, BrowserTab, becomes_true, css, open_tab, wait }
+import ./helpers { actor, older_save, saved_text, start_again, tap_word }
 import ./rules/cast { Cast }
 import ./rules/words { Word }
 
@@ -31,6 +31,68 @@ test "on a phone, the screen says which words flipped, and one tap shows why" {
   tab.click(notice)
   expect tab.bounding_boxes(reasons).all(it => is_within(it, 390, 664))
   expect not tab.is_visible(notice)
+}
+
+test "where the reasons are in sight, no notice ever shows, even as they topple" {
+  tab = open_tab("/")
+  tab.resize(1280, each(800, 640))
+  always(
+    () => not tab.is_visible(notice),
+    () => {
+      tap_word(tab, "bat", 1)
+      wait(2s)
+    },
+  )
+  expect tab.count(reasons) == 2
+}
+
+// This is a phone on which the bat has just been switched.
+fn open_with_notice() -> BrowserTab {
+  tab = open_tab("/")
+  tab.resize(390, 664)
+  tap_word(tab, "bat", 1)
+  expect tab.is_visible(notice)
+  tab
+}
+
+test "the notice stays as long as the explanation does" {
+  set_time_limit(2m)
+  tab = open_with_notice()
+  wait(15s)
+  tab.click("New book")
+  tab.click("Keep reading")
+  expect tab.is_visible(notice)
+
+  match each(0..5) {
+    0 => tab.click("Undo")
+    1 => tab.press_in("Next page", "enter")
+    2 => start_again(tab)
+    3 => tab.store(:local, "bookmark", older_save)
+    else => tab.press_in("Pin the bat", "enter")
+  }
+
+  expect tab.count(reasons) == 0 and not tab.is_visible(notice)
+}
+
+test "the notice goes once the reasons have been in sight, and the next switch has its own" {
+  set_time_limit(2m)
+  tab = open_with_notice()
+  match each(0..3) {
+    0 => tab.scroll_by(css("h1"), 0.0, 400.0)
+    1 => tab.resize(390, 1000)
+    else => {
+      tab.press_in(notice, "enter")
+      expect tab.is_focused(css("#news"))
+    }
+  }
+
+  expect becomes_true(2s, () => not tab.is_visible(notice))
+  tab.resize(390, 664)
+  tab.hover(css("h1"))
+  expect not tab.is_visible(notice)
+
+  tap_word(tab, "bat", 1)
+  expect tab.texts(notice) == ["The pitcher flipped. Why?"]
 }
 
 type Control = figure | word | card
@@ -65,6 +127,19 @@ test "on any screen, a switch shows either its reasons or a notice that's clear 
   }
 }
 
+test "“Unpin and try again” has a notice too, if its reasons run off the screen" {
+  tab = open_tab("/")
+  tab.set_reduced_motion(true)
+  tab.resize(390, 664)
+  tab.store(:local, "bookmark", saved_text(:portrait, Cast()))
+  tab.click("Pin the seal")
+  tab.hover(css("h1"))
+  tab.click(target_for(:word, :mouse))
+  tab.click("Unpin and try again")
+  expect tab.is_visible(notice)
+  expect_reasons_or_notice(tab, css(".domino:first-child"), 390, 664)
+}
+
 fn target_for(control: Control, word: Word) -> Text {
   match control {
     :figure => css(word.senses().map(actor).join(", "))
@@ -88,7 +163,7 @@ fn expect_reasons_or_notice(tab: BrowserTab, tapped: Str, width: Int, height: In
   // If there are more reasons than the screen holds, they fill it.
   tab.click(notice)
   all = tab.bounding_box(css("#news"))
-  expect (min(all.y + all.height, F64(height)) - max(all.y, 0.0)).round()
-    == min(all.height, F64(height)).round()
+  expect is_within(all, width, height)
+    or (all.y.round() <= 0.0 and (all.y + all.height).round() >= F64(height))
   expect not tab.is_visible(notice)
 }

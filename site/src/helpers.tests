@@ -4,6 +4,14 @@ import ./rules/book { can_begin }
 import ./rules/cast { Cast }
 import ./rules/story { Chapter, Page }
 import ./rules/words { Ability, Sense, Word }
+import ./views/flip_notice { Sight }
+
+// A screen that has room for everything, so that a test can make switches without Chromium.
+pub data FullSight {}
+
+pub FullSight is Sight {
+  fn has_reasons(self) -> Bool { true }
+}
 
 // Taps a word in one of the open page's sentences, which are counted from 1.
 pub fn tap_word(tab: BrowserTab, word: Str, sentence: Int) {

@@ -1,13 +1,16 @@
 import json
 import test_tabs { BrowserTab, css, open_tab }
-import ./helpers { count_mirrored, doing, drawn, meanings, printed, tap_word, title, turn_pages }
+import ./helpers {
+  FullSight, count_mirrored, doing, drawn, meanings, printed, tap_word, title, turn_pages,
+}
 import ./rules/book { Book, can_begin }
 import ./rules/bookmark { Bookmark }
 import ./rules/cast { Cast }
 import ./rules/story { Page }
 import ./rules/words { Sense, Word }
+import ./views/flip_notice { Sight }
 
-with test_tabs
+with test_tabs, Sight = FullSight {}
 
 test "the first picture shows who snores and who pours" {
   tab = open_tab("/")

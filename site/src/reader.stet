@@ -16,6 +16,9 @@ var history = undo.History<Step?>.new()
 // What came of the last thing that the reader did.
 pub var news = News.quiet
 
+// A CSS selector for the part of the page that last asked for a switch.
+pub var last_tapped = ""
+
 pub live book = @saved.value.book
 pub live open_at = @saved.value.open_at
 pub live page = @saved.value.page()
@@ -32,17 +35,18 @@ pub live changed: List<Word> = match @news {
 
 pub fn cast_of(ending: Page) -> Cast { @saved.value.cast_of(ending) }
 
-pub fn tap(word: Word) { choose(@book.next_sense(word)) }
+pub fn tap(word: Word, tapped: Str) { choose(@book.next_sense(word), tapped) }
 
-pub fn choose(wanted: Sense) {
-  if not @book.cast.has(wanted) { ask_for(wanted, []) }
+pub fn choose(wanted: Sense, tapped: Str) {
+  if not @book.cast.has(wanted) { ask_for(wanted, [], tapped) }
 }
 
 pub fn unpin_and_retry() {
-  if @refusal is some(refusal) { ask_for(refusal.wanted, copy refusal.pins) }
+  if @refusal is some(refusal) { ask_for(refusal.wanted, copy refusal.pins, "#news") }
 }
 
-fn ask_for(wanted: Sense, unpinning: [Word]) {
+fn ask_for(wanted: Sense, unpinning: [Word], tapped: Str) {
+  @last_tapped = tapped
   @news = make(:choose(wanted, unpinning))
 
   // On a small screen the strip may be out of sight, and the tap would seem to do nothing.

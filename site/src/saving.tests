@@ -1,8 +1,9 @@
 import test_tabs { css, open_tab }
-import ./helpers { meanings, tap_word, title, turn_pages }
+import ./helpers { FullSight, meanings, tap_word, title, turn_pages }
 import ./rules/story { Page }
+import ./views/flip_notice { Sight }
 
-with test_tabs
+with test_tabs, Sight = FullSight {}
 
 test "the book is as it was left after a reload" {
   tab = open_tab("/")

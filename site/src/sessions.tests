@@ -2,13 +2,14 @@
 import json
 import random
 import test_tabs { BrowserTab, css, open_tab }
-import ./helpers { actor, album_place, meanings, open_album, printed, title }
+import ./helpers { FullSight, actor, album_place, meanings, open_album, printed, title }
 import ./rules/bookmark { Bookmark }
 import ./rules/plain { PlainBook }
 import ./rules/story { Page }
 import ./rules/words { Sense, Word }
+import ./views/flip_notice { Sight }
 
-with test_tabs
+with test_tabs, Sight = FullSight {}
 
 type Action =
   | tap

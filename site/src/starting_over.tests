@@ -1,11 +1,12 @@
 import json
 import test_tabs { css, open_tab }
-import ./helpers { meanings, older_save, tap_word, title, turn_pages }
+import ./helpers { FullSight, meanings, older_save, tap_word, title, turn_pages }
 import ./rules/book { Book }
 import ./rules/bookmark { Bookmark }
 import ./rules/cast { Cast }
+import ./views/flip_notice { Sight }
 
-with test_tabs
+with test_tabs, Sight = FullSight {}
 
 test "Undo takes back a whole switch, and the unpinning that allowed it" {
   tab = open_tab("/")

@@ -1,8 +1,11 @@
 import test_tabs { css, open_tab }
-import ./helpers { doing, has_drawing, meanings, older_save, printed, tap_word, title, turn_pages }
+import ./helpers {
+  FullSight, doing, has_drawing, meanings, older_save, printed, tap_word, title, turn_pages,
+}
 import ./rules/words { Sense }
+import ./views/flip_notice { Sight }
 
-with test_tabs
+with test_tabs, Sight = FullSight {}
 
 test "a switch lists each word that it changed, and why" {
   tab = open_tab("/")

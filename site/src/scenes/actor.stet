@@ -48,12 +48,13 @@ pub view Actor(sense: Sense, at: Spot, tries: Ability? = none) {
     key={sense}
     class="actor"
     role="presentation"
+    data-word={sense.word.name}
     data-sense={sense.name}
     data-doing={@doing?.name}
     transform="translate({at.x} {at.y}) scale({F64(at.size) / 100.0})"
     stroke-width={min(3.0, 380.0 / F64(at.size))}
     style.--turn={@turn else 0}
-    on.click={reader.tap(sense.word)}
+    on.click={reader.tap(sense.word, ".spread [data-word={sense.word.name}]")}
   >
     <g class="arrival">
       <g class="motion">

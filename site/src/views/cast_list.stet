@@ -35,10 +35,11 @@ view Card(word: Word) {
     <div class="senses">
       for sense in word.senses() {
         <button
+          id="card-{sense.name}"
           class="plain sense"
           aria-label="Make the {word.name} {sense.label}"
           aria-pressed={sense == @current}
-          on.click={reader.choose(sense)}
+          on.click={reader.choose(sense, "#card-{sense.name}")}
         >
           <Thumbnail sense={sense}/>
         </button>

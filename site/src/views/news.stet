@@ -3,6 +3,7 @@ import ../art/figure { Thumbnail }
 import ../reader
 import ../rules/reasons { Flip, Refusal }
 import ../rules/words { Sense }
+import ./flip_notice { FlipNotice }
 
 pub view NewsStrip() {
   <div id="news" role="status" tabindex="-1">
@@ -17,6 +18,9 @@ pub view NewsStrip() {
       }
     </div>
   </div>
+  if reader.news is :switched(_, flips) and not flips.is_empty() {
+    <FlipNotice key={reader.news} words={flips.map(flip => flip.sense.word)}/>
+  }
 }
 
 table hint(page_index: Int) -> Str {

@@ -12,8 +12,8 @@ pub view Spread() {
     <div class="text-side">
       <article key={reader.page}>
         <h2>{reader.page.title}</h2>
-        for sentence in reader.page.sentences() key sentence.text {
-          <Line sentence={sentence}/>
+        for line, sentence in reader.page.sentences() key sentence.text {
+          <Line sentence={sentence} line={line}/>
         }
         if reader.is_at_end { <p class="the-end">"The End"</p> }
       </article>
@@ -22,7 +22,7 @@ pub view Spread() {
   </div>
 }
 
-view Line(sentence: Sentence) {
+view Line(sentence: Sentence, line: Int) {
   live is_obstacle = reader.refusal?.sentence == sentence
 
   <p
@@ -34,23 +34,24 @@ view Line(sentence: Sentence) {
       match piece {
         :plain(text) => "{text}"
         :word(word, punctuation) => <span class="unbroken">
-          <WordButton word={word}/>{punctuation}
+          <WordButton word={word} id="word-{line}-{i}"/>{punctuation}
         </span>
       }
     }
   </p>
 }
 
-view WordButton(word: Word) {
+view WordButton(word: Word, id: HtmlName) {
   live sense = reader.book.cast.sense(word)
   live is_pinned = reader.book.pins.has(word)
   live turn = reader.changed.find(word)
 
   <button
+    id={id}
     class="plain word of-{word.name}"
     class.pinned={@is_pinned}
     aria-label={"{word.name}: {@sense.label}" + (if @is_pinned { ", pinned" } else { "" })}
-    on.click={reader.tap(word)}
+    on.click={reader.tap(word, "#{id}")}
   >
     <span key={@sense} class.rippling={@turn is not none} style.--turn={@turn else 0}>
       {word.name}
