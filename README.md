@@ -7,7 +7,9 @@ There are eight ambiguous words with eighteen meanings. Each of the eight pages 
 - **Tap** a colored word, or the thing in the picture, to switch its meaning. The cards under the book go straight to any meaning.
 - **Pin** a word on its card, and it only changes when you switch it yourself.
 - **Turn back** to see the old words with their new pictures.
-- **Undo** takes back switches and pins, as far as the last new page. **New book** starts again, and keeps the endings that you've found. Your place is kept in the browser.
+- **Undo** takes back switches and pins, as far as the last new page.
+- **New book** puts this one on the **shelf**, and starts again. Tap a cover there to take that book down. The books, and the endings that you've found, are kept in the browser.
+- **Tell it again from here**, **Try another ending** and **Tell it my way** ask "what if?" in a copy of the book.
 
 It's written in Stet, whose pages are experimental. It needs Node 22.15 or later, and some tests need Chromium.
 
@@ -17,8 +19,15 @@ It's written in Stet, whose pages are experimental. It needs Node 22.15 or later
 
 ## The rules
 
-- **The album draws each ending with the cast that the book had when that page was printed.** Printing it again in a later book replaces the picture, and nothing else does. If no cast was saved, or it can't be read or wouldn't be given that ending, the ending still counts, and is drawn with a stock cast that would be.
-- **"New book" always asks.** For a finished book, it says that the ending stays in the album and the pages won't be kept. "Keep reading" changes nothing, not even what Undo can take back.
+- **The album draws each ending with the cast that the book had when that page was printed.** Printing it again in a later book or a retelling replaces the picture, and nothing else does. If no cast was saved, or it can't be read or wouldn't be given that ending, the ending still counts, and is drawn with a stock cast that would be.
+- **The shelf holds twelve books besides the open one,** the last put away first. Books are numbered from 1 as they're begun, and no number is reused. A cover has its book's number, page count, and last printed page, drawn with that book's cast.
+- **A book on the shelf never changes,** and comes back with its pages, cast, pins and place. Tapping its cover puts the open book away, needs no yes, and works on a full shelf. A book that has only its first page is let go instead.
+- **A book of two or more pages is lost only when the reader chooses it and says yes.** "Give away" asks. So do "New book" and each retelling, which say what will become of the open book. If there's no room for it, the child chooses a shelved book to give away. Backing out changes nothing, not even what Undo can take back.
+- **A retelling is a new book, with the open one's cast and its pages up to some page, word for word.** The open one is put away unchanged. Words that the copy hasn't met lose their pins. "Tell it again from here" is on every page before the last printed one, and "Try another ending", on an ending, retells from page 7.
+- **"Tell it my way" is offered with a refusal that no unpinning would cure.** It retells from the page before the one that's blamed, makes the switch there, pulling out the pins that "Unpin and try again" would, and prints and opens the next page. It all happens, or none of it does.
+- **Whenever another book is opened,** Undo has nothing to take back, and the old explanation and notice go.
+- **With two tabs, a tap or a yes applies to the book that the child was shown.** If that book has since left its place, or what was asked can no longer be done, nothing happens.
+- **A spoiled book costs only itself,** whether it's open or shelved. A save from before there was a shelf opens as Book 1.
 - **If the reasons for a switch's flips aren't all in sight, a notice names the words that flipped.** One tap on it scrolls to the reasons, and nothing scrolls unasked. It keeps to the half of the screen that wasn't tapped. It goes with the explanation, or once the reasons have been in sight, and doesn't come back for that switch.
 - **"Or" allows both,** unless the sentence says that there's only one. Where two things have to be alike, a flip or a refusal says that they "can both eat, or neither can", and likewise for squealing and dancing.
 
