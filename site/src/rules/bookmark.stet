@@ -2,22 +2,34 @@ import json { Json }
 import ./book { Book }
 import ./cast { Cast }
 import ./moves { Move, News, Outcome, Step }
+import ./shelf { Beginning, ShelfMove, Shelved, shelf_size }
 import ./story { Page }
 import ./words { Word }
 
-// All that's kept between visits: the book, where it's open, and the endings of every telling.
+// All that's kept between visits: the open book and its place, the endings of every telling, and the
+// shelf.
 pub type Bookmark {
   pub readonly book: Book = Book(),
   pub readonly open_at: Int = 0,
   pub readonly endings: List<Page> = [],
   // The cast that each ending was last printed with. An older save has endings and no casts.
   casts: Map<Page, Cast> = Map(),
+  // The open book's number, and the highest that any book has had.
+  pub readonly number: Int = 1,
+  begun: Int = 1,
+  // The last to be put away comes first.
+  pub readonly shelf: List<Shelved> = [],
 } where 0 <= open_at < book.pages.size
   // Only endings are counted, and each of them once.
   claim every page in @endings { page.is_ending() }
   // allow(slow-guard): There are five endings, so the test stops by the sixth.
   claim every i in 0..@endings.size { not @endings[..i].has(@endings[i]) }
   claim every ending, cast in @casts { ending.is_given_to(cast) }
+  claim @shelf.size <= shelf_size
+  // No two books have the same number, and none has one that's still to be given out.
+  claim 1 <= @number <= @begun
+  claim every shelved in @shelf { shelved.number != @number and shelved.number <= @begun }
+  claim @shelf.all_distinct(shelved => shelved.number)
 
 pub Bookmark is Json
 
@@ -183,6 +195,49 @@ fn Bookmark.turn_forward(edit self) {
   if not page.is_ending() { return }
   if not @endings.has(page) { @endings.push(page) }
   if is_first_time { @casts[page] = @book.cast }
+}
+
+// The open book as it would be put away, or none if it would be let go.
+pub fn Bookmark.to_shelve(self) -> Shelved? {
+  if @book.pages.size < 2 { return none }
+  Shelved { number: @number, book: @book, open_at: @open_at }
+}
+
+// No book can be begun unless one is given away.
+pub fn Bookmark.needs_room(self) -> Bool { @to_shelve() is not none and @shelf.size == shelf_size }
+
+// Each book that the move names is still where the reader saw it.
+pub fn Bookmark.has_in_place(self, move: ShelfMove) -> Bool {
+  if move is :begin(shown, _, _) and shown != @number { return false }
+  if move.removes() is some(shelved) { @shelf.has(shelved) } else { true }
+}
+
+// Gives none, and changes nothing, if the move can't be made.
+pub fn Bookmark.rearrange(edit self, move: ShelfMove) -> News? {
+  if not @has_in_place(move) { return none }
+
+  match move {
+    :begin(_, beginning, giving_away) => return @begin(beginning, giving_away)
+    :take_down(shelved) => @open(shelved.number, shelved.book, shelved.open_at, shelved)
+    :give_away(shelved) => @shelf.retain(it => it != shelved)
+  }
+
+  News.quiet
+}
+
+fn Bookmark.begin(edit self, beginning: Beginning, giving_away: Shelved?) -> News? {
+  if @needs_room() and giving_away is none { return none }
+  number = try @begun.checked_add(1)
+  :afresh(cast) = beginning
+  @open(number, Book(cast), 0, giving_away)
+  News.quiet
+}
+
+// Puts the open book away, takes `leaving` off the shelf, and opens another book.
+fn Bookmark.open(edit self, number: Int, book: Book, open_at: Int, leaving: Shelved?) {
+  var shelf = @shelf.filter(it => it != leaving)
+  if @to_shelve() is some(shelved) { shelf.insert(0, shelved) }
+  self = Bookmark { ..self, book, open_at, number, begun: max(@begun, number), shelf }
 }
 
 // The album never holds more than the story's five endings.

@@ -1,0 +1,71 @@
+import ./bookmark { Bookmark }
+import ./cast { Cast }
+
+fn new_book(bookmark: Bookmark, giving_away: Shelved? = none) -> ShelfMove {
+  :begin(bookmark.number, :afresh(Cast()), giving_away)
+}
+
+// That many books of two pages have been put away, and the next is open at its first page.
+pub fn with_shelved(count: Int) -> Bookmark {
+  var bookmark = Bookmark()
+  for _ in 0..count {
+    _ = bookmark.make(:turn_forward)
+    _ = bookmark.rearrange(new_book(bookmark))
+  }
+
+  bookmark
+}
+
+pub fn numbers(bookmark: Bookmark) -> List<Int> { bookmark.shelf.map(shelved => shelved.number) }
+
+test "a book comes back with its pages, its cast, its pins in their order, and its place" {
+  var bookmark = Bookmark()
+  for _ in 0..3 { _ = bookmark.make(:turn_forward) }
+  _ = bookmark.make(:choose(:tree, []))
+  _ = bookmark.make(:toggle_pin(:seal))
+  _ = bookmark.make(:toggle_pin(:bat))
+  _ = bookmark.make(:turn_to(1))
+  book = copy bookmark.book
+
+  _ = bookmark.rearrange(new_book(bookmark))
+  expect bookmark.book == Book() and bookmark.number == 2 and bookmark.open_at == 0
+  _ = bookmark.rearrange(:take_down(bookmark.shelf[0]))
+  expect bookmark.book == book and book.pins == [:seal, :bat]
+  expect bookmark.number == 1 and bookmark.open_at == 1 and bookmark.shelf.is_empty()
+}
+
+test "the number of a book that was let go or given away isn't used again" {
+  var bookmark = with_shelved(2)
+  _ = bookmark.rearrange(:take_down(bookmark.shelf[1]))
+  _ = bookmark.rearrange(:give_away(bookmark.shelf[0]))
+  _ = bookmark.rearrange(new_book(bookmark))
+  expect bookmark.number == 4 and numbers(bookmark) == [1]
+}
+
+test "on a full shelf, a book can be taken down, but a new one needs room" {
+  var bookmark = with_shelved(12)
+  expect not bookmark.needs_room()
+  _ = bookmark.make(:turn_forward)
+  full = copy bookmark
+  expect bookmark.rearrange(new_book(bookmark)) is none and bookmark == full
+
+  _ = bookmark.rearrange(:take_down(bookmark.shelf[7]))
+  _ = bookmark.rearrange(new_book(bookmark, giving_away: bookmark.shelf[11]))
+  expect bookmark.number == 14 and numbers(bookmark) == [5, 13, 12, 11, 10, 9, 8, 7, 6, 4, 3, 2]
+}
+
+test "nothing happens if a book has left its place, or has been changed and put back" {
+  var bookmark = with_shelved(2)
+  (shown, stale) = (copy bookmark.shelf[0], new_book(bookmark))
+  _ = bookmark.rearrange(:take_down(shown))
+  if each(false, true) {
+    _ = bookmark.make(:turn_forward)
+    _ = bookmark.rearrange(new_book(bookmark))
+  }
+
+  before = copy bookmark
+  moves: List<ShelfMove> = [stale, :take_down(shown), :give_away(shown), new_book(bookmark, shown)]
+  for move in moves {
+    expect bookmark.rearrange(move) is none and bookmark == before
+  }
+}
