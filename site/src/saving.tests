@@ -1,5 +1,6 @@
 import test_tabs { css, open_tab }
-import ./helpers { FullSight, meanings, tap_word, title, turn_pages }
+import ./helpers { FullSight, meanings, saved_text, tap_word, title, turn_pages }
+import ./rules/cast { Cast }
 import ./rules/story { Page }
 import ./views/flip_notice { Sight }
 
@@ -31,16 +32,25 @@ test "a saved book that breaks a rule isn't opened" {
   // The fresh book can be read, and the damaged one is set aside.
   turn_pages(tab, 1)
   expect title(tab) == "Hide and Seal"
-  expect tab.stored(:local, "bookmark.unread") == text.replace(good, bad)
+  expect tab.stored(:local, "bookmark.replaced") == text.replace(good, bad)
 }
 
-test "a saved book isn't opened if a pin or an ending repeats, or an ending isn't one" {
+test "a save with nothing good in it is set aside" {
+  text: Text = each(saved_text(:runaway, Cast()).replace("runaway", "picnic"), `{"book":`, "[]")
+  tab = open_tab("/")
+  tab.store(:local, "bookmark", text)
+  tab.reload()
+  turn_pages(tab, 1)
+  expect title(tab) == "Hide and Seal" and tab.stored(:local, "bookmark.unread") == text
+}
+
+test "a saved book isn't opened if a pin repeats, but a spoiled ending costs only itself" {
   (pins, endings, is_opened, kept) = each(
     (`"trunk","bat"`, `"cocoa","seesaw"`, true, 2),
     (`"trunk","trunk"`, `"cocoa"`, false, 1),
     (`"trunk","bat","trunk"`, `"cocoa"`, false, 1),
-    (`"trunk"`, `"cocoa","seesaw","cocoa"`, false, 2),
-    (`"trunk"`, `"home_run","seesaw","cocoa","hiding","fountain","portrait"`, false, 5),
+    (`"trunk"`, `"cocoa","seesaw","cocoa"`, true, 2),
+    (`"trunk"`, `"home_run","seesaw","cocoa","hiding","fountain","portrait"`, true, 5),
   )
   senses = `"furry_bat","jug","chest","wax_seal","bird_crane","furry_mouse","electric_fan","queen"`
   book = "\{\"pages\":[\"rafters\"],\"cast\":\{\"senses\":[{senses}]},\"pins\":[{pins}]}"

@@ -2,12 +2,13 @@ import json { Json }
 import ./book { Book }
 import ./cast { Cast }
 import ./moves { Move, News, Outcome, Step }
+import ./salvage { salvage }
 import ./shelf { Beginning, ShelfMove, Shelved, shelf_size }
 import ./story { Page }
 import ./words { Word }
 
-// All that's kept between visits: the open book and its place, the endings of every telling, and the
-// shelf.
+// All that's kept between visits: the open book and its place, the endings of every telling, and
+// the shelf.
 pub type Bookmark {
   pub readonly book: Book = Book(),
   pub readonly open_at: Int = 0,
@@ -29,41 +30,18 @@ pub type Bookmark {
   // No two books have the same number, and none has one that's still to be given out.
   claim 1 <= @number <= @begun
   claim every shelved in @shelf { shelved.number != @number and shelved.number <= @begun }
-  claim @shelf.all_distinct(shelved => shelved.number)
+  // This isn't `all_distinct`, which is only for proofs and wouldn't be tested as a save is read.
+  claim every i in 0..@shelf.size {
+    every j in 0..i { @shelf[j].number != @shelf[i].number }
+  }
 
 pub Bookmark is Json
 
 pub fn Bookmark.new(take book: Book = Book()) -> Bookmark { Bookmark { book } }
 
-// The parts of a saved bookmark that are worth having even if the rest can't be read.
-data WithoutCasts is Json { book: Book = Book(), open_at: Int = 0, endings: List<Page> = [] }
-data OnlyEndings is Json { endings: List<Text> }
-data OnlyCasts is Json { casts: List<json.RawJson> }
-
-// Reads a saved bookmark. A cast in the album that's spoiled is left out, and costs nothing else.
-// If anything else breaks a rule, it gives a fresh book, and keeps what can be read of the album.
+// Reads a saved bookmark, or else all the parts of it that aren't spoiled.
 pub fn Bookmark.read(text: Str) -> Bookmark? {
-  if json.try_decode<Bookmark>(text) is some(bookmark) { return bookmark }
-
-  var bookmark = read_without_casts(text) else try read_only_endings(text)
-  saved = json.try_decode<OnlyCasts>(text) else return bookmark
-  for entry in saved.casts {
-    (ending, cast) = json.try_decode<(Page, Cast)>(entry.text()) else continue
-    if ending.is_given_to(cast) { bookmark.casts[ending] = cast }
-  }
-
-  bookmark
-}
-
-// Reading it again as a Bookmark checks that type's rules.
-fn read_without_casts(text: Str) -> Bookmark? {
-  json.try_decode<Bookmark>(json.encode(try json.try_decode<WithoutCasts>(text)))
-}
-
-fn read_only_endings(text: Str) -> Bookmark? {
-  saved = try json.try_decode<OnlyEndings>(text)
-  endings = Page.all.filter(page => page.is_ending() and saved.endings.has(page.name))
-  if endings.is_empty() { none } else { Bookmark { endings } }
+  json.try_decode<Bookmark>(text) else json.try_decode<Bookmark>(try salvage(text))
 }
 
 // The cast that the album draws an ending with.
@@ -218,7 +196,7 @@ pub fn Bookmark.rearrange(edit self, move: ShelfMove) -> News? {
 
   match move {
     :begin(_, beginning, giving_away) => return @begin(beginning, giving_away)
-    :take_down(shelved) => @open(shelved.number, shelved.book, shelved.open_at, shelved)
+    :take_down(shelved) => @open(shelved.number, shelved.book, shelved.open_at, copy shelved)
     :give_away(shelved) => @shelf.retain(it => it != shelved)
   }
 

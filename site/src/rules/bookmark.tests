@@ -93,6 +93,6 @@ test "if the saved casts aren't a list of endings and casts, the rest is kept" {
 test "the album's pictures outlast a saved book that can't be opened" {
   used = well_used()
   opened = Bookmark.read(json.encode(used).replace("runaway", "picnic")) else panic("all was lost")
-  expect opened.book == Book() and opened.endings == [:cocoa, :hiding]
+  expect opened.book == Book() and opened.endings == [:hiding, :cocoa]
   expect opened.casts == used.casts
 }
