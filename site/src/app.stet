@@ -1,4 +1,5 @@
 import widgets/dialog
+import ./questions
 import ./reader
 import ./views/cast_list { CastList }
 import ./views/flip_notice { RealSight, Sight }
@@ -8,11 +9,13 @@ import ./views/toolbar { Toolbar }
 
 with Sight = RealSight {}
 
-// No handler, on any screen, can change the saved book except by one of the proved moves.
-claim never uses Storage.set except [reader.make]
+// No handler, on any screen, can change the saved books except by one of the proved moves.
+claim never uses Storage.set except [reader.make, reader.rearrange]
 
-// No book is replaced until the reader has said yes.
-claim before reader.make(move) { move is not :start_new(_) or dialog.confirm returned true }
+// No book is begun or given away until the reader has said yes to that very move.
+claim before reader.rearrange(move) {
+  move is :take_down(_) or (questions.agrees_to(move) returned true and dialog.confirm returned true)
+}
 
 view Page() {
   <main class="light">

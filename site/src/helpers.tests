@@ -114,6 +114,54 @@ pub fn in_album(tab: BrowserTab, ending: Page) -> List<Sense> {
   senses
 }
 
+pub fn open_shelf(tab: BrowserTab) { tab.click(css(".toolbar > button:nth-of-type(3)")) }
+
+pub fn cover(number: Int) -> Text { ".cover[data-book='{number}']" }
+
+// Pointing at a cover's picture would take Chromium.
+pub fn tap_cover(tab: BrowserTab, number: Int) { tab.click(css("{cover(number)} .book-number")) }
+
+pub fn take_down(tab: BrowserTab, number: Int) {
+  open_shelf(tab)
+  tap_cover(tab, number)
+}
+
+// Opens the shelf, and gives what's written on each cover.
+pub fn covers(tab: BrowserTab) -> List<Text> {
+  open_shelf(tab)
+  lines = tab.texts(css(".cover > :is(.book-number, b, small)"))
+  tab.click("Back to the book")
+  lines.chunks(3).map(parts => parts.join(", "))
+}
+
+pub fn shelved_numbers(tab: BrowserTab) -> List<Int> {
+  covers(tab).filter_map(text => text.cut(',').0.replace("Book ", "").to_int())
+}
+
+// Opens the shelf, and gives the senses that are drawn on a book's cover.
+pub fn on_cover(tab: BrowserTab, number: Int) -> List<Sense> {
+  open_shelf(tab)
+  senses = Sense.all.filter(sense => tab.count(css("{cover(number)} {actor(sense)}")) > 0)
+  tab.click("Back to the book")
+  senses
+}
+
+pub fn open_book(tab: BrowserTab) -> Text { tab.texts(css("#book-number")).join("") }
+
+pub fn page_count(tab: BrowserTab) -> Int { tab.count(css(".page-number:not([disabled])")) }
+
+pub fn pinned(tab: BrowserTab) -> List<Text> {
+  tab.texts(css(".member:has(.pin[aria-pressed=true]) b"))
+}
+
+// Puts that many books of two pages on the shelf.
+pub fn shelve_books(tab: BrowserTab, count: Int) {
+  for _ in 0..count {
+    turn_pages(tab, 1)
+    start_again(tab)
+  }
+}
+
 pub fn start_again(tab: BrowserTab) {
   tab.click("New book")
   tab.click("Start again")

@@ -5,6 +5,7 @@ import ./rules/bookmark { Bookmark }
 import ./rules/cast { Cast }
 import ./rules/moves { Move, News, Step }
 import ./rules/reasons { Refusal }
+import ./rules/shelf { ShelfMove }
 import ./rules/story { Page }
 import ./rules/words { Sense, Word }
 
@@ -24,6 +25,10 @@ pub live open_at = @saved.value.open_at
 pub live page = @saved.value.page()
 pub live is_at_end = @saved.value.is_at_end()
 pub live endings = @saved.value.endings
+pub live number = @saved.value.number
+pub live shelf = @saved.value.shelf
+pub live is_worth_shelving = @saved.value.to_shelve() is not none
+pub live needs_room = @saved.value.needs_room()
 pub live can_undo = @history.can_undo()
 pub live refusal: Refusal? = if @news is :refused(it) { it } else { none }
 
@@ -61,13 +66,6 @@ pub fn undo_last() {
   if last is some(step) { @news = make(:undo(step)) }
 }
 
-// Every book has the same first page, but those who are met after it are a surprise.
-pub fn start_new_book() {
-  casts = Cast().variations([:seal, :crane, :mouse, :fan, :ruler])
-  _ = make(:start_new(casts[Random.below(casts.size)]))
-  forget_recent()
-}
-
 pub fn turn_forward() {
   if @is_at_end { return }
 
@@ -90,12 +88,23 @@ pub fn show_obstacle() {
   }
 }
 
-// Every change to the saved book goes through here, which app.stet claims. The move is made on the
-// newest saved book, even if another tab has just saved it and this one hasn't yet heard.
+// Every change to what's saved goes through `make` or `rearrange`, which app.stet claims. The move
+// is made on the newest save, even if another tab has just made it and this one hasn't yet heard.
 pub fn make(move: Move) -> News {
   outcome = @saved.change(it => it.make(move))
   if outcome.step is not none { @history.record(outcome.step) }
   outcome.news
+}
+
+// Returns false if the move could no longer be made.
+pub fn rearrange(move: ShelfMove) -> Bool {
+  outcome = @saved.change(it => it.rearrange(move)) else return false
+  if move is not :give_away(_) {
+    @history.clear()
+    @news = outcome
+  }
+
+  true
 }
 
 // This is for when the book is no longer the one that the reader last changed.

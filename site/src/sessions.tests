@@ -2,9 +2,13 @@
 import json
 import random
 import test_tabs { BrowserTab, css, open_tab }
-import ./helpers { FullSight, actor, album_place, meanings, open_album, printed, title }
+import ./helpers {
+  FullSight, actor, album_place, covers, meanings, open_album, open_book, open_shelf, printed,
+  take_down, tap_cover, title,
+}
 import ./rules/bookmark { Bookmark }
 import ./rules/plain { PlainBook }
+import ./rules/shelf { with_shelved }
 import ./rules/story { Page }
 import ./rules/words { Sense, Word }
 import ./views/flip_notice { Sight }
@@ -22,6 +26,8 @@ type Action =
   | previous
   | jump
   | new_book
+  | take_down
+  | give_away
   | reload
   | other_tab
 
@@ -33,10 +39,19 @@ const actions: List<Action> = List.filled(6, Action.tap)
   + List.filled(6, Action.show)
   + List.filled(5, Action.undo)
   + List.filled(9, Action.next)
-  + [:previous, :jump, :new_book, :reload, :other_tab]
+  + [:previous, :jump, :new_book, :take_down, :give_away, :reload, :other_tab]
+
+data PutAway { number: Int, book: PlainBook, open_at: Int }
 
 // Each ending has the cast that the book had when it was last printed.
-data Saved { book: PlainBook, open_at: Int = 0, endings: Map<Page, List<Sense>> = Map() }
+data Saved {
+  book: PlainBook,
+  open_at: Int = 0,
+  endings: Map<Page, List<Sense>> = Map(),
+  number: Int = 1,
+  begun: Int = 1,
+  shelf: List<PutAway> = [],
+}
 
 type Strip =
   | nothing
@@ -54,9 +69,11 @@ const first_cast: List<Sense> = [
 
 test "whatever a reader does, the page agrees with a plain model" {
   set_time_limit(5m)
-  var rng = random.new(each(0..6))
+  seed = each(0..8)
+  var rng = random.new(seed)
   var tabs: List<BrowserTab> = [open_tab("/"), open_tab("/")]
   var model = Model { saved: Saved { book: PlainBook { pages: [:rafters], cast: first_cast } } }
+  if seed >= 6 { model.fill_shelf(tabs[0]) }
   for _ in 0..250 {
     action = actions[rng.below(actions.size)]
     before = copy model.saved
@@ -71,7 +88,15 @@ test "whatever a reader does, the page agrees with a plain model" {
     expect_book(tabs[0], model)
     expect_strip(tabs[0], model)
     if model.saved != before or action == :reload { expect_album(tabs[0], model) }
+    if model.saved.shelf != before.shelf or action == :reload { expect_shelf(tabs[0], model) }
   }
+}
+
+fn Model.fill_shelf(edit self, tab: BrowserTab) {
+  tab.store(:local, "bookmark", json.encode(with_shelved(12)))
+  book = PlainBook { pages: [:rafters, :runaway], cast: first_cast }
+  shelf = List.filled_by(12, i => PutAway { number: 12 - i, book, open_at: 1 })
+  @saved = Saved { ..@saved, number: 13, begun: 13, shelf }
 }
 
 // Takes the action on both the page and the model. `pick` chooses its word, sense or page.
@@ -135,15 +160,26 @@ fn Model.act(edit self, tab: BrowserTab, action: Action, pick: Int) -> Bool {
     }
     :new_book => {
       tab.click("New book")
-      if pick % 3 >= (if book.pages.size == 8 { 2 } else { 1 }) {
-        tab.click("Keep reading")
-        return true
-      }
+      is_yes = pick % 3 < (if book.pages.size == 8 { 2 } else { 1 })
+      if not @answer(tab, "Start again", is_yes, pick / 3) { return true }
 
-      tab.click("Start again")
       cast = first_cast[..3] + saved_cast(tab)[3..]
-      @saved = Saved { book: PlainBook { pages: [:rafters], cast }, endings: @saved.endings }
-      @recent = Recent {}
+      @begin(PlainBook { pages: [:rafters], cast })
+    }
+    :take_down => {
+      if @saved.shelf.is_empty() { return false }
+      chosen = @saved.shelf.remove(pick % @saved.shelf.size)
+      take_down(tab, chosen.number)
+      @open(chosen)
+    }
+    :give_away => {
+      if @saved.shelf.is_empty() { return false }
+      at = pick / 3 % @saved.shelf.size
+      open_shelf(tab)
+      tab.click("Give away Book {@saved.shelf[at].number}")
+      tab.click(if pick % 3 == 0 { "Give it away" } else { "Keep it" })
+      tab.click("Back to the book")
+      if pick % 3 == 0 { _ = @saved.shelf.remove(at) }
     }
     :reload => {
       tab.reload()
@@ -153,6 +189,34 @@ fn Model.act(edit self, tab: BrowserTab, action: Action, pick: Int) -> Bool {
   }
 
   true
+}
+
+// Answers the question that comes before a new book, and gives a book away if that's asked for.
+fn Model.answer(edit self, tab: BrowserTab, yes: Str, is_yes: Bool, pick: Int) -> Bool {
+  is_full = @saved.shelf.size == 12 and @saved.book.pages.size > 1
+  expect tab.is_visible("The shelf is full") == is_full
+  if not is_yes {
+    tab.click("Keep reading")
+  } else if is_full {
+    tap_cover(tab, @saved.shelf.remove(pick % 12).number)
+    tab.click("Give it away")
+  } else {
+    tab.click(yes)
+  }
+
+  is_yes
+}
+
+fn Model.begin(edit self, book: PlainBook) {
+  @saved.begun += 1
+  @open(PutAway { number: @saved.begun, book, open_at: book.pages.size - 1 })
+}
+
+fn Model.open(edit self, next: PutAway) {
+  last = PutAway { number: @saved.number, book: @saved.book, open_at: @saved.open_at }
+  if last.book.pages.size > 1 { @saved.shelf.insert(0, last) }
+  @saved = Saved { ..@saved, number: next.number, book: next.book, open_at: next.open_at }
+  @recent = Recent {}
 }
 
 fn Model.choose(edit self, book: PlainBook, wanted: Sense) {
@@ -197,7 +261,8 @@ fn saved_cast(tab: BrowserTab) -> List<Sense> {
 }
 
 fn expect_book(tab: BrowserTab, model: Model) {
-  Saved { book, open_at, endings } = model.saved
+  Saved { book, open_at, endings, number, shelf, .. } = model.saved
+  expect open_book(tab) == "Book {number}" and tab.is_visible("Shelf {shelf.size}/12")
   page = book.pages[open_at]
   expect title(tab) == page.title
   expect printed(tab) == page.sentences().map(sentence => sentence.plain_text())
@@ -209,6 +274,13 @@ fn expect_book(tab: BrowserTab, model: Model) {
   expect tab.is_enabled("Undo") == not model.recent.history.is_empty()
   expect tab.is_enabled("Next page") == (open_at < 7)
   expect tab.is_visible("Endings {endings.size}/5")
+}
+
+fn expect_shelf(tab: BrowserTab, model: Model) {
+  expect covers(tab) == model.saved.shelf.map(it => {
+    count = it.book.pages.size
+    "Book {it.number}, {it.book.pages[count - 1].title}, {count} pages"
+  })
 }
 
 fn expect_album(tab: BrowserTab, model: Model) {

@@ -30,12 +30,12 @@ test "Undo never takes back a printed page, whichever tab printed it" {
   expect tab.is_disabled("Undo")
 }
 
-test "an unfinished book is only replaced after asking" {
+test "an unfinished book is only put away after asking" {
   tab = open_tab("/")
   turn_pages(tab, 1)
   tap_word(tab, "seal", 1)
   tab.click("New book")
-  expect tab.is_visible("This one isn’t finished, and its pages won’t be kept.")
+  expect tab.is_visible("Book 1 will go on the shelf, just as it is.")
   tab.click("Keep reading")
   expect title(tab) == "Hide and Seal"
 
@@ -45,13 +45,13 @@ test "an unfinished book is only replaced after asking" {
   expect tab.is_disabled("Page 2") and tab.is_disabled("Undo")
 }
 
-test "a finished book is only replaced after asking, and “Keep reading” changes nothing" {
+test "a finished book is only put away after asking, and “Keep reading” changes nothing" {
   tab = open_tab("/")
   turn_pages(tab, 7)
   tab.click("Pin the seal")
   (screen, saved) = (tab.screen(), tab.stored(:local, "bookmark"))
   tab.click("New book")
-  expect tab.is_visible("This one’s ending stays in the album, but its pages won’t be kept.")
+  expect tab.is_visible("Book 1 will go on the shelf, just as it is.")
   if each(true, false) { tab.click("Keep reading") } else { tab.press("escape") }
   expect tab.screen() == screen and tab.stored(:local, "bookmark") == saved
   expect title(tab) == "Cocoa by Moonlight" and tab.count(css(".pin[aria-pressed=true]")) == 1

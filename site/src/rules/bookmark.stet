@@ -31,6 +31,7 @@ pub type Bookmark {
   claim 1 <= @number <= @begun
   claim every shelved in @shelf { shelved.number != @number and shelved.number <= @begun }
   // This isn't `all_distinct`, which is only for proofs and wouldn't be tested as a save is read.
+  // allow(slow-guard): A shelf of more than twelve has already been refused.
   claim every i in 0..@shelf.size {
     every j in 0..i { @shelf[j].number != @shelf[i].number }
   }
@@ -69,18 +70,19 @@ pub fn Bookmark.is_at_end(self) -> Bool {
   @book.is_finished() and @open_at == @book.pages.size - 1
 }
 
-// This is the only way to change a bookmark, so what it claims is true of all that a reader does.
+// This and `rearrange` are the only ways to change a bookmark, so what they claim is true of all
+// that a reader does.
 pub fn Bookmark.make(edit self, move: Move) -> Outcome {
   spec was = old @book
   spec is_printing =
     move is :turn_forward and old @open_at == was.pages.size - 1 and not was.is_finished()
 
-  // Until a new book is begun, the printed pages stay as they are, and only turning past the last
-  // of them adds one.
-  claim if move is not :start_new(_) {
-    @book.pages.size == was.pages.size + (if is_printing { 1 } else { 0 })
-      and @book.pages[..was.pages.size] == was.pages
-  }
+  // The printed pages stay as they are, and only turning past the last of them adds one.
+  claim @book.pages.size == was.pages.size + (if is_printing { 1 } else { 0 })
+  claim @book.pages[..was.pages.size] == was.pages
+
+  // Nothing that's done in the open book touches another.
+  claim @shelf == old @shelf and @number == old @number and @begun == old @begun
 
   // A pinned word keeps its meaning, unless the reader says otherwise.
   claim every pin in was.pins {
@@ -118,10 +120,6 @@ pub fn Bookmark.make(edit self, move: Move) -> Outcome {
 
   claim if move is :turn_forward | :turn_to(_) { @book.cast == was.cast and @book.pins == was.pins }
 
-  claim if move is :start_new(cast) {
-    @book.pages == [:rafters] and @book.cast == cast and @book.pins.is_empty()
-  }
-
   // A step records just what the move did, and Undo takes it back if nothing has happened since.
   claim if result.step is some(step) { step.before == was and step.after == @book }
   claim if result.step is some(step) and step.switched is some(word) {
@@ -136,7 +134,6 @@ pub fn Bookmark.make(edit self, move: Move) -> Outcome {
   claim @open_at == match move {
     :turn_forward if not old @is_at_end() => old @open_at + 1
     :turn_to(index) if 0 <= index < was.pages.size => index
-    :start_new(_) => 0
     else => old @open_at
   }
 
@@ -150,7 +147,6 @@ pub fn Bookmark.make(edit self, move: Move) -> Outcome {
     :turn_forward => @turn_forward()
     // Another tab may just have begun a new book, which doesn't have this page.
     :turn_to(index) => if 0 <= index < @book.pages.size { @open_at = index }
-    :start_new(cast) => self = Bookmark { ..self, book: Book(cast), open_at: 0 }
   }
 
   Outcome {}

@@ -53,11 +53,12 @@ const with_paper_crane = Cast().recast(:paper_crane)
 fn well_used() -> Bookmark {
   var bookmark = Bookmark()
   for cast in [with_tree, with_paper_crane] {
-    _ = bookmark.make(:start_new(cast))
+    _ = bookmark.rearrange(:begin(bookmark.number, :afresh(cast), none))
     for _ in 0..7 { _ = bookmark.make(:turn_forward) }
   }
 
-  moves: List<Move> = [:start_new(Cast()), :turn_forward, :toggle_pin(:seal)]
+  _ = bookmark.rearrange(:begin(bookmark.number, :afresh(Cast()), none))
+  moves: List<Move> = [:turn_forward, :toggle_pin(:seal)]
   for move in moves { _ = bookmark.make(move) }
   expect bookmark.cast_of(:hiding) == with_tree and bookmark.cast_of(:cocoa) == with_paper_crane
   bookmark
@@ -78,7 +79,9 @@ test "a saved cast that can't be read, or doesn't suit its ending, costs only th
     good.replace("measuring_stick", "queen"),
   )
   var expected = well_used()
-  text = json.encode(expected).replace(good, bad)
+
+  // A book on the shelf has that cast too, and isn't the one that's spoiled.
+  text = json.encode(expected).replace("\"hiding\",{good}", "\"hiding\",{bad}")
   _ = expected.casts.swap_remove(:hiding)
   expect Bookmark.read(text) == expected
 }

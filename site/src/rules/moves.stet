@@ -1,11 +1,9 @@
-// All that a reader can do to a book, and what comes of it.
-import ./book { Book, can_begin }
+// All that a reader can do within a book, and what comes of it.
+import ./book { Book }
 import ./cast { Cast }
 import ./reasons { Flip, Refusal, works_without }
 import ./switching { Switch }
 import ./words { Sense, Word }
-
-pub type OpeningCast = Cast where can_begin(it)
 
 pub type Move =
   | choose(wanted: Sense, unpinning: List<Word>)
@@ -13,14 +11,12 @@ pub type Move =
   | undo(Step)
   | turn_forward
   | turn_to(Int)
-  | start_new(OpeningCast)
 
 // Whether making this move is the reader's own decision to let the word change, pin or no pin.
 pub spec fn Move.releases(self, word: Word) -> Bool {
   match self {
     :choose(wanted, unpinning) => wanted.word == word or unpinning.has(word)
     :undo(step) => step.switched == word
-    :start_new(_) => true
     :toggle_pin(_) | :turn_forward | :turn_to(_) => false
   }
 }

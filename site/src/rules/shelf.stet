@@ -1,7 +1,7 @@
 // The books that have been put away, and the moves that take a book to or from the shelf.
 import json { Json }
-import ./book { Book }
-import ./moves { OpeningCast }
+import ./book { Book, can_begin }
+import ./cast { Cast }
 import ./story { Page }
 
 pub const shelf_size = 12
@@ -20,6 +20,8 @@ pub type ShelfMove =
   | begin(shown: Int, beginning: Beginning, giving_away: Shelved?)
   | take_down(Shelved)
   | give_away(Shelved)
+
+pub type OpeningCast = Cast where can_begin(it)
 
 pub type Beginning = afresh(OpeningCast)
 

@@ -6,7 +6,3 @@ button { justify-self: center; min-height: 44px; font-size: 1rem }
 .frame { overflow: hidden; aspect-ratio: 10 / 7; border-radius: 12px }
 .missing { display: grid; place-items: center; font-size: 3rem; font-weight: bold; color: #8d7bbd; background: #ebe3f7 }
 .clue { font-style: italic; color: var(--soft-ink) }
-
-/* A switch in the book doesn't touch the album's figures, so they have no smoke to wait behind. */
-.frame :global(.puff) { display: none }
-.frame :global(.arrival) { animation-delay: 0s }

@@ -3,7 +3,7 @@ import icons { Icon }
 import widgets/dialog
 import ../reader
 import ../rules/story { Page }
-import ../scenes/picture { Picture }
+import ../scenes/snapshot { Snapshot }
 
 const all_endings: List<Page> = Page.all.filter(page => page.is_ending())
 
@@ -27,7 +27,7 @@ pub view Endings() {
 view Ending(page: Page) {
   <li>
     if reader.endings.has(page) {
-      <div class="frame" inert><Picture page={page} cast={reader.cast_of(page)}/></div>
+      <div class="frame"><Snapshot page={page} cast={reader.cast_of(page)}/></div>
       <b class="found">{page.title}</b>
     } else {
       <div class="frame missing">"?"</div>

@@ -26,13 +26,16 @@
 
 .text-side {
   display: grid;
-  grid-template: 1fr auto / minmax(0, 1fr);
-  gap: 8px;
-  padding: 20px 26px 14px 36px;
+  grid-template: auto 1fr auto / minmax(0, 1fr);
+  gap: 4px;
+  padding: 8px 26px 14px 36px;
   border-radius: 0 10px 10px 0;
   background-image: linear-gradient(to right, #3b2b3d2e, transparent 26px);
   perspective: 1400px;
 }
+
+.running-head { display: flex; align-items: center; justify-content: space-between; gap: 8px }
+#book-number { font: italic 0.95rem var(--font-heading); color: var(--soft-ink) }
 
 article {
   align-self: center;

@@ -10,7 +10,8 @@ pub view Spread() {
   <div class="spread">
     <div class="picture-side"><Picture page={reader.page} cast={reader.book.cast}/></div>
     <div class="text-side">
-      <article key={reader.page}>
+      <div class="running-head"><span id="book-number">"Book {reader.number}"</span></div>
+      <article key={(reader.number, reader.page)}>
         <h2>{reader.page.title}</h2>
         for line, sentence in reader.page.sentences() key sentence.text {
           <Line sentence={sentence} line={line}/>

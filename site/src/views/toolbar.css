@@ -15,5 +15,5 @@
 
 @media (max-width: 560px) {
   .toolbar { width: 100% }
-  .toolbar > :global(button) { flex: auto; flex-direction: column; gap: 0; padding: 4px 8px; border-radius: 12px; font-size: 0.8rem }
+  .toolbar > :global(button) { flex: auto; flex-direction: column; gap: 0; padding: 4px; border-radius: 12px; font-size: 0.8rem }
 }

@@ -1,0 +1,80 @@
+// What the reader is asked before a book is begun or given away.
+import widgets/dialog
+import ./reader
+import ./rules/cast { Cast }
+import ./rules/shelf { Beginning, ShelfMove, Shelved }
+
+// The book that's to be begun once the reader has chosen one to give away, and the number of the
+// one that was open when they asked for it.
+pub var waiting_for_room: (Int, Beginning)? = none
+
+// Every book has the same first page, but those who are met after it are a surprise.
+pub fn start_new_book() {
+  casts = Cast().variations([:seal, :crane, :mouse, :fan, :ruler])
+  begin(:afresh(casts[Random.below(casts.size)]))
+}
+
+pub fn begin(beginning: Beginning) {
+  if reader.needs_room {
+    @waiting_for_room = (reader.number, beginning)
+  } else {
+    ask(:begin(reader.number, beginning, none))
+  }
+}
+
+pub fn make_room(giving_away: Shelved) {
+  if @waiting_for_room is some((shown, beginning)) {
+    ask(:begin(shown, copy beginning, copy giving_away))
+  }
+}
+
+pub fn back_out() { @waiting_for_room = none }
+
+pub action ask(move: ShelfMove) {
+  skip if running
+
+  if await agrees_to(move) {
+    @waiting_for_room = none
+    _ = reader.rearrange(move)
+  }
+}
+
+pub fn agrees_to(move: ShelfMove) -> Bool {
+  Question { title, detail, accept } = question_for(move)
+  is_giving = move.removes() is not none
+  await dialog.confirm(
+    title,
+    detail: detail,
+    accept: accept,
+    decline: if is_giving { "Keep it" } else { "Keep reading" },
+    is_destructive: is_giving,
+  )
+}
+
+data Question { title: Text, detail: Text, accept: Text }
+
+fn question_for(move: ShelfMove) -> Question {
+  match move {
+    :begin(shown, _, none) => Question {
+      title: "Start a new book?",
+      detail: if reader.is_worth_shelving {
+        "Book {shown} will go on the shelf, just as it is."
+      } else {
+        "Book {shown} has only its first page, so it will be let go."
+      },
+      accept: "Start again",
+    }
+    :begin(shown, _, some(shelved)) =>
+      parting(shelved, " Book {shown} will go on the shelf, and a new book will begin.")
+    :give_away(shelved) => parting(shelved, "")
+    :take_down(_) => panic("taking a book down needs no yes")
+  }
+}
+
+fn parting(shelved: Shelved, afterward: Str) -> Question {
+  Question {
+    title: "Give away Book {shelved.number}?",
+    detail: "“{shelved.cover().title}” will be gone for good.{afterward}",
+    accept: "Give it away",
+  }
+}

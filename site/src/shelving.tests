@@ -1,0 +1,125 @@
+import test_tabs { css, open_tab }
+import ./helpers {
+  FullSight, tap_cover, covers, in_album, older_save, on_cover, open_book, open_shelf, page_count,
+  pinned, shelve_books, shelved_numbers, start_again, take_down, title, turn_pages,
+}
+import ./views/flip_notice { Sight }
+
+with test_tabs, Sight = FullSight {}
+
+test "a book that's put away outlasts a reload, and comes back as it was" {
+  tab = open_tab("/")
+  turn_pages(tab, 7)
+  tab.click("Pin the seal")
+  tab.click("Page 3")
+  start_again(tab)
+  tab.reload()
+  expect tab.is_visible("Shelf 1/12") and covers(tab) == ["Book 1, Cocoa by Moonlight, 8 pages"]
+
+  take_down(tab, 1)
+  expect title(tab) == "Up and Over" and pinned(tab) == ["seal"] and page_count(tab) == 8
+  expect tab.is_disabled("Undo") and tab.is_visible("Shelf 0/12") and covers(tab).is_empty()
+}
+
+test "on a full shelf, the child chooses a book to give away, or backs out" {
+  set_time_limit(2m)
+  tab = open_tab("/")
+  shelve_books(tab, 12)
+  expect shelved_numbers(tab) == [12, 11, 10, 9, 8, 7, 6, 5, 4, 3, 2, 1]
+
+  turn_pages(tab, 1)
+  tab.click("Pin the bat")
+  (screen, saved) = (tab.screen(), tab.stored(:local, "bookmark"))
+  tab.click("New book")
+  expect tab.is_visible("The shelf is full")
+  tap_cover(tab, 3)
+  tab.click("Keep it")
+  tab.click("Keep reading")
+  expect tab.screen() == screen and tab.stored(:local, "bookmark") == saved
+
+  take_down(tab, 5)
+  tab.click("New book")
+  tap_cover(tab, 1)
+  expect tab.is_visible("Give away Book 1?")
+  tab.click("Give it away")
+  expect open_book(tab) == "Book 14"
+  expect shelved_numbers(tab) == [5, 13, 12, 11, 10, 9, 8, 7, 6, 4, 3, 2]
+
+  tab.click("New book")
+  expect tab.is_visible("Book 14 has only its first page, so it will be let go.")
+  tab.click("Start again")
+  expect open_book(tab) == "Book 15" and tab.is_visible("Shelf 12/12")
+}
+
+test "a cover has its book's cast, and nothing on the shelf changes the album" {
+  tab = open_tab("/")
+  turn_pages(tab, 4)
+  tab.click("Make the fan a sports fan")
+  turn_pages(tab, 1)
+  tab.click("Make the ruler a measuring stick")
+  tab.click("Make the trunk a tree trunk")
+  turn_pages(tab, 2)
+  expect title(tab) == "Ready or Not"
+  tab.click("Make the trunk a treasure chest")
+  start_again(tab)
+  expect on_cover(tab, 1) == [:chest, :furry_mouse, :measuring_stick]
+  expect in_album(tab, :hiding) == [:tree, :furry_mouse, :measuring_stick]
+
+  take_down(tab, 1)
+  tab.click("Previous page")
+  turn_pages(tab, 1)
+  start_again(tab)
+  open_shelf(tab)
+  tab.click("Give away Book 1")
+  tab.click("Give it away")
+  tab.click("Back to the book")
+  expect tab.is_visible("Shelf 0/12") and tab.is_visible("Endings 1/5")
+  expect in_album(tab, :hiding) == [:tree, :furry_mouse, :measuring_stick]
+}
+
+test "opening another book ends Undo and the explanation, and giving one away doesn't" {
+  tab = open_tab("/")
+  shelve_books(tab, 2)
+  tab.click("Make the bat a wooden bat")
+  open_shelf(tab)
+  tab.click("Give away Book 2")
+  tab.click("Keep it")
+  tab.click("Give away Book 1")
+  tab.click("Give it away")
+  tab.click("Back to the book")
+  expect shelved_numbers(tab) == [2] and tab.is_enabled("Undo") and tab.count(css(".domino")) == 3
+
+  take_down(tab, 2)
+  expect tab.is_disabled("Undo") and tab.count(css(".domino")) == 0
+}
+
+test "an older save opens as Book 1, with an empty shelf" {
+  tab = open_tab("/")
+  tab.store(:local, "bookmark", older_save)
+  tab.reload()
+  expect open_book(tab) == "Book 1" and pinned(tab) == ["trunk"] and covers(tab).is_empty()
+}
+
+test "a spoiled book costs only itself, whether it's open or shelved" {
+  tab = open_tab("/")
+  shelve_books(tab, 1)
+  tab.click("Make the bat a wooden bat")
+  shelve_books(tab, 1)
+  tab.click("Make the bat a wooden bat")
+  turn_pages(tab, 6)
+
+  // Only the open book has the photograph, and only Book 1 has the seal that rolls away.
+  is_open = each(true, false)
+  text = tab.stored(:local, "bookmark") else panic("nothing was saved")
+  tab.store(
+    :local,
+    "bookmark",
+    text.replace(if is_open { "portrait" } else { "runaway" }, "picnic"),
+  )
+  tab.reload()
+  if is_open {
+    expect open_book(tab) == "Book 4" and page_count(tab) == 1 and shelved_numbers(tab) == [2, 1]
+  } else {
+    expect open_book(tab) == "Book 3" and page_count(tab) == 7 and shelved_numbers(tab) == [2]
+  }
+}
