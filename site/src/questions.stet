@@ -8,6 +8,23 @@ import ./rules/shelf { Beginning, ShelfMove, Shelved }
 // one that was open when they asked for it.
 pub var waiting_for_room: (Int, Beginning)? = none
 
+// The move that the reader is being asked about.
+var asked: ShelfMove? = none
+
+// A question goes once another tab has moved a book that it's about, even if that's put back.
+task withdraw_question {
+  run while @asked is some(move) and not reader.has_in_place(move)
+
+  ask.stop()
+  @asked = none
+}
+
+task stop_waiting_for_room {
+  run while @waiting_for_room is some((shown, _)) and (shown != reader.number or not reader.needs_room)
+
+  back_out()
+}
+
 // Every book has the same first page, but those who are met after it are a surprise.
 pub fn start_new_book() {
   casts = Cast().variations([:seal, :crane, :mouse, :fan, :ruler])
@@ -33,7 +50,10 @@ pub fn back_out() { @waiting_for_room = none }
 pub action ask(move: ShelfMove) {
   skip if running
 
-  if await agrees_to(move) {
+  @asked = move
+  is_sure = await agrees_to(move)
+  @asked = none
+  if is_sure {
     @waiting_for_room = none
     _ = reader.rearrange(move)
   }

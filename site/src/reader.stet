@@ -40,6 +40,8 @@ pub live changed: List<Word> = match @news {
 
 pub fn cast_of(ending: Page) -> Cast { @saved.value.cast_of(ending) }
 
+pub fn has_in_place(move: ShelfMove) -> Bool { @saved.value.has_in_place(move) }
+
 pub fn tap(word: Word, tapped: Str) { choose(@book.next_sense(word), tapped) }
 
 pub fn choose(wanted: Sense, tapped: Str) {
@@ -91,7 +93,8 @@ pub fn show_obstacle() {
 // Every change to what's saved goes through `make` or `rearrange`, which app.stet claims. The move
 // is made on the newest save, even if another tab has just made it and this one hasn't yet heard.
 pub fn make(move: Move) -> News {
-  outcome = @saved.change(it => it.make(move))
+  shown = @number
+  outcome = @saved.change(it => it.make_in(shown, move))
   if outcome.step is not none { @history.record(outcome.step) }
   outcome.news
 }

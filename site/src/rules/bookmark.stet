@@ -145,11 +145,16 @@ pub fn Bookmark.make(edit self, move: Move) -> Outcome {
     :toggle_pin(word) => return @take_step(moves.toggle_pin(@book, word))
     :undo(step) => if step.after == @book { @book = step.before }
     :turn_forward => @turn_forward()
-    // Another tab may just have begun a new book, which doesn't have this page.
+    // Something else may just have saved a shorter book, which doesn't have this page.
     :turn_to(index) => if 0 <= index < @book.pages.size { @open_at = index }
   }
 
   Outcome {}
+}
+
+// Makes the move if the book that the reader was shown is still the open one.
+pub fn Bookmark.make_in(edit self, shown: Int, move: Move) -> Outcome {
+  if shown == @number { @make(move) } else { Outcome {} }
 }
 
 fn Bookmark.take_step(edit self, made: (Step, News)) -> Outcome {
