@@ -55,7 +55,13 @@ pub action ask(move: ShelfMove) {
   @asked = none
   if is_sure {
     @waiting_for_room = none
-    _ = reader.rearrange(move)
+    is_made = reader.rearrange(move)
+
+    // The button that asked for a retelling isn't on the copy's page, and can't keep the focus.
+    if is_made and move is :begin(_, :retold(_), _) {
+      await next_draw()
+      Window.focus("book-number")
+    }
   }
 }
 
@@ -75,19 +81,26 @@ data Question { title: Text, detail: Text, accept: Text }
 
 fn question_for(move: ShelfMove) -> Question {
   match move {
-    :begin(shown, _, none) => Question {
-      title: "Start a new book?",
+    :begin(shown, beginning, none) => Question {
+      title: title_for(beginning),
       detail: if reader.is_worth_shelving {
         "Book {shown} will go on the shelf, just as it is."
       } else {
         "Book {shown} has only its first page, so it will be let go."
       },
-      accept: "Start again",
+      accept: if beginning is :afresh(_) { "Start again" } else { "Tell it again" },
     }
     :begin(shown, _, some(shelved)) =>
       parting(shelved, " Book {shown} will go on the shelf, and a new book will begin.")
     :give_away(shelved) => parting(shelved, "")
     :take_down(_) => panic("taking a book down needs no yes")
+  }
+}
+
+fn title_for(beginning: Beginning) -> Text {
+  match beginning {
+    :afresh(_) => "Start a new book?"
+    :retold(kept) => "Tell it again from page {kept}, in a new book?"
   }
 }
 

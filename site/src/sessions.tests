@@ -26,6 +26,7 @@ type Action =
   | previous
   | jump
   | new_book
+  | retell
   | take_down
   | give_away
   | reload
@@ -39,7 +40,7 @@ const actions: List<Action> = List.filled(6, Action.tap)
   + List.filled(6, Action.show)
   + List.filled(5, Action.undo)
   + List.filled(9, Action.next)
-  + [:previous, :jump, :new_book, :take_down, :give_away, :reload, :other_tab]
+  + [:previous, :jump, :new_book, :retell, :retell, :take_down, :give_away, :reload, :other_tab]
 
 data PutAway { number: Int, book: PlainBook, open_at: Int }
 
@@ -166,6 +167,13 @@ fn Model.act(edit self, tab: BrowserTab, action: Action, pick: Int) -> Bool {
       cast = first_cast[..3] + saved_cast(tab)[3..]
       @begin(PlainBook { pages: [:rafters], cast })
     }
+    :retell => {
+      if open_at == book.pages.size - 1 and open_at < 7 { return false }
+      tab.click(if open_at == 7 { "Try another ending" } else { "Tell it again from here" })
+      if @answer(tab, "Tell it again", pick % 2 == 0, pick / 2) {
+        @begin(first_pages(book, min(open_at + 1, 7)))
+      }
+    }
     :take_down => {
       if @saved.shelf.is_empty() { return false }
       chosen = @saved.shelf.remove(pick % @saved.shelf.size)
@@ -254,6 +262,11 @@ fn Model.turn_to(edit self, index: Int) {
 // The first page brings in three words, and each of the next five adds one.
 fn met(book: PlainBook) -> List<Word> { Word.all[..min(book.pages.size + 2, 8)] }
 
+fn first_pages(book: PlainBook, count: Int) -> PlainBook {
+  shorter = PlainBook { pages: book.pages[..count], cast: book.cast }
+  PlainBook { ..shorter, pins: book.pins.filter(pin => met(shorter).has(pin)) }
+}
+
 // Those who haven't been met in a new book are a surprise, so the model has to look.
 fn saved_cast(tab: BrowserTab) -> List<Sense> {
   bookmark = json.decode<Bookmark>(tab.stored(:local, "bookmark") else panic("nothing was saved"))
@@ -273,6 +286,8 @@ fn expect_book(tab: BrowserTab, model: Model) {
     == met(book).filter(word => book.pins.has(word)).map(word => copy word.name)
   expect tab.is_enabled("Undo") == not model.recent.history.is_empty()
   expect tab.is_enabled("Next page") == (open_at < 7)
+  expect tab.is_visible("Tell it again from here") == (open_at < book.pages.size - 1)
+  expect tab.is_visible("Try another ending") == (open_at == 7)
   expect tab.is_visible("Endings {endings.size}/5")
 }
 

@@ -75,6 +75,15 @@ pub fn Book.unpin(edit self, words: [Word]) {
   @pins.retain(pin => not words.has(pin))
 }
 
+// A copy of the first pages, with the same cast. A word that they don't mention loses its pin.
+pub fn Book.retold(self, kept: Int) -> Book {
+  require 1 <= kept <= @pages.size
+
+  shortened = Book { pages: @pages[..kept], cast: @cast, pins: [] }
+  met = shortened.words()
+  Book { ..shortened, pins: @pins.filter(pin => met.has(pin)) }
+}
+
 pub data Impossible {}
 
 pub fn Book.switch(edit self, wanted: Sense) {

@@ -207,8 +207,14 @@ pub fn Bookmark.rearrange(edit self, move: ShelfMove) -> News? {
 fn Bookmark.begin(edit self, beginning: Beginning, giving_away: Shelved?) -> News? {
   if @needs_room() and giving_away is none { return none }
   number = try @begun.checked_add(1)
-  :afresh(cast) = beginning
-  @open(number, Book(cast), 0, giving_away)
+  match beginning {
+    :afresh(cast) => @open(number, Book(cast), 0, giving_away)
+    :retold(kept) => {
+      if not (1 <= kept < @book.pages.size) { return none }
+      @open(number, @book.retold(kept), kept - 1, giving_away)
+    }
+  }
+
   News.quiet
 }
 

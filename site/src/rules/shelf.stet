@@ -23,7 +23,8 @@ pub type ShelfMove =
 
 pub type OpeningCast = Cast where can_begin(it)
 
-pub type Beginning = afresh(OpeningCast)
+// A retelling keeps that many of the open book's pages.
+pub type Beginning = afresh(OpeningCast) | retold(kept: Int)
 
 // The book that the move takes off the shelf.
 pub fn ShelfMove.removes(self) -> Shelved? {

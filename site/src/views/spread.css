@@ -34,7 +34,8 @@
   perspective: 1400px;
 }
 
-.running-head { display: flex; align-items: center; justify-content: space-between; gap: 8px }
+.running-head { display: flex; align-items: center; justify-content: space-between; gap: 6px; min-height: 40px }
+.running-head button { min-height: 40px; padding: 0 10px; border-radius: 20px; font-size: 0.9rem }
 #book-number { font: italic 0.95rem var(--font-heading); color: var(--soft-ink) }
 
 article {

@@ -1,5 +1,6 @@
 // The open book, with the picture on one side and the words on the other.
 import icons { Icon }
+import ../questions
 import ../reader
 import ../rules/sentences { Sentence }
 import ../rules/story { Chapter }
@@ -10,7 +11,7 @@ pub view Spread() {
   <div class="spread">
     <div class="picture-side"><Picture page={reader.page} cast={reader.book.cast}/></div>
     <div class="text-side">
-      <div class="running-head"><span id="book-number">"Book {reader.number}"</span></div>
+      <RunningHead/>
       <article key={(reader.number, reader.page)}>
         <h2>{reader.page.title}</h2>
         for line, sentence in reader.page.sentences() key sentence.text {
@@ -20,6 +21,21 @@ pub view Spread() {
       </article>
       <PageTurner/>
     </div>
+  </div>
+}
+
+view RunningHead() {
+  <div class="running-head">
+    <span id="book-number" tabindex="-1">"Book {reader.number}"</span>
+    if reader.is_at_end {
+      <button on.click={questions.begin(:retold(reader.open_at))}>
+        <Icon name={icons.sparkles}/>"Try another ending"
+      </button>
+    } else if reader.open_at < reader.book.pages.size - 1 {
+      <button on.click={questions.begin(:retold(reader.open_at + 1))}>
+        <Icon name={icons.sparkles}/>"Tell it again from here"
+      </button>
+    }
   </div>
 }
 

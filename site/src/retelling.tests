@@ -1,0 +1,99 @@
+import test_tabs { BrowserTab, css, open_tab }
+import ./helpers {
+  FullSight, covers, drawn, meanings, open_book, page_count, pinned, shelve_books, shelved_numbers,
+  take_down, tap_cover, title, turn_pages,
+}
+import ./views/flip_notice { Sight }
+
+with test_tabs, Sight = FullSight {}
+
+// This was saved before there was a shelf.
+const finished_save = `{"book":{"pages":["rafters","runaway","airlift","whiskers","socket","handshake","portrait","cocoa"],"cast":{"senses":["furry_bat","jug","chest","wax_seal","bird_crane","furry_mouse","electric_fan","queen"]},"pins":[]},"open_at":7,"endings":["cocoa"],"casts":[["cocoa",{"senses":["furry_bat","jug","chest","wax_seal","bird_crane","furry_mouse","electric_fan","queen"]}]]}`
+
+fn retell(tab: BrowserTab, button: Str) {
+  tab.click(button)
+  tab.click("Tell it again")
+}
+
+fn flipped(tab: BrowserTab) -> List<Text> {
+  tab.texts(css(".domino:not(:first-child) b")).map(it => copy it.words().list()[1])
+}
+
+test "another ending takes one new page, and the first is still on the shelf" {
+  tab = open_tab("/")
+  tab.store(:local, "bookmark", finished_save)
+  tab.reload()
+  expect open_book(tab) == "Book 1" and covers(tab).is_empty()
+  retell(tab, "Try another ending")
+  expect title(tab) == "Say Cheese!" and page_count(tab) == 7
+
+  tab.click("Make the bat a wooden bat")
+  expect flipped(tab) == ["pitcher", "trunk", "crane"]
+  turn_pages(tab, 1)
+  expect title(tab) == "The Bun in the Sky" and tab.is_visible("Endings 2/5")
+
+  take_down(tab, 1)
+  expect title(tab) == "Cocoa by Moonlight" and drawn(tab).has(:furry_bat)
+  expect shelved_numbers(tab) == [2]
+}
+
+test "a retelling has the same cast, but those it hasn't met are hidden and unpinned" {
+  tab = open_tab("/")
+  turn_pages(tab, 5)
+  for word in ["ruler", "pitcher"] { tab.click("Pin the {word}") }
+  tab.click("Page 2")
+  retell(tab, "Tell it again from here")
+  expect page_count(tab) == 2 and meanings(tab).size == 4 and pinned(tab) == ["pitcher"]
+  expect tab.is_disabled("Undo")
+
+  turn_pages(tab, 4)
+  expect title(tab) == "How Do You Do?" and drawn(tab).has(:queen) and pinned(tab) == ["pitcher"]
+
+  take_down(tab, 1)
+  expect title(tab) == "Hide and Seal" and page_count(tab) == 6
+  expect pinned(tab) == ["pitcher", "ruler"]
+}
+
+test "a retelling keeps the meaning of a word that it hasn't met" {
+  tab = open_tab("/")
+  turn_pages(tab, 2)
+  tab.click("Make the crane a building crane")
+  tab.click("Page 1")
+  retell(tab, "Tell it again from here")
+  turn_pages(tab, 2)
+  expect open_book(tab) == "Book 2" and meanings(tab)[4] == "a building crane"
+}
+
+test "a retelling asks first, and on a full shelf it needs room" {
+  set_time_limit(2m)
+  tab = open_tab("/")
+  shelve_books(tab, 11)
+  turn_pages(tab, 2)
+  for question in ["Book 12 will go on the shelf, just as it is.", "The shelf is full"] {
+    tab.click("Previous page")
+    saved = tab.stored(:local, "bookmark")
+    tab.click("Tell it again from here")
+    expect tab.is_visible(question)
+    tab.click("Keep reading")
+    expect tab.stored(:local, "bookmark") == saved
+
+    tab.click("Tell it again from here")
+    if question != "The shelf is full" {
+      tab.click("Tell it again")
+    } else {
+      tap_cover(tab, 2)
+      tab.click("Give it away")
+    }
+  }
+
+  expect open_book(tab) == "Book 14" and page_count(tab) == 1
+  expect shelved_numbers(tab) == [13, 12, 11, 10, 9, 8, 7, 6, 5, 4, 3, 1]
+}
+
+test "after a retelling by keyboard, the focus is at the top of the new book" {
+  tab = open_tab("/")
+  turn_pages(tab, 7)
+  tab.press_in("Try another ending", "enter")
+  tab.press_in("Tell it again", "enter")
+  expect tab.is_focused(css("#book-number"))
+}
