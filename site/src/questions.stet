@@ -58,9 +58,9 @@ pub action ask(move: ShelfMove) {
     is_made = reader.rearrange(move)
 
     // The button that asked for a retelling isn't on the copy's page, and can't keep the focus.
-    if is_made and move is :begin(_, :retold(_), _) {
+    if is_made and move is :begin(_, beginning, _) and beginning is not :afresh(_) {
       await next_draw()
-      Window.focus("book-number")
+      Window.focus(if beginning is :retold(_) { "book-number" } else { "news" })
     }
   }
 }
@@ -101,6 +101,7 @@ fn title_for(beginning: Beginning) -> Text {
   match beginning {
     :afresh(_) => "Start a new book?"
     :retold(kept) => "Tell it again from page {kept}, in a new book?"
+    :my_way(_, wanted) => "Tell it with {wanted.label}, in a new book?"
   }
 }
 

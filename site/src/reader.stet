@@ -105,6 +105,7 @@ pub fn rearrange(move: ShelfMove) -> Bool {
   if move is not :give_away(_) {
     @history.clear()
     @news = outcome
+    @last_tapped = "#news"
   }
 
   true

@@ -1,7 +1,7 @@
 import test_tabs { BrowserTab, css, open_tab }
 import ./helpers {
-  FullSight, covers, drawn, meanings, open_book, page_count, pinned, shelve_books, shelved_numbers,
-  take_down, tap_cover, title, turn_pages,
+  FullSight, covers, drawn, meanings, on_cover, open_book, page_count, pinned, shelve_books,
+  shelved_numbers, take_down, tap_cover, title, turn_pages,
 }
 import ./views/flip_notice { Sight }
 
@@ -62,6 +62,51 @@ test "a retelling keeps the meaning of a word that it hasn't met" {
   retell(tab, "Tell it again from here")
   turn_pages(tab, 2)
   expect open_book(tab) == "Book 2" and meanings(tab)[4] == "a building crane"
+}
+
+test "“Tell it my way” prints the page that refused a switch another way" {
+  tab = open_tab("/")
+  turn_pages(tab, 2)
+  before = meanings(tab)
+  tab.click("Make the crane a paper crane")
+  expect tab.is_visible("The crane can’t be a paper crane! Page 3 says:")
+  retell(tab, "Tell it my way")
+  expect open_book(tab) == "Book 2" and title(tab) == "The Flying Ferry" and page_count(tab) == 3
+  expect meanings(tab) == before[..4] + ["a paper crane"] and tab.is_disabled("Undo")
+  expect tab.is_focused(css("#news"))
+  expect covers(tab) == ["Book 1, Up and Over, 3 pages"] and on_cover(tab, 1).has(:bird_crane)
+}
+
+test "“Tell it my way” pulls out just the pins that are in the way, and only in the copy" {
+  tab = open_tab("/")
+  turn_pages(tab, 7)
+  for word in ["trunk", "ruler"] { tab.click("Pin the {word}") }
+  tab.click("Make the bat a wooden bat")
+  expect tab.is_visible("The bat can’t be a wooden bat! Page 8 says:")
+  retell(tab, "Tell it my way")
+  expect title(tab) == "The Bun in the Sky" and tab.is_visible("Endings 2/5")
+  expect flipped(tab) == ["pitcher", "trunk", "crane"] and pinned(tab) == ["ruler"]
+
+  take_down(tab, 1)
+  expect pinned(tab) == ["trunk", "ruler"] and flipped(tab).is_empty()
+}
+
+test "“Tell it my way” isn't offered where unpinning would do" {
+  tab = open_tab("/")
+  tab.click("Pin the trunk")
+  tab.click("Make the bat a wooden bat")
+  expect tab.is_visible("Unpin and try again") and not tab.is_visible("Tell it my way")
+}
+
+test "backing out of “Tell it my way” leaves the refusal, the pins and Undo" {
+  tab = open_tab("/")
+  turn_pages(tab, 7)
+  tab.click("Pin the trunk")
+  tab.click("Make the bat a wooden bat")
+  (screen, saved) = (tab.screen(), tab.stored(:local, "bookmark"))
+  tab.click("Tell it my way")
+  tab.click("Keep reading")
+  expect tab.screen() == screen and tab.stored(:local, "bookmark") == saved
 }
 
 test "a retelling asks first, and on a full shelf it needs room" {

@@ -20,6 +20,7 @@ type Action =
   | choose
   | pin
   | retry
+  | my_way
   | show
   | undo
   | next
@@ -37,6 +38,7 @@ const actions: List<Action> = List.filled(6, Action.tap)
   + List.filled(6, Action.choose)
   + List.filled(7, Action.pin)
   + List.filled(9, Action.retry)
+  + List.filled(6, Action.my_way)
   + List.filled(6, Action.show)
   + List.filled(5, Action.undo)
   + List.filled(9, Action.next)
@@ -112,13 +114,13 @@ fn Model.act(edit self, tab: BrowserTab, action: Action, pick: Int) -> Bool {
       @choose(book, book.sense_for_tap(word))
     }
     :choose => {
-      senses = Sense.all.filter(sense => met(book).has(sense.word))
+      senses = Sense.all.filter(sense => book.met().has(sense.word))
       sense = senses[pick % senses.size]
       tab.click("Make the {sense.word.name} {sense.label}")
       if not book.cast.has(sense) { @choose(book, sense) }
     }
     :pin => {
-      word = met(book)[pick % met(book).size]
+      word = book.met()[pick % book.met().size]
       tab.click("Pin the {word.name}")
       pins = if book.pins.has(word) {
         book.pins.filter(pin => pin != word)
@@ -133,6 +135,17 @@ fn Model.act(edit self, tab: BrowserTab, action: Action, pick: Int) -> Bool {
       if pins.is_empty() { return false }
       tab.click("Unpin and try again")
       @choose(PlainBook { ..book, pins: book.pins.filter(pin => not pins.has(pin)) }, wanted)
+    }
+    :my_way => {
+      :objection(wanted, sentence, pins) = copy @recent.strip else return false
+      if not pins.is_empty() { return false }
+      tab.click("Tell it my way")
+      if @answer(tab, "Tell it again", pick % 2 == 0, pick / 2) {
+        mine = book.first_pages(sentence / 3).insisting(wanted)
+        @begin(mine)
+        @turn_forward()
+        @recent.strip = :dominoes(mine.cast.filter(sense => not book.cast.has(sense)))
+      }
     }
     :show => {
       :objection(_, sentence, _) = copy @recent.strip else return false
@@ -171,7 +184,7 @@ fn Model.act(edit self, tab: BrowserTab, action: Action, pick: Int) -> Bool {
       if open_at == book.pages.size - 1 and open_at < 7 { return false }
       tab.click(if open_at == 7 { "Try another ending" } else { "Tell it again from here" })
       if @answer(tab, "Tell it again", pick % 2 == 0, pick / 2) {
-        @begin(first_pages(book, min(open_at + 1, 7)))
+        @begin(book.first_pages(min(open_at + 1, 7)))
       }
     }
     :take_down => {
@@ -259,14 +272,6 @@ fn Model.turn_to(edit self, index: Int) {
   @recent.strip = :nothing
 }
 
-// The first page brings in three words, and each of the next five adds one.
-fn met(book: PlainBook) -> List<Word> { Word.all[..min(book.pages.size + 2, 8)] }
-
-fn first_pages(book: PlainBook, count: Int) -> PlainBook {
-  shorter = PlainBook { pages: book.pages[..count], cast: book.cast }
-  PlainBook { ..shorter, pins: book.pins.filter(pin => met(shorter).has(pin)) }
-}
-
 // Those who haven't been met in a new book are a surprise, so the model has to look.
 fn saved_cast(tab: BrowserTab) -> List<Sense> {
   bookmark = json.decode<Bookmark>(tab.stored(:local, "bookmark") else panic("nothing was saved"))
@@ -281,9 +286,9 @@ fn expect_book(tab: BrowserTab, model: Model) {
   expect printed(tab) == page.sentences().map(sentence => sentence.plain_text())
   expect tab.texts(css(".page-number[aria-current=page]")) == ["{open_at + 1}"]
   expect tab.count(css(".page-number:not([disabled])")) == book.pages.size
-  expect meanings(tab) == met(book).map(word => copy book.cast[Int(word)].label)
+  expect meanings(tab) == book.met().map(word => copy book.cast[Int(word)].label)
   expect tab.texts(css(".member:has(.pin[aria-pressed=true]) b"))
-    == met(book).filter(word => book.pins.has(word)).map(word => copy word.name)
+    == book.met().filter(word => book.pins.has(word)).map(word => copy word.name)
   expect tab.is_enabled("Undo") == not model.recent.history.is_empty()
   expect tab.is_enabled("Next page") == (open_at < 7)
   expect tab.is_visible("Tell it again from here") == (open_at < book.pages.size - 1)
@@ -331,6 +336,7 @@ fn expect_strip(tab: BrowserTab, model: Model) {
   expect tab.texts(css(".obstacle")) == if page == open_at { [quoted] } else { [] }
   expect tab.is_visible("Show me") == (page != open_at)
   expect tab.is_visible("Unpin and try again") == not pins.is_empty()
+  expect tab.is_visible("Tell it my way") == pins.is_empty()
 
   names = pins.map(pin => "the {pin.name}").join(" and ")
   (_, blame) = tab.texts(css(".why small")).join("").cut('.')

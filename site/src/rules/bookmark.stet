@@ -213,6 +213,13 @@ fn Bookmark.begin(edit self, beginning: Beginning, giving_away: Shelved?) -> New
       if not (1 <= kept < @book.pages.size) { return none }
       @open(number, @book.retold(kept), kept - 1, giving_away)
     }
+    :my_way(kept, wanted) => {
+      if not (1 <= kept < @book.pages.size) { return none }
+      (book, news) = try moves.insist(@book.retold(kept), wanted)
+      @open(number, book, kept - 1, giving_away)
+      @turn_forward()
+      return news
+    }
   }
 
   News.quiet

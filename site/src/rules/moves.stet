@@ -82,6 +82,16 @@ pub fn choose(book: Book, wanted: Sense, unpinning: [Word]) -> (Step, News) {
   (Step { before: book, after, switched: wanted.word }, news)
 }
 
+// Makes a switch as a tap and then "Unpin and try again" would, or gives none if they wouldn't.
+pub fn insist(book: Book, wanted: Sense) -> (Book, News)? {
+  (first, answer) = choose(book, wanted, [])
+  :refused(refusal) = answer else return (first.after, answer)
+  if refusal.pins.is_empty() { return none }
+
+  (second, news) = choose(book, wanted, refusal.pins)
+  (second.after, news)
+}
+
 // A pin is never blamed in vain: pulling out those that a refusal names gets the switch made.
 pub proof fn unpinning_gets_the_switch(book: Book, wanted: Sense, unpinning: [Word]) {
   claim if choose(book, wanted, unpinning) is (step, :refused(refusal))

@@ -89,6 +89,25 @@ pub fn PlainBook.verdict(self, wanted: Sense) -> Verdict {
   :refused(@furthest(wanted, @pins), @pins.filter(pin => not spared.has(pin)))
 }
 
+// The first page brings in three words, and each of the next five adds one.
+pub fn PlainBook.met(self) -> List<Word> { Word.all[..min(@pages.size + 2, 8)] }
+
+pub fn PlainBook.first_pages(self, count: Int) -> PlainBook {
+  shorter = PlainBook { pages: @pages[..count], cast: @cast }
+  PlainBook { ..shorter, pins: @pins.filter(pin => shorter.met().has(pin)) }
+}
+
+// The book once the pins that are in the way have been pulled out, and the switch has been made.
+pub fn PlainBook.insisting(self, wanted: Sense) -> PlainBook {
+  match @verdict(wanted) {
+    :made(cast) => PlainBook { ..self, cast }
+    :refused(_, pins) => {
+      expect not pins.is_empty()
+      PlainBook { ..self, pins: @pins.filter(pin => not pins.has(pin)) }.insisting(wanted)
+    }
+  }
+}
+
 pub fn PlainBook.sense_for_tap(self, word: Word) -> Sense {
   senses = Sense.all.filter(sense => sense.word == word)
   at = senses.find(@cast[Int(word)]) else panic("a word has one of its senses")

@@ -3,6 +3,7 @@ import json { Json }
 import ./book { Book, can_begin }
 import ./cast { Cast }
 import ./story { Page }
+import ./words { Sense }
 
 pub const shelf_size = 12
 
@@ -24,7 +25,7 @@ pub type ShelfMove =
 pub type OpeningCast = Cast where can_begin(it)
 
 // A retelling keeps that many of the open book's pages.
-pub type Beginning = afresh(OpeningCast) | retold(kept: Int)
+pub type Beginning = afresh(OpeningCast) | retold(kept: Int) | my_way(kept: Int, wanted: Sense)
 
 // The book that the move takes off the shelf.
 pub fn ShelfMove.removes(self) -> Shelved? {

@@ -1,5 +1,7 @@
 import ./bookmark { Bookmark }
 import ./cast { Cast }
+import ./plain { PlainBook }
+import ./words { Word }
 
 fn new_book(bookmark: Bookmark, giving_away: Shelved? = none) -> ShelfMove {
   :begin(bookmark.number, :afresh(Cast()), giving_away)
@@ -68,4 +70,42 @@ test "nothing happens if a book has left its place, or has been changed and put 
   for move in moves {
     expect bookmark.rearrange(move) is none and bookmark == before
   }
+}
+
+test "a retelling that can't be made costs nothing, not even the book that was to make room" {
+  var bookmark = with_shelved(12)
+  for _ in 0..3 { _ = bookmark.make(:turn_forward) }
+  before = copy bookmark
+  beginnings: List<Beginning> = [:retold(0), :retold(4), :my_way(0, :jug), :my_way(3, :paper_crane)]
+  for beginning in beginnings {
+    expect bookmark.rearrange(:begin(13, beginning, before.shelf[0])) is none and bookmark == before
+  }
+}
+
+fn as_plain(book: Book) -> PlainBook {
+  PlainBook {
+    pages: book.pages,
+    cast: Word.all.map(word => book.cast.sense(word)),
+    pins: book.pins,
+  }
+}
+
+test "“Tell it my way” agrees with the plain model, from the book that each cast would print" {
+  set_time_limit(2m)
+  for at, cast in Cast().variations(Word.all).filter(can_begin) {
+    var bookmark = Bookmark(Book(cast))
+    for _ in 0..7 { _ = bookmark.make(:turn_forward) }
+    for step in [1, 8, 64] { _ = bookmark.make(:toggle_pin(Word.all[at / step % 8])) }
+    for wanted in Sense.all { expect_my_way(bookmark, wanted) }
+  }
+}
+
+fn expect_my_way(take bookmark: Bookmark, wanted: Sense) {
+  :refused(refusal) = bookmark.make(:choose(wanted, [])).news else return
+  if not refusal.pins.is_empty() { return }
+
+  var expected = as_plain(bookmark.book).first_pages(refusal.page).insisting(wanted)
+  expected.pages.push(plain.page_to_print(refusal.page, expected.cast) else panic("there's a page"))
+  expect bookmark.rearrange(:begin(1, :my_way(refusal.page, wanted), none)) is some(:switched(_, _))
+  expect as_plain(bookmark.book) == expected and bookmark.open_at == refusal.page
 }

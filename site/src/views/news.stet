@@ -1,5 +1,6 @@
 // The strip under the book, which says what a tap did and why.
 import ../art/figure { Thumbnail }
+import ../questions
 import ../reader
 import ../rules/reasons { Flip, Refusal }
 import ../rules/words { Sense }
@@ -72,7 +73,11 @@ view Objection(refusal: Refusal) {
     if refusal.page != reader.open_at {
       <button on.click={reader.show_obstacle()}>"Show me"</button>
     }
-    if not refusal.pins.is_empty() {
+    if refusal.pins.is_empty() {
+      <button class="primary" on.click={questions.begin(:my_way(refusal.page, @wanted))}>
+        "Tell it my way"
+      </button>
+    } else {
       <button class="primary" on.click={reader.unpin_and_retry()}>"Unpin and try again"</button>
     }
   </div>
