@@ -38,6 +38,10 @@ pub fn casts_for(page: Page) -> List<Cast> {
 pub fn saved_text(page: Page, cast: Cast) -> Text {
   at = Int(page.chapter)
   pages = Chapter.all[..at].filter_map(chapter => chapter.page_for(cast)) + [page]
+  saved_book(pages, cast, at)
+}
+
+pub fn saved_book(pages: [Page], cast: Cast, at: Int) -> Text {
   names = pages.map(it => copy it.name)
   json.fill(`{"book":{"pages":?,"cast":?,"pins":[]},"open_at":?}`, names, cast, at)
 }

@@ -15,7 +15,6 @@ ul {
   border: solid var(--wood);
   border-width: 20px 12px 10px;
   border-radius: 40px 40px 8px 8px;
-  outline: none;
   list-style: none;
   background: repeating-linear-gradient(90deg, #6b4226 0 58px, #57341d 58px 61px);
   box-shadow: inset 0 6px 12px #0007, 0 4px #9c6530;

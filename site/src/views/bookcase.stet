@@ -22,7 +22,7 @@ pub view Shelf() {
           "Tap a book to take it down."
         }
       </p>
-      <ul tabindex="-1">
+      <ul aria-label="Books" tabindex="-1">
         for shelved in reader.shelf key shelved.number {
           <li>
             <Cover
