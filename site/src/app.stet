@@ -14,7 +14,8 @@ claim never uses Storage.set except [reader.make, reader.rearrange]
 
 // No book is begun or given away until the reader has said yes to that very move.
 claim before reader.rearrange(move) {
-  move is :take_down(_) or (questions.agrees_to(move) returned true and dialog.confirm returned true)
+  move is :take_down(_)
+    or (questions.agrees_to(move) returned true and dialog.confirm returned true)
 }
 
 view Page() {

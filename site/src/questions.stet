@@ -20,7 +20,8 @@ task withdraw_question {
 }
 
 task stop_waiting_for_room {
-  run while @waiting_for_room is some((shown, _)) and (shown != reader.number or not reader.needs_room)
+  run while @waiting_for_room is some((shown, _))
+    and (shown != reader.number or not reader.needs_room)
 
   back_out()
 }

@@ -78,6 +78,8 @@ pub fn Book.unpin(edit self, words: [Word]) {
 // A copy of the first pages, with the same cast. A word that they don't mention loses its pin.
 pub fn Book.retold(self, kept: Int) -> Book {
   require 1 <= kept <= @pages.size
+  claim result.pages == @pages[..kept] and result.cast == @cast
+  claim result.pins == @pins.filter(pin => result.words().has(pin))
 
   shortened = Book { pages: @pages[..kept], cast: @cast, pins: [] }
   met = shortened.words()

@@ -154,6 +154,8 @@ pub fn Bookmark.make(edit self, move: Move) -> Outcome {
 
 // Makes the move if the book that the reader was shown is still the open one.
 pub fn Bookmark.make_in(edit self, shown: Int, move: Move) -> Outcome {
+  claim if shown != old @number { identical(self, old self) and result == Outcome {} }
+
   if shown == @number { @make(move) } else { Outcome {} }
 }
 
@@ -191,8 +193,76 @@ pub fn Bookmark.has_in_place(self, move: ShelfMove) -> Bool {
   if move.removes() is some(shelved) { @shelf.has(shelved) } else { true }
 }
 
+spec fn Bookmark.is_open_as(self, shelved: Shelved) -> Bool {
+  @number == shelved.number and @book == shelved.book and @open_at == shelved.open_at
+}
+
+spec fn Bookmark.allows(self, move: ShelfMove) -> Bool {
+  match move {
+    :take_down(shelved) | :give_away(shelved) => @shelf.has(shelved)
+    :begin(shown, beginning, giving_away) => shown == @number
+      and @begun < Int.max_value()
+      and beginning.is_possible(@book)
+      and match giving_away {
+        some(shelved) => @shelf.has(shelved)
+        none => @shelf.size < 12 or @book.pages.size == 1
+      }
+  }
+}
+
 // Gives none, and changes nothing, if the move can't be made.
 pub fn Bookmark.rearrange(edit self, move: ShelfMove) -> News? {
+  spec was = old self
+  spec is_made = result is not none
+
+  // It all happens, or none of it does.
+  claim is_made == was.allows(move)
+  claim if not is_made { identical(self, was) }
+
+  // A book on the shelf stays there as it is, unless it's opened as it is or was chosen to go.
+  claim every shelved in was.shelf {
+    @shelf.has(shelved) or match move {
+      :take_down(_) => @is_open_as(shelved)
+      :give_away(chosen) => chosen == shelved
+      :begin(_, _, chosen) => chosen == shelved
+    }
+  }
+
+  // An open book of two or more pages stays open, or is first on the shelf, just as it was.
+  claim if was.book.pages.size >= 2 and @number != was.number {
+    @shelf.size > 0 and was.is_open_as(@shelf[0])
+  }
+
+  claim if @number == was.number { @book == was.book and @open_at == was.open_at }
+
+  // Nothing else comes onto the shelf, and the others keep their order.
+  claim if is_made {
+    added = if @number != was.number and was.book.pages.size >= 2 { 1 } else { 0 }
+    @shelf[added..] == was.shelf.filter(it => it != move.removes())
+  }
+
+  claim if is_made {
+    match move {
+      :take_down(shelved) => @is_open_as(shelved) and @begun == was.begun
+      :give_away(_) => @number == was.number and @begun == was.begun
+      :begin(_, beginning, _) => @number == was.begun + 1
+        and @begun == @number
+        and @open_at == @book.pages.size - 1
+        and beginning.leads_to(@book, was.book)
+    }
+  }
+
+  // The album only changes if "Tell it my way" prints an ending.
+  claim every page: Page {
+    is_printed =
+      is_made and move is :begin(_, :my_way(_, _), _) and page == @page() and page.is_ending()
+    @endings.has(page) == (was.endings.has(page) or is_printed)
+      and @cast_of(page) == if is_printed { @book.cast } else { was.cast_of(page) }
+  }
+
+  claim never panics except ["deep recursion"]
+  claim terminates
+
   if not @has_in_place(move) { return none }
 
   match move {
@@ -205,6 +275,8 @@ pub fn Bookmark.rearrange(edit self, move: ShelfMove) -> News? {
 }
 
 fn Bookmark.begin(edit self, beginning: Beginning, giving_away: Shelved?) -> News? {
+  proved require if giving_away is some(shelved) { @shelf.has(shelved) }
+
   if @needs_room() and giving_away is none { return none }
   number = try @begun.checked_add(1)
   match beginning {
@@ -227,6 +299,10 @@ fn Bookmark.begin(edit self, beginning: Beginning, giving_away: Shelved?) -> New
 
 // Puts the open book away, takes `leaving` off the shelf, and opens another book.
 fn Bookmark.open(edit self, number: Int, book: Book, open_at: Int, leaving: Shelved?) {
+  proved require number >= 1 and number != @number and 0 <= open_at < book.pages.size
+  proved require every shelved in @shelf { shelved == leaving or shelved.number != number }
+  proved require if leaving is some(shelved) { @shelf.has(shelved) } else { not @needs_room() }
+
   var shelf = @shelf.filter(it => it != leaving)
   if @to_shelve() is some(shelved) { shelf.insert(0, shelved) }
   self = Bookmark { ..self, book, open_at, number, begun: max(@begun, number), shelf }

@@ -70,6 +70,7 @@ pub spec fn answers(book: Book, news: News, was: Book, wanted: Sense, unpinning:
 pub fn choose(book: Book, wanted: Sense, unpinning: [Word]) -> (Step, News) {
   claim result.0.before == book and result.0.switched == wanted.word
   claim answers(result.0.after, result.1, book, wanted, unpinning)
+  claim if result.1 is :refused(refusal) { not refusal.pins.has(wanted.word) }
 
   var after = copy book
   after.unpin(unpinning)
@@ -82,8 +83,28 @@ pub fn choose(book: Book, wanted: Sense, unpinning: [Word]) -> (Step, News) {
   (Step { before: book, after, switched: wanted.word }, news)
 }
 
+// The switch has been made as nearly as it can be, and the only pins that have come out are ones
+// that were in its way.
+pub spec fn is_insisted(cast: Cast, pins: [Word], was: Book, wanted: Sense) -> Bool {
+  Switch { from: was.cast, wanted, pins }.is_nearest(cast, was.sentences())
+    and every pin in pins { was.pins.has(pin) }
+    and every pin in was.pins { pins.has(pin) or cast.sense(pin) != was.cast.sense(pin) }
+    and (pins.has(wanted.word) == was.pins.has(wanted.word))
+}
+
 // Makes a switch as a tap and then "Unpin and try again" would, or gives none if they wouldn't.
 pub fn insist(book: Book, wanted: Sense) -> (Book, News)? {
+  claim (result is none) == every cast: Cast {
+    not (cast.has(wanted) and every page in book.pages { page.suits(cast) })
+  }
+
+  claim if result is some((after, news)) {
+    after.pages == book.pages
+      and is_insisted(after.cast, after.pins, book, wanted)
+      and news is :switched(sense, _)
+      and sense == wanted
+  }
+
   (first, answer) = choose(book, wanted, [])
   :refused(refusal) = answer else return (first.after, answer)
   if refusal.pins.is_empty() { return none }

@@ -2,6 +2,7 @@
 import ./book { Book }
 import ./cast { Cast, comes_closer }
 import ./sentences { Need, Sentence, all_work }
+import ./story { Page }
 import ./switching { Switch }
 import ./words { Sense, Word }
 
@@ -41,7 +42,8 @@ fn next_flip(cast: Cast, after: Book) -> Flip? {
 pub data Refusal { wanted: Sense, sentence: Sentence, page: Int, pins: List<Word> }
 
 // The refusal names the pins that are in the way, and the sentence where the switch becomes
-// impossible. If it names no pins, that sentence is in the way even with all of them out.
+// impossible. If it names no pins, that sentence is in the way even with all of them out, and
+// there are pages before it, which allow the switch.
 pub spec fn Refusal.is_true_of(self, book: Book) -> Bool {
   asked = Switch { from: book.cast, wanted: @wanted, pins: book.pins }
   blamed = if @pins.is_empty() { Switch { ..asked, pins: [] } } else { asked }
@@ -51,6 +53,10 @@ pub spec fn Refusal.is_true_of(self, book: Book) -> Bool {
     and 0 <= @page < book.pages.size
     and book.pages[@page].sentences().has(@sentence)
     and any at in 0..printed.size { blamed.is_obstacle(at, printed) and @sentence == printed[at] }
+    and (not @pins.is_empty()
+      or (@page >= 1 and any cast: Cast {
+        cast.has(@wanted) and every page in book.pages[..@page] { page.suits(cast) }
+      }))
 }
 
 pub fn refusal(book: Book, wanted: Sense) -> Refusal {
@@ -67,7 +73,32 @@ pub fn refusal(book: Book, wanted: Sense) -> Refusal {
   obstacle = blamed.find_obstacle(sentences) else panic("an impossible switch has an obstacle")
   sentence = sentences[obstacle]
   page = book.pages.find_where(it => it.sentences().has(sentence)) else panic("it's on some page")
+
+  // The earlier pages end before the obstacle, and the first page rules out no sense.
+  spec earlier = sentences_of(book.pages[..page])
+  prove sentences == earlier + sentences_of(book.pages[page..])
+  prove not earlier.has(sentence)
+  prove earlier.size <= obstacle and earlier == sentences[..earlier.size]
+  prove every cast: Cast {
+    if blamed.is_answer(cast, sentences[..obstacle]) {
+      all_work(earlier, cast) and every it in book.pages[..page] { it.suits(cast) }
+    }
+  }
+
+  proof first_page_allows(wanted)
+  prove if pins.is_empty() { not Page.rafters.sentences().has(sentence) }
   Refusal { wanted, sentence, page, pins }
+}
+
+spec fn sentences_of(pages: [Page]) -> [Sentence] { pages.flat_map(page => page.sentences()) }
+
+proof fn first_page_allows(wanted: Sense) {
+  claim any cast: Cast { cast.has(wanted) and Page.rafters.suits(cast) }
+
+  batting = Cast().recast(:wooden_bat).recast(:ballplayer).recast(:elephant)
+  prove Page.rafters.suits(
+    if wanted is :wooden_bat | :ballplayer { batting } else { Cast().recast(wanted) }
+  )
 }
 
 // The cast would be an answer if these pins were pulled out.

@@ -37,8 +37,13 @@ pub Page is Json
 
 pub fn Page.sentences(self) -> List<Sentence> { [line(opening(@chapter))] + telling(self) }
 
-pub fn Page.words(self) -> List<Word> {
-  printed = @sentences().flat_map(sentence => sentence.words())
+pub fn Page.words(self) -> List<Word> { words_by_page[Int(self)] }
+
+// This is worked out as the page is built, so a word that's marked wrongly can't stop a retelling.
+const words_by_page: List<List<Word>> = Page.all.map(marked_words)
+
+fn marked_words(page: Page) -> List<Word> {
+  printed = page.sentences().flat_map(sentence => sentence.words())
   Word.all.filter(word => printed.has(word))
 }
 
