@@ -1,8 +1,12 @@
+import json
 import test_tabs { css, open_tab }
 import ./helpers {
   FullSight, tap_cover, covers, in_album, older_save, on_cover, open_book, open_shelf, page_count,
   pinned, shelve_books, shelved_numbers, start_again, take_down, title, turn_pages,
 }
+import ./rules/bookmark { Bookmark }
+import ./rules/cast { Cast }
+import ./rules/words { Word }
 import ./views/flip_notice { Sight }
 
 with test_tabs, Sight = FullSight {}
@@ -91,6 +95,23 @@ test "opening another book ends Undo and the explanation, and giving one away do
 
   take_down(tab, 2)
   expect tab.is_disabled("Undo") and tab.count(css(".domino")) == 0
+}
+
+test "the fullest shelf, of twelve finished books with every word pinned, outlasts a reload" {
+  set_time_limit(2m)
+  var bookmark = Bookmark()
+  for number in 1..=13 {
+    for _ in 0..7 { _ = bookmark.make(:turn_forward) }
+    for word in Word.all { _ = bookmark.make(:toggle_pin(word)) }
+    _ = bookmark.rearrange(:begin(number, :afresh(Cast()), none))
+  }
+
+  tab = open_tab("/")
+  tab.store(:local, "bookmark", json.encode(bookmark))
+  for number in 1..=12 { take_down(tab, number) }
+  tab.reload()
+  expect open_book(tab) == "Book 12" and pinned(tab).size == 8 and page_count(tab) == 8
+  expect shelved_numbers(tab) == [11, 10, 9, 8, 7, 6, 5, 4, 3, 2, 1, 13]
 }
 
 test "an older save opens as Book 1, with an empty shelf" {
