@@ -33,11 +33,11 @@ It's written in Stet, whose pages are experimental. It needs Node 22.15 or later
 
 ### Proved
 
-Everything that a reader does to the book is a *move*: a switch, a pin, an Undo, a page turn or a new book. These are proved of every move, from every book, in site/src/rules.
+Everything that a reader does within the open book is a *move*: a switch, a pin, an Undo or a page turn. These are proved of every move, from every book, in site/src/rules.
 
-- **The printed words never change.** Until a new book is begun, the pages so far stay as they are, through Undo and "Unpin and try again" too. Only turning past the last one adds a page, and turning changes no meaning.
+- **The printed words never change.** The pages so far stay as they are, through Undo and "Unpin and try again" too. Only turning past the last one adds a page, and turning changes no meaning.
 - **A thing keeps one sense throughout the book.** A book has one sense for each word, and with those senses every printed sentence has what it needs.
-- **A pinned word keeps its meaning,** unless the move switches that word, undoes a switch of that word, pulls out its pin, or begins a new book.
+- **A pinned word keeps its meaning,** unless the move switches that word, undoes a switch of that word, or pulls out its pin.
 - **A switch changes as few other meanings as it can.** If any cast at all would do, the switch is made, and no such cast changes fewer words. A tie goes to the cast that comes first in words.stet: at the first word where two differ, the one with the earlier sense.
 - **Otherwise nothing changes, not even a pin, and a sentence is named,** with a page that it's on. Reading from the start, the switch is possible up to that sentence, and impossible once it's included. If no unpinning would allow the switch, that's reckoned with all the pins out.
 - **The pins named in a refusal are just those in the way.** Pulling them all out gets the switch made, and sparing any one of them doesn't. None are named if no unpinning would allow it.
@@ -46,27 +46,42 @@ Everything that a reader does to the book is a *move*: a switch, a pin, an Undo,
 - **Undoing a step brings back the book as it was before that step.** If the book isn't as the step left it, nothing happens.
 - **An ending is counted when it's turned to, once, and no move loses it.** There are never more than five.
 - **An ending's picture in the album changes only when that ending is printed again,** and then takes the book's cast. Its cast, saved or stock, always suits the page, and is one that would be given that ending.
+- **No move touches the shelf,** and one that was meant for a book that's no longer open changes nothing.
+
+These are proved of beginning a book, taking one down and giving one away, from every shelf.
+
+- **A book on the shelf never changes, and comes back exactly as it was put away.** It only leaves by being opened, or by being the one that was chosen to give away. The others keep their order.
+- **An open book of two or more pages is never lost.** When another is opened, it goes first on the shelf, just as it was. One that has only its first page never does.
+- **The shelf holds at most twelve, and no number is reused.** A new book's number is one more than the highest that's been given.
+- **It all happens, or none of it does.** It happens just when the books that it names are in their places, a shelved one unchanged, and a new book has room and can be told as asked.
+- **A retelling has, word for word, the pages that it kept, and obeys every rule of a book.** It has the same cast, and the pins of just the words that it has met, in their order.
+- **"Tell it my way" is possible for every refusal that names no pins.** It makes the switch in the copy with as few other changes as the remaining pins allow, pulls out only pins whose words have to change, and opens the page that follows from that cast. That they're the very pins that "Unpin and try again" would pull is only tested.
+- **Only an ending that "Tell it my way" prints changes the album.** None of these panics or goes on forever, short of running out of memory or stack.
 
 Two more are claimed of the whole page, in app.stet, and rely on Stet's experimental model of pages.
 
-- **Only `reader.make` changes the saved book.** The compiler checks that. Its three lines apply a move to the newest saved book, and are themselves only tested.
-- **A new book is only begun** after the reader has said yes.
+- **Only `reader.make` and `reader.rearrange` change what's saved.** The compiler checks that. Their few lines apply a move to the newest save, and are themselves only tested.
+- **A book is only begun or given away after the reader has said yes** to a question about that very move. The question's words are only tested.
 
 ### Where the proofs stop
 
 - They take the hand-written tables as given: what each sentence needs in story.stet, and what each thing can do in words.stet. Tests compare those with a second reading of the English, in rules/plain.tests and rules/words.tests, for every page and cast. So a change to the story has to be made in both, and a mistake that both share would pass.
-- The claims share a few short functions with the code, which are only tested: when a need is met, which sentences a book has, and how many words two casts differ in.
-- No claim says which move a control makes, which step Undo is given, or what a view draws. Nor does one say that a saved book is read back as it was saved.
-- The question that "New book" asks describes the book that the tab shows. A yes replaces the newest saved book, even if another tab has just changed that.
+- The claims share a few short functions with the code, which are only tested: when a need is met, which sentences a book has, which words it has met, and how many words two casts differ in.
+- No claim says which move a control makes, which book or step it's given, or what a view draws. Nor does one say that a saved book is read back as it was saved.
+- An open book is known by its number. If another tab has switched a word or turned a page in it since a question was asked, a yes applies to the book as it now is.
+- A tab that's still running the page from before the shelf drops the shelf when it saves, and so would a rollback. The text that it replaced is set aside under "bookmark.replaced", but nothing brings it back.
 
 ### Checked as the page runs
 
-- A saved book is checked as it's read: its pages are in order and suit its cast, it's open at one of them, no pin or ending repeats, and its endings are endings. If it fails, the reader gets a fresh book, and keeps the endings and the album's casts that can still be read. A cast in the album that can't be read, or wouldn't be given its ending, is left out, and the book and the ending are kept. What's kept is only tested. The old text is set aside under "bookmark.replaced", or under "bookmark.unread" if it had no such endings.
+- A save is checked as it's read: each book's pages are in order and suit its cast, it's open at one of them, no pin, ending or book's number repeats, and the endings are endings. If that fails, each part is read by itself. A spoiled book is left out, and if it was the open one, a fresh book with a new number takes its place. A book whose number is another's gets a new one. A spoiled ending or picture in the album costs only itself. What's kept is only tested.
+- The spoiled text is set aside under "bookmark.replaced", or under "bookmark.unread" if nothing in it was good. Everything is saved as one text, so that a retelling is saved whole or not at all, and if that text isn't JSON, nothing in it is good.
 - A new book's cast is checked to suit the first page.
 
 ### Only tested
 
-- **The controls,** and what the page shows after each. Six fixed sessions of up to 250 steps, in two tabs, are compared with a plain model (sessions.tests). The tabs take turns: if two save within a few milliseconds, the browser may lose one's move.
+- **The controls,** and what the page shows after each. Eight fixed sessions of up to 250 steps, in two tabs, two of them from a full shelf, are compared with a plain model (sessions.tests). The tabs take turns: if two save within a few milliseconds, the browser may lose one's move.
+- **A tab that's out of date,** whether or not it has heard what the other did (two_tabs.tests).
+- **The shelf and the retellings** by keyboard, on screens from 320 pixels wide, and that every page fits with its cards at 1280 by 800 (shelf_layout.tests, in Chromium).
 - **The pictures,** for every page with every cast that suits it (scenes.tests). Everyone who's named is drawn once, in the right sense, doing what the sentence says, and above, behind or taller than another where it says so. No letter or digit is mirrored. No test judges whether a drawing looks like its subject.
 - **A tap on a picture goes to the figure that's seen there.** No unseen shape lies over another figure, on any page with any cast (layout.tests, in Chromium).
 - **A refusal is scrolled into sight,** and so is its sentence after "Show me", on five sizes of screen (layout.tests).
@@ -80,14 +95,19 @@ Two more are claimed of the whole page, in app.stet, and rely on Stet's experime
 - Every page that has been turned to counts, even when you've gone back to an earlier one.
 - Where pulling out either of two pins would do, the newer one is named.
 - A refusal quotes one sentence, but names every pin that has to come out, even one that only blocks a later sentence.
+- The open book's number is at the top of its page, beside the button that retells it.
+- On a full shelf, choosing a cover leads to a yes-or-no question about that book. "Keep it" goes back to the choice.
+- A question goes away once another tab has moved a book that it's about. The choice on a full shelf also goes once another tab has made room.
+- Giving a book away opens no other, so Undo and the explanation stay.
 
 ## Where things are
 
 | In site/src | |
 |-|-|
-| rules/ | The dictionary, the story, the search, the book and the moves. No vars or views. |
+| rules/ | The dictionary, the story, the search, the book, the moves, the shelf, and reading a spoiled save. No vars or views. |
 | reader.stet | The state, and the move that each control makes |
-| views/ | The open book, the strip that explains a tap, its notice, and the cards |
+| questions.stet | What's asked before a book is begun or given away |
+| views/ | The open book, the strip that explains a tap, its notice, the cards, the album and the shelf |
 | art/, scenes/ | The figures and scenery, and each page's picture |
 
 Of Stet's parts, it uses the look, icons, dialog and extra/undo. It leaves out toasts, since a child needs an explanation to stay, and a toast keeps to one corner, whatever was tapped there; widgets/floating, since a notice beside the tapped word would hide the sentence; tooltips, since they need a pointer to rest; and tabs, since the page numbers lead through a book that isn't all printed yet.
