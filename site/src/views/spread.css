@@ -131,5 +131,8 @@ nav > button { flex: none; min-width: 44px; min-height: 44px; border-radius: 22p
   .spread { grid-template-columns: minmax(0, 1fr); padding: 6px 6px 10px }
   .picture-side { border-radius: 12px 12px 0 0 }
   .picture-side::after { content: none }
-  .text-side { padding: 12px 16px; border-radius: 0 0 12px 12px; background-image: none }
+
+  /* Every line here pushes the reasons for a flip further off a phone's screen. */
+  .running-head { min-height: 0 }
+  .text-side { padding: 6px 16px 12px; border-radius: 0 0 12px 12px; background-image: none }
 }
