@@ -93,11 +93,15 @@ test "books can be given away, taken down and made room for by keyboard" {
   expect open_book(tab) == "Book 14" and tab.is_focused("New book")
 
   for key in ["shift+tab", "enter"] { tab.press(key) }
-  expect tab.is_focused(css(".bookcase ul"))
-  for key in ["tab", "tab", "enter", "tab", "enter"] { tab.press(key) }
-  expect tab.count(css(cover(13))) == 0 and tab.is_focused(css(".bookcase ul"))
+  expect tab.is_focused(css(cover(13))) and tab.bounding_box(css(".bookcase h2")).y >= 0.0
+  for key in ["tab", "enter", "tab", "enter"] { tab.press(key) }
+  expect tab.count(css(cover(13))) == 0 and tab.is_focused(css(cover(12)))
+
+  // If the book wasn't the first, the focus goes to the list.
+  for key in ["tab", "tab", "tab", "enter", "tab", "enter"] { tab.press(key) }
+  expect tab.count(css(cover(10))) == 0 and tab.is_focused(css(".bookcase ul"))
   for key in ["tab", "enter"] { tab.press(key) }
-  expect open_book(tab) == "Book 12" and tab.is_focused("Shelf 10/12")
+  expect open_book(tab) == "Book 12" and tab.is_focused("Shelf 9/12")
 }
 
 test "the notice of flips goes when another book is opened" {

@@ -23,10 +23,11 @@ pub view Shelf() {
         }
       </p>
       <ul aria-label="Books" tabindex="-1">
-        for shelved in reader.shelf key shelved.number {
+        for i, shelved in reader.shelf key shelved.number {
           <li>
             <Cover
               shelved={shelved}
+              autofocus={i == 0}
               verb="Take down"
               on.pick={if reader.rearrange(:take_down(shelved)) { @is_open = false }}
             />
@@ -70,12 +71,13 @@ view Bookcase(title: Str, way_out: Str, children: view(), on.close) {
   </dialog.Dialog>
 }
 
-view Cover(shelved: Shelved, verb: Str, on.pick) {
+view Cover(shelved: Shelved, verb: Str, autofocus: Bool = false, on.pick) {
   live page = shelved.cover()
   live pages = "{shelved.book.pages.size} pages"
 
   <button
     class="plain cover"
+    autofocus={autofocus}
     data-book={shelved.number}
     style.--binding={shelved.number % 360 * 47}
     aria-label="{verb} Book {shelved.number}, {@page.title}, {@pages}"
