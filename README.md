@@ -23,7 +23,9 @@ It's written in Stet, whose pages are experimental. It needs Node 22.15 or later
 - **The shelf holds twelve books besides the open one,** the last put away first. Books are numbered from 1 as they're begun, and no number is reused. A cover has its book's number, page count, and last printed page, drawn with that book's cast.
 - **A book on the shelf never changes,** and comes back with its pages, cast, pins and place. Tapping its cover puts the open book away, needs no yes, and works on a full shelf. A book that has only its first page is let go instead.
 - **A book of two or more pages is lost only when the reader chooses it and says yes.** "Give away" asks. So do "New book" and each retelling, which say what will become of the open book. If there's no room for it, the child chooses a shelved book to give away. Backing out changes nothing, not even what Undo can take back.
-- **A retelling is a new book, with the open one's cast and its pages up to some page, word for word.** The open one is put away unchanged. Words that the copy hasn't met lose their pins. "Tell it again from here" is on every page before the last printed one, and "Try another ending", on an ending, retells from page 7.
+- **A retelling is a new book, with the open one's cast and its pages up to some page, word for word.** The open one is put away unchanged. Words that the copy hasn't met lose their pins. "Tell it again from here" is on every page before the last printed one.
+- **"Try another ending", on an ending, retells from page 7 with as few meanings changed as it takes** for Next to print an ending other than the one that's printed in the open book. The album doesn't come into it, and ties go as they do for a switch. Its question says that some words may change, on a full shelf too. The strip lists those that did, in the order of the cards, and the notice names them all. If the cast already leads to another ending, nothing changes and the usual hint shows.
+- **"Try another ending" never changes a pinned word, or pulls out a pin.** If the pins leave no other ending, the copy keeps the cast, and the strip says so.
 - **"Tell it my way" is offered with a refusal that no unpinning would cure.** It retells from the page before the one that's blamed, makes the switch there, pulling out the pins that "Unpin and try again" would, and prints and opens the next page. It all happens, or none of it does.
 - **Whenever another book is opened,** Undo has nothing to take back, and the old explanation and notice go.
 - **With two tabs, a tap or a yes applies to the book that the child was shown.** If that book has since left its place, or what was asked can no longer be done, nothing happens.
@@ -98,6 +100,7 @@ Two more are claimed of the whole page, in app.stet, and rely on Stet's experime
 - The open book's number is at the top of its page, beside the button that retells it.
 - On a full shelf, choosing a cover leads to a yes-or-no question about that book. "Keep it" goes back to the choice.
 - A question goes away once another tab has moved a book that it's about. The choice on a full shelf also goes once another tab has made room.
+- The ticket for "Try another ending" doesn't mention pins. A pinned word only changes when the child switches it, so "as few meanings as it takes" and "no other ending can be had" are reckoned with the pins in.
 - Giving a book away opens no other, so Undo and the explanation stay.
 
 ## Where things are
