@@ -1,7 +1,7 @@
 // One reader's book: the pages that have been printed so far, and what their words mean now.
 import json { Json }
 import ./cast { Cast }
-import ./sentences { Sentence }
+import ./sentences { Sentence, all_work }
 import ./story { Chapter, Page }
 import ./switching { Switch }
 import ./words { Sense, Word }
@@ -153,6 +153,45 @@ fn Book.allows(self, wanted: Sense) -> Bool {
   claim result == @is_possible(wanted)
 
   Switch { from: @cast, wanted, pins: @pins }.find_obstacle(@sentences()) is none
+}
+
+// Changes as few meanings as it takes for the book to be given some other ending. Returns false if
+// no cast would do.
+pub fn Book.steer_from(edit self, ending: Page) -> Bool {
+  claim @pages == old @pages and @pins == old @pins
+  claim result == (old self).can_avoid(ending)
+  claim (old self).is_steered(@cast, ending)
+
+  printed = @sentences()
+  answers = @cast.variations(Word.all.filter(word => not @pins.has(word)))
+    .filter(cast => all_work(printed, cast) and Chapter.garden.page_for(cast) != ending)
+  @cast = answers.min_by(cast => @cast.distance(cast)) else return false
+  true
+}
+
+// The cast leaves the pinned words alone, suits every printed page, and is given another ending.
+pub spec fn Book.avoids(self, cast: Cast, ending: Page) -> Bool {
+  every pin in @pins { cast.sense(pin) == @cast.sense(pin) }
+    and every page in @pages { page.suits(cast) }
+    and Chapter.garden.page_for(cast) is some(other)
+    and other != ending
+}
+
+pub spec fn Book.can_avoid(self, ending: Page) -> Bool {
+  any cast: Cast { @avoids(cast, ending) }
+}
+
+// No cast that avoids the ending changes fewer words than this one, and any that changes as few
+// comes after it. If there's none, this is the book's own cast.
+pub spec fn Book.is_steered(self, best: Cast, ending: Page) -> Bool {
+  if not @can_avoid(ending) { return best == @cast }
+
+  @avoids(best, ending) and every cast: Cast {
+    if @avoids(cast, ending) and cast != best {
+      @cast.distance(best) < @cast.distance(cast)
+        or (@cast.distance(best) == @cast.distance(cast) and best.comes_before(cast))
+    }
+  }
 }
 
 // The words that have been printed so far.

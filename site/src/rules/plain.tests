@@ -108,6 +108,15 @@ pub fn PlainBook.insisting(self, wanted: Sense) -> PlainBook {
   }
 }
 
+// The cast that "Try another ending" gives a copy of this finished book, if there's another ending.
+pub fn PlainBook.cast_for_another_ending(self) -> List<Sense>? {
+  start = @first_pages(7)
+  all_casts
+    .filter(cast => @pins.all(pin => cast.has(@cast[Int(pin)])))
+    .filter(cast => start.reach(cast) == 3 * 7 and page_to_print(7, cast) != @pages[7])
+    .min_by(cast => cast.count(sense => not @cast.has(sense)))
+}
+
 pub fn PlainBook.sense_for_tap(self, word: Word) -> Sense {
   senses = Sense.all.filter(sense => sense.word == word)
   at = senses.find(@cast[Int(word)]) else panic("a word has one of its senses")

@@ -82,7 +82,7 @@ test "a retelling that can't be made costs nothing, not even the book that was t
   }
 }
 
-fn as_plain(book: Book) -> PlainBook {
+pub fn as_plain(book: Book) -> PlainBook {
   PlainBook {
     pages: book.pages,
     cast: Word.all.map(word => book.cast.sense(word)),
