@@ -170,3 +170,8 @@ pub fn start_again(tab: BrowserTab) {
   tab.click("New book")
   tab.click("Start again")
 }
+
+pub fn retell(tab: BrowserTab, button: Str) {
+  tab.click(button)
+  tab.click("Tell it again")
+}

@@ -61,7 +61,7 @@ pub action ask(move: ShelfMove) {
     // The button that asked for a retelling isn't on the copy's page, and can't keep the focus.
     if is_made and move is :begin(_, beginning, _) and beginning is not :afresh(_) {
       await next_draw()
-      Window.focus(if beginning is :retold(_) { "book-number" } else { "news" })
+      Window.focus(if beginning is :my_way(_, _) { "news" } else { "book-number" })
     }
   }
 }
@@ -85,14 +85,16 @@ fn question_for(move: ShelfMove) -> Question {
     :begin(shown, beginning, none) => Question {
       title: title_for(beginning),
       detail: if reader.is_worth_shelving {
-        "Book {shown} will go on the shelf, just as it is."
+        "Book {shown} will go on the shelf, just as it is.{warning_for(beginning)}"
       } else {
         "Book {shown} has only its first page, so it will be let go."
       },
       accept: if beginning is :afresh(_) { "Start again" } else { "Tell it again" },
     }
-    :begin(shown, _, some(shelved)) =>
-      parting(shelved, " Book {shown} will go on the shelf, and a new book will begin.")
+    :begin(shown, beginning, some(shelved)) => parting(
+      shelved,
+      " Book {shown} will go on the shelf, and a new book will begin.{warning_for(beginning)}",
+    )
     :give_away(shelved) => parting(shelved, "")
     :take_down(_) => panic("taking a book down needs no yes")
   }
@@ -103,7 +105,12 @@ fn title_for(beginning: Beginning) -> Text {
     :afresh(_) => "Start a new book?"
     :retold(kept) => "Tell it again from page {kept}, in a new book?"
     :my_way(_, wanted) => "Tell it with {wanted.label}, in a new book?"
+    :another_ending => "Try another ending, in a new book?"
   }
+}
+
+fn warning_for(beginning: Beginning) -> Str {
+  if beginning is :another_ending { " In the new book, some words may change meaning." } else { "" }
 }
 
 fn parting(shelved: Shelved, afterward: Str) -> Question {

@@ -32,9 +32,10 @@ pub live needs_room = @saved.value.needs_room()
 pub live can_undo = @history.can_undo()
 pub live refusal: Refusal? = if @news is :refused(it) { it } else { none }
 
-// The words that the last switch changed, in the order that they went.
+// The words that were last changed, in the order that the strip has them.
 pub live changed: List<Word> = match @news {
   :switched(wanted, flips) => [wanted.word] + flips.map(flip => flip.sense.word)
+  :steered(senses) => senses.map(sense => sense.word)
   else => []
 }
 

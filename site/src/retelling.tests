@@ -1,6 +1,6 @@
 import test_tabs { BrowserTab, css, open_tab }
 import ./helpers {
-  FullSight, covers, drawn, meanings, on_cover, open_book, page_count, pinned, shelve_books,
+  FullSight, covers, drawn, meanings, on_cover, open_book, page_count, pinned, retell, shelve_books,
   shelved_numbers, take_down, tap_cover, title, turn_pages,
 }
 import ./views/flip_notice { Sight }
@@ -9,11 +9,6 @@ with test_tabs, Sight = FullSight {}
 
 // This was saved before there was a shelf.
 const finished_save = `{"book":{"pages":["rafters","runaway","airlift","whiskers","socket","handshake","portrait","cocoa"],"cast":{"senses":["furry_bat","jug","chest","wax_seal","bird_crane","furry_mouse","electric_fan","queen"]},"pins":[]},"open_at":7,"endings":["cocoa"],"casts":[["cocoa",{"senses":["furry_bat","jug","chest","wax_seal","bird_crane","furry_mouse","electric_fan","queen"]}]]}`
-
-fn retell(tab: BrowserTab, button: Str) {
-  tab.click(button)
-  tab.click("Tell it again")
-}
 
 fn flipped(tab: BrowserTab) -> List<Text> {
   tab.texts(css(".domino:not(:first-child) b")).map(it => copy it.words().list()[1])
@@ -26,9 +21,8 @@ test "another ending takes one new page, and the first is still on the shelf" {
   expect open_book(tab) == "Book 1" and covers(tab).is_empty()
   retell(tab, "Try another ending")
   expect title(tab) == "Say Cheese!" and page_count(tab) == 7
+  expect tab.texts(css(".member.changed b")) == ["bat", "pitcher", "trunk", "crane"]
 
-  tab.click("Make the bat a wooden bat")
-  expect flipped(tab) == ["pitcher", "trunk", "crane"]
   turn_pages(tab, 1)
   expect title(tab) == "The Bun in the Sky" and tab.is_visible("Endings 2/5")
 

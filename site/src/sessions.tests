@@ -59,6 +59,7 @@ data Saved {
 type Strip =
   | nothing
   | dominoes(List<Sense>)
+  | no_other_ending
   | objection(wanted: Sense, sentence: Int, pins: List<Word>)
 
 // What one tab remembers for itself.
@@ -185,6 +186,7 @@ fn Model.act(edit self, tab: BrowserTab, action: Action, pick: Int) -> Bool {
       tab.click(if open_at == 7 { "Try another ending" } else { "Tell it again from here" })
       if @answer(tab, "Tell it again", pick % 2 == 0, pick / 2) {
         @begin(book.first_pages(min(open_at + 1, 7)))
+        if open_at == 7 { @steer(book.cast_for_another_ending()) }
       }
     }
     :take_down => {
@@ -231,6 +233,16 @@ fn Model.answer(edit self, tab: BrowserTab, yes: Str, is_yes: Bool, pick: Int) -
 fn Model.begin(edit self, book: PlainBook) {
   @saved.begun += 1
   @open(PutAway { number: @saved.begun, book, open_at: book.pages.size - 1 })
+}
+
+fn Model.steer(edit self, found: List<Sense>?) {
+  cast = found else {
+    @recent.strip = :no_other_ending
+    return
+  }
+
+  @recent.strip = :dominoes(cast.filter(sense => not @saved.book.cast.has(sense)))
+  @saved.book.cast = cast
 }
 
 fn Model.open(edit self, next: PutAway) {
@@ -323,6 +335,7 @@ fn expect_strip(tab: BrowserTab, model: Model) {
   expect tab.texts(css(".domino b")).sorted()
     == changed.map(sense => "The {sense.word.name} is {sense.label}").sorted()
   expect tab.texts(css(".member.changed b")) == changed.map(sense => copy sense.word.name)
+  expect tab.has_text(css("#news"), "No other ending") == (model.recent.strip is :no_other_ending)
 
   :objection(wanted, sentence, pins) = model.recent.strip else {
     expect tab.count(css(".objection, .obstacle")) == 0

@@ -60,6 +60,16 @@ test "a yes to “New book” does nothing once another book is open" {
   expect saved(tab) == text
 }
 
+test "a yes to “Try another ending” heeds a pin that another tab has just put in" {
+  tab = open_tab("/")
+  turn_pages(tab, 7)
+  tab.click("Try another ending")
+  _ = behind_its_back(tab, other => other.click("Pin the bat"))
+  tab.click("Tell it again")
+  expect open_book(tab) == "Book 2" and tab.has_text(css("#news"), "No other ending")
+  expect tab.is_visible("bat: a furry bat, pinned")
+}
+
 test "a tap or a yes does nothing to a shelved book that has moved, even if it's back" {
   tab = open_tab("/")
   shelve_books(tab, 2)

@@ -292,6 +292,13 @@ fn Bookmark.begin(edit self, beginning: Beginning, giving_away: Shelved?) -> New
       @turn_forward()
       return news
     }
+    :another_ending => {
+      if not @book.is_finished() { return none }
+      kept = @book.pages.size - 1
+      (book, news) = moves.steer(@book.retold(kept), @book.pages[kept])
+      @open(number, book, kept - 1, giving_away)
+      return news
+    }
   }
 
   News.quiet

@@ -2,6 +2,7 @@
 import ./book { Book }
 import ./cast { Cast }
 import ./reasons { Flip, Refusal, works_without }
+import ./story { Page }
 import ./switching { Switch }
 import ./words { Sense, Word }
 
@@ -30,7 +31,14 @@ pub type Step { pub readonly before: Book, pub readonly after: Book, pub readonl
   }
 
 // What to tell the reader about their last move.
-pub type News = quiet | switched(wanted: Sense, flips: List<Flip>) | refused(Refusal) | pinned(Word)
+pub type News =
+  | quiet
+  | switched(wanted: Sense, flips: List<Flip>)
+  | refused(Refusal)
+  | pinned(Word)
+  // The meanings that changed for the sake of another ending, in the order of the cards.
+  | steered(List<Sense>)
+  | no_other_ending
 
 // There's a step if a switch or a pin changed the book.
 pub data Outcome { news: News = :quiet, step: Step? = none }
@@ -62,7 +70,7 @@ pub spec fn answers(book: Book, news: News, was: Book, wanted: Sense, unpinning:
       and refusal.wanted == wanted
       and refusal.is_true_of(was)
       and every cast: Cast { not works_without(unpinning, cast, asked, printed) }
-    :quiet | :pinned(_) => false
+    :quiet | :pinned(_) | :steered(_) | :no_other_ending => false
   }
 }
 
@@ -111,6 +119,15 @@ pub fn insist(book: Book, wanted: Sense) -> (Book, News)? {
 
   (second, news) = choose(book, wanted, refusal.pins)
   (second.after, news)
+}
+
+// Changes the cast so that the book won't be given this ending, if that can be done.
+pub fn steer(book: Book, ending: Page) -> (Book, News) {
+  var after = copy book
+  if not after.steer_from(ending) { return (after, :no_other_ending) }
+
+  changed = Word.all.map(word => after.cast.sense(word)).filter(sense => not book.cast.has(sense))
+  (after, if changed.is_empty() { :quiet } else { :steered(changed) })
 }
 
 // A pin is never blamed in vain: pulling out those that a refusal names gets the switch made.

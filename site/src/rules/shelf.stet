@@ -26,8 +26,12 @@ pub type ShelfMove =
 
 pub type OpeningCast = Cast where can_begin(it)
 
-// A retelling keeps that many of the open book's pages.
-pub type Beginning = afresh(OpeningCast) | retold(kept: Int) | my_way(kept: Int, wanted: Sense)
+// A retelling keeps that many of the open book's pages, or for another ending, all but the last.
+pub type Beginning =
+  | afresh(OpeningCast)
+  | retold(kept: Int)
+  | my_way(kept: Int, wanted: Sense)
+  | another_ending
 
 pub spec fn Beginning.is_possible(self, open: Book) -> Bool {
   match self {
@@ -36,6 +40,7 @@ pub spec fn Beginning.is_possible(self, open: Book) -> Bool {
     :my_way(kept, wanted) => 1 <= kept < open.pages.size and any cast: Cast {
       cast.has(wanted) and every page in open.pages[..kept] { page.suits(cast) }
     }
+    :another_ending => open.pages.size == 8
   }
 }
 
@@ -50,6 +55,9 @@ pub spec fn Beginning.leads_to(self, book: Book, was: Book) -> Bool {
       and book.pages[..kept] == was.pages[..kept]
       and Chapter.all[kept].page_for(book.cast) == book.pages[kept]
       and is_insisted(book.cast, book.pins, was.retold(kept), wanted)
+    :another_ending => book.pages == was.pages[..7]
+      and book.pins == was.pins
+      and was.retold(7).is_steered(book.cast, was.pages[7])
   }
 }
 

@@ -76,7 +76,9 @@ test "a retelling that can't be made costs nothing, not even the book that was t
   var bookmark = with_shelved(12)
   for _ in 0..3 { _ = bookmark.make(:turn_forward) }
   before = copy bookmark
-  beginnings: List<Beginning> = [:retold(0), :retold(4), :my_way(0, :jug), :my_way(3, :paper_crane)]
+  beginnings: List<Beginning> = [
+    :retold(0), :retold(4), :my_way(0, :jug), :my_way(3, :paper_crane), :another_ending,
+  ]
   for beginning in beginnings {
     expect bookmark.rearrange(:begin(13, beginning, before.shelf[0])) is none and bookmark == before
   }

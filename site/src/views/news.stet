@@ -16,6 +16,15 @@ pub view NewsStrip() {
         </p>
         :switched(wanted, flips) => <Dominoes wanted={wanted} flips={flips}/>
         :refused(refusal) => <Objection refusal={refusal}/>
+        :steered(senses) => <ol>
+          for i, sense in senses key i {
+            <Domino sense={sense} turn={i}>"for a different ending"</Domino>
+          }
+        </ol>
+        :no_other_ending => <p class="hint">
+          "No other ending can be had, so no word has changed."
+          if not reader.book.pins.is_empty() { " Try pulling out a pin!" }
+        </p>
       }
     </div>
   </div>

@@ -28,7 +28,7 @@ view RunningHead() {
   <div class="running-head">
     <span id="book-number" tabindex="-1">"Book {reader.number}"</span>
     if reader.is_at_end {
-      <button on.click={questions.begin(:retold(reader.open_at))}>
+      <button on.click={questions.begin(:another_ending)}>
         <Icon name={icons.sparkles}/>"Try another ending"
       </button>
     } else if reader.open_at < reader.book.pages.size - 1 {
