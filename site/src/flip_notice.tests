@@ -1,6 +1,6 @@
 // The notice that says which words flipped, while their reasons are off the screen.
 import test_tabs { BoundingBox, BrowserTab, becomes_true, css, open_tab, wait }
-import ./helpers { actor, older_save, saved_text, start_again, tap_word }
+import ./helpers { actor, older_save, retell, saved_text, start_again, tap_word }
 import ./rules/cast { Cast }
 import ./rules/words { Word }
 
@@ -110,12 +110,7 @@ test "on any screen, a switch shows either its reasons or a notice that's clear 
     target = target_for(control, word)
     for is_at_top in [true, false] {
       tab.store(:local, "bookmark", saved_text(:portrait, Cast()))
-      tab.hover(target)
-      box = tab.bounding_box(target)
-
-      // It stops just short of the edge, so that the test's own click has no need to scroll.
-      distance = if is_at_top { box.y - 4.0 } else { box.y + box.height + 4.0 - F64(height) }
-      tab.scroll_by(target, 0.0, distance)
+      scroll_to_edge(tab, target, is_at_top, height)
 
       heading = tab.bounding_box(css("h1"))
       tab.click(target)
@@ -138,6 +133,63 @@ test "“Unpin and try again” has a notice too, if its reasons run off the scr
   tab.click("Unpin and try again")
   expect tab.is_visible(notice)
   expect_reasons_or_notice(tab, css(".domino:first-child"), 390, 664)
+}
+
+test "“Try another ending” shows every word that changed, or else a notice that names them all" {
+  set_time_limit(3m)
+  (width, height) = each((320, 568), (390, 664), (844, 390), (768, 950), (1280, 560), (1280, 800))
+  tab = open_tab("/")
+  tab.set_reduced_motion(true)
+  tab.resize(width, height)
+  (save, named) = each(
+    (saved_text(:cocoa, Cast()), "bat, the pitcher, the trunk and the crane"),
+    (saved_text(:hiding, Cast().recast(:sports_fan).recast(:measuring_stick)), "trunk"),
+  )
+
+  for is_at_top in [true, false] {
+    tab.store(:local, "bookmark", save)
+    scroll_to_edge(tab, "Try another ending", is_at_top, height)
+    tapped = tab.bounding_box("Try another ending")
+    retell(tab, "Try another ending")
+    expect tab.is_focused(css("#book-number"))
+    if tab.bounding_boxes(css(".domino")).all(it => is_within(it, width, height)) {
+      expect not tab.is_visible(notice)
+      continue
+    }
+
+    expect tab.texts(notice) == ["The {named} flipped. Why?"]
+    box = tab.bounding_box(notice)
+    expect is_within(box, width, height) and not box.overlaps(tapped)
+    tab.click(notice)
+    expect tab.bounding_boxes(css(".domino")).all(it => is_within(it, width, height))
+    expect not tab.is_visible(notice)
+  }
+}
+
+test "the notice of another ending stays until its first word has been in sight too" {
+  tab = open_tab("/")
+  tab.set_reduced_motion(true)
+  tab.resize(320, 568)
+  tab.store(:local, "bookmark", saved_text(:cocoa, Cast()))
+  retell(tab, "Try another ending")
+  expect tab.is_visible(notice)
+
+  first = tab.bounding_box(css(".domino:first-child"))
+  tab.scroll_by(css("#book-number"), 0.0, first.y + first.height / 2.0)
+  wait(1s)
+  expect tab.bounding_box(css(".domino:first-child")).y < 0.0
+  expect tab.bounding_boxes(reasons).all(it => is_within(it, 320, 568)) and tab.is_visible(notice)
+
+  tab.scroll_by(css(".domino:last-child"), 0.0, -first.height)
+  expect becomes_true(2s, () => not tab.is_visible(notice))
+}
+
+// It stops just short of the edge, so that the test's own click has no need to scroll.
+fn scroll_to_edge(tab: BrowserTab, target: Str, is_top: Bool, height: Int) {
+  tab.hover(target)
+  box = tab.bounding_box(target)
+  distance = if is_top { box.y - 4.0 } else { box.y + box.height + 4.0 - F64(height) }
+  tab.scroll_by(target, 0.0, distance)
 }
 
 fn target_for(control: Control, word: Word) -> Text {

@@ -1,11 +1,11 @@
-// Says which words a switch flipped, until the reader has had their reasons in sight.
+// Says which words flipped, until the reader has had their reasons in sight.
 import page { Rect }
 import viewport
 import ../reader
 import ../rules/words { Word }
 
-// The first domino is the switch itself, and the others are the reasons.
-const first_reason = "#news .domino:nth-child(2)"
+// Every domino is a reason, except for a switch that the reader asked for.
+const first_reason = "#news .domino:not(.asked)"
 
 pub view FlipNotice(words: [Word]) {
   var tapped: Rect? = none

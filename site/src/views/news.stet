@@ -30,6 +30,8 @@ pub view NewsStrip() {
   </div>
   if reader.news is :switched(_, flips) and not flips.is_empty() {
     <FlipNotice key={reader.news} words={flips.map(flip => flip.sense.word)}/>
+  } else if reader.news is :steered(_) {
+    <FlipNotice key={reader.news} words={reader.changed}/>
   }
 }
 
@@ -45,7 +47,7 @@ table hint(page_index: Int) -> Str {
 
 view Dominoes(wanted: Sense, flips: [Flip]) {
   <ol>
-    <Domino sense={wanted} turn={0}>
+    <Domino sense={wanted} turn={0} is_asked={true}>
       if flips.is_empty() { "and nothing else had to change" } else { "because you said so!" }
     </Domino>
     for i, flip in flips key i {
@@ -56,8 +58,8 @@ view Dominoes(wanted: Sense, flips: [Flip]) {
   </ol>
 }
 
-view Domino(sense: Sense, turn: Int, children: view()) {
-  <li class="domino of-{sense.word.name}" style.--turn={turn}>
+view Domino(sense: Sense, turn: Int, is_asked: Bool = false, children: view()) {
+  <li class="domino of-{sense.word.name}" class.asked={is_asked} style.--turn={turn}>
     <span class="thumbnail"><Thumbnail sense={sense}/></span>
     <p><b>"The {sense.word.name} is {sense.label}"</b> " " <small>children()</small></p>
   </li>
