@@ -1,7 +1,7 @@
 // One reader's book: the pages that have been printed so far, and what their words mean now.
 import json { Json }
-import ./cast { Cast }
-import ./sentences { Sentence, all_work }
+import ./cast { Cast, is_in_order }
+import ./sentences { Sentence }
 import ./story { Chapter, Page }
 import ./switching { Switch }
 import ./words { Sense, Word }
@@ -81,8 +81,17 @@ pub fn Book.retold(self, kept: Int) -> Book {
   claim result.pages == @pages[..kept] and result.cast == @cast
   claim result.pins == @pins.filter(pin => result.words().has(pin))
 
+  // Everyone is in the photograph, so a copy that gets that far keeps every pin.
+  claim if kept >= 7 { result.pins == @pins }
+
   shortened = Book { pages: @pages[..kept], cast: @cast, pins: [] }
   met = shortened.words()
+  prove if kept >= 7 { shortened.pages[6] == :portrait }
+  prove every word: Word { Page.portrait.words().has(word) }
+  prove if kept >= 7 {
+    every word: Word { met.has(word) }
+  }
+
   Book { ..shortened, pins: @pins.filter(pin => met.has(pin)) }
 }
 
@@ -162,11 +171,22 @@ pub fn Book.steer_from(edit self, ending: Page) -> Bool {
   claim result == (old self).can_avoid(ending)
   claim (old self).is_steered(@cast, ending)
 
-  printed = @sentences()
-  answers = @cast.variations(Word.all.filter(word => not @pins.has(word)))
-    .filter(cast => all_work(printed, cast) and Chapter.garden.page_for(cast) != ending)
-  @cast = answers.min_by(cast => @cast.distance(cast)) else return false
+  @cast = @casts_avoiding(ending).min_by(cast => @cast.distance(cast)) else return false
   true
+}
+
+fn Book.casts_avoiding(self, ending: Page) -> List<Cast> {
+  claim every cast: Cast { result.has(cast) == @avoids(cast, ending) }
+  claim is_in_order(result)
+
+  free = Word.all.filter(word => not @pins.has(word))
+  prove every word: Word { free.has(word) == not @pins.has(word) }
+
+  // A cast that suits the first page is given some ending.
+  prove @pages[0] == :rafters
+  @cast.variations(free).filter(cast => {
+    @pages.all(page => page.suits(cast)) and Chapter.garden.page_for(cast) != ending
+  })
 }
 
 // The cast leaves the pinned words alone, suits every printed page, and is given another ending.

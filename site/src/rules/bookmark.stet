@@ -252,6 +252,15 @@ pub fn Bookmark.rearrange(edit self, move: ShelfMove) -> News? {
     }
   }
 
+  claim if move is :begin(_, :another_ending, _) and result is some(news) {
+    moves.tells_of_steering(news, @book.cast, was.book.retold(7), was.book.pages[7])
+  }
+
+  // No copy is begun with a pinned word changed, unless the reader insists on a switch.
+  claim if is_made and move is :begin(_, :retold(_) | :another_ending, _) {
+    every pin in was.book.pins { @book.cast.sense(pin) == was.book.cast.sense(pin) }
+  }
+
   // The album only changes if "Tell it my way" prints an ending.
   claim every page: Page {
     is_printed =
@@ -313,6 +322,23 @@ fn Bookmark.open(edit self, number: Int, book: Book, open_at: Int, leaving: Shel
   var shelf = @shelf.filter(it => it != leaving)
   if @to_shelve() is some(shelved) { shelf.insert(0, shelved) }
   self = Bookmark { ..self, book, open_at, number, begun: max(@begun, number), shelf }
+}
+
+// "Try another ending" and then Next prints another ending, unless the reader was told that there's
+// none. If so, no meaning has changed.
+pub proof fn next_prints_another_ending(was: Bookmark, giving_away: Shelved?) {
+  claim match try_another_ending(was, giving_away) {
+    some((after, :no_other_ending)) => after.book.cast == was.book.cast
+    some((after, _)) => after.page().is_ending() and after.page() != was.book.pages[7]
+    none => true
+  }
+}
+
+fn try_another_ending(was: Bookmark, giving_away: Shelved?) -> (Bookmark, News)? {
+  var after = copy was
+  news = try after.rearrange(:begin(was.number, :another_ending, giving_away))
+  _ = after.make(:turn_forward)
+  (after, news)
 }
 
 // The album never holds more than the story's five endings.

@@ -121,8 +121,29 @@ pub fn insist(book: Book, wanted: Sense) -> (Book, News)? {
   (second.after, news)
 }
 
+// The news has just the meanings that changed, in the order of the cards, or else says why none
+// did.
+pub spec fn tells_of_steering(news: News, cast: Cast, was: Book, ending: Page) -> Bool {
+  match news {
+    :steered(senses) => cast != was.cast
+      and every sense: Sense {
+        senses.has(sense) == (cast.has(sense) and not was.cast.has(sense))
+      }
+      and every i in 0..senses.size {
+        every j in 0..i { Int(senses[j].word) < Int(senses[i].word) }
+      }
+    :quiet => cast == was.cast and was.avoids(cast, ending)
+    :no_other_ending => not was.can_avoid(ending)
+    :switched(_, _) | :refused(_) | :pinned(_) => false
+  }
+}
+
 // Changes the cast so that the book won't be given this ending, if that can be done.
 pub fn steer(book: Book, ending: Page) -> (Book, News) {
+  claim result.0.pages == book.pages and result.0.pins == book.pins
+  claim book.is_steered(result.0.cast, ending)
+  claim tells_of_steering(result.1, result.0.cast, book, ending)
+
   var after = copy book
   if not after.steer_from(ending) { return (after, :no_other_ending) }
 
