@@ -1,6 +1,6 @@
 // The notice that says which words flipped, while their reasons are off the screen.
 import test_tabs { BoundingBox, BrowserTab, becomes_true, css, open_tab, wait }
-import ./helpers { actor, older_save, retell, saved_text, start_again, tap_word }
+import ./helpers { actor, older_save, retell, saved_text, start_again, tap_word, turn_pages }
 import ./rules/cast { Cast }
 import ./rules/words { Word }
 
@@ -149,8 +149,9 @@ test "“Try another ending” shows every word that changed, or else a notice t
   for is_at_top in [true, false] {
     tab.store(:local, "bookmark", save)
     scroll_to_edge(tab, "Try another ending", is_at_top, height)
-    tapped = tab.bounding_box("Try another ending")
-    retell(tab, "Try another ending")
+    tab.click("Try another ending")
+    tapped = tab.bounding_box("Tell it again")
+    tab.click("Tell it again")
     expect tab.is_focused(css("#book-number"))
     if tab.bounding_boxes(css(".domino")).all(it => is_within(it, width, height)) {
       expect not tab.is_visible(notice)
@@ -160,10 +161,20 @@ test "“Try another ending” shows every word that changed, or else a notice t
     expect tab.texts(notice) == ["The {named} flipped. Why?"]
     box = tab.bounding_box(notice)
     expect is_within(box, width, height) and not box.overlaps(tapped)
+    expect not box.overlaps(tab.bounding_box("Next page"))
     tab.click(notice)
     expect tab.bounding_boxes(css(".domino")).all(it => is_within(it, width, height))
     expect not tab.is_visible(notice)
   }
+}
+
+test "on a phone, the notice of another ending leaves Next to be pressed" {
+  tab = open_tab("/")
+  tab.resize(390, 664)
+  turn_pages(tab, 7)
+  retell(tab, "Try another ending")
+  expect tab.is_visible(notice)
+  expect not tab.bounding_box(notice).overlaps(tab.bounding_box("Next page"))
 }
 
 test "the notice of another ending stays until its first word has been in sight too" {

@@ -106,7 +106,7 @@ pub fn rearrange(move: ShelfMove) -> Bool {
   if move is not :give_away(_) {
     @history.clear()
     @news = outcome
-    @last_tapped = if outcome is :steered(_) { ".running-head" } else { "#news" }
+    @last_tapped = "#news"
   }
 
   true
