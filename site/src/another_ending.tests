@@ -148,7 +148,7 @@ test "if a pin leaves no other ending, the copy keeps the cast and the pin, and 
   tab.click("Pin the crane")
   expect_changes(tab, [])
   expect tab.texts(css("#news"))
-    == ["No other ending can be had, so no word has changed. Try pulling out a pin!"]
+    == ["No other ending can be had without pulling out a pin, so no word has changed."]
   expect pinned(tab) == ["crane"] and covers(tab) == ["Book 1, Cocoa by Moonlight, 8 pages"]
   expect_ending(tab, "Cocoa by Moonlight", 1)
 }

@@ -22,8 +22,9 @@ pub view NewsStrip() {
           }
         </ol>
         :no_other_ending => <p class="hint">
-          "No other ending can be had, so no word has changed."
-          if not reader.book.pins.is_empty() { " Try pulling out a pin!" }
+          "No other ending can be had"
+          if not reader.book.pins.is_empty() { " without pulling out a pin" }
+          ", so no word has changed."
         </p>
       }
     </div>
