@@ -23,7 +23,7 @@ It's written in Stet, whose pages are experimental. It needs Node 22.15 or later
 - **The shelf holds twelve books besides the open one,** the last put away first. Books are numbered from 1 as they're begun, and no number is reused. A cover has its book's number, page count, and last printed page, drawn with that book's cast.
 - **A book on the shelf never changes,** and comes back with its pages, cast, pins and place. Tapping its cover puts the open book away, needs no yes, and works on a full shelf. A book that has only its first page is let go instead.
 - **A book of two or more pages is lost only when the reader chooses it and says yes.** "Give away" asks. So do "New book" and each retelling, which say what will become of the open book. If there's no room for it, the child chooses a shelved book to give away. Backing out changes nothing, not even what Undo can take back.
-- **A retelling is a new book, with the open one's cast and its pages up to some page, word for word.** The open one is put away unchanged. Words that the copy hasn't met lose their pins. "Tell it again from here" is on every page before the last printed one.
+- **A retelling is a new book, which starts from the open one's cast and has its pages up to some page, word for word.** The open one is put away unchanged. Words that the copy hasn't met lose their pins. "Tell it again from here" is on every page before the last printed one.
 - **"Try another ending", on an ending, retells from page 7 with as few meanings changed as it takes** for Next to print an ending other than the one that's printed in the open book. The album doesn't come into it, and ties go as they do for a switch. Its question says that some words may change, on a full shelf too. The strip lists those that did, in the order of the cards, and the notice names them all. If the cast already leads to another ending, nothing changes and the usual hint shows.
 - **"Try another ending" never changes a pinned word, or pulls out a pin.** If the pins leave no other ending, the copy keeps the cast, and the strip says so.
 - **"Tell it my way" is offered with a refusal that no unpinning would cure.** It retells from the page before the one that's blamed, makes the switch there, pulling out the pins that "Unpin and try again" would, and prints and opens the next page. It all happens, or none of it does.
@@ -56,7 +56,9 @@ These are proved of beginning a book, taking one down and giving one away, from 
 - **An open book of two or more pages is never lost.** When another is opened, it goes first on the shelf, just as it was. One that has only its first page never does.
 - **The shelf holds at most twelve, and no number is reused.** A new book's number is one more than the highest that's been given.
 - **It all happens, or none of it does.** It happens just when the books that it names are in their places, a shelved one unchanged, and a new book has room and can be told as asked.
-- **A retelling has, word for word, the pages that it kept, and obeys every rule of a book.** It has the same cast, and the pins of just the words that it has met, in their order.
+- **A retelling has, word for word, the pages that it kept, and obeys every rule of a book.** "Tell it again from here" keeps the cast, and the pins of just the words that the copy has met, in their order.
+- **After "Try another ending", Next prints an ending other than the one in the book that it came from,** if any cast would that suits the seven pages and leaves the pinned words alone. No such cast changes fewer words, and ties go as for a switch. If there's none, the cast stays. Either way, every pin stays in, and no pinned word changes.
+- **The strip is given just the meanings that "Try another ending" changed, in the order of the cards,** and is told that there's no other ending just when that's so. What it draws is only tested.
 - **"Tell it my way" is possible for every refusal that names no pins.** It makes the switch in the copy with as few other changes as the remaining pins allow, pulls out only pins whose words have to change, and opens the page that follows from that cast. That they're the very pins that "Unpin and try again" would pull is only tested.
 - **Only an ending that "Tell it my way" prints changes the album.** None of these panics or goes on forever, short of running out of memory or stack.
 
@@ -87,9 +89,10 @@ Two more are claimed of the whole page, in app.stet, and rely on Stet's experime
 - **The pictures,** for every page with every cast that suits it (scenes.tests). Everyone who's named is drawn once, in the right sense, doing what the sentence says, and above, behind or taller than another where it says so. No letter or digit is mirrored. No test judges whether a drawing looks like its subject.
 - **A tap on a picture goes to the figure that's seen there.** No unseen shape lies over another figure, on any page with any cast (layout.tests, in Chromium).
 - **A refusal is scrolled into sight,** and so is its sentence after "Show me", on five sizes of screen (layout.tests).
-- **The notice of flips,** from a word, a figure and a card, at the top and the bottom of six sizes of screen (flip_notice.tests, in Chromium). Most other tests pretend that the reasons are in sight.
+- **The notice of flips,** from a word, a figure, a card and "Try another ending", at the top and the bottom of six sizes of screen (flip_notice.tests, in Chromium). Most other tests pretend that the reasons are in sight.
 - **The album draws the cast that was kept,** for every cast that can finish a book (album.tests).
 - **The reasons given for each flip.** Every word that changed is listed once, with a need that it mends.
+- **Without pins, there's always another ending.** That's tried, against the plain model, on the book that each cast would print.
 - **The story.** Each of the 22 pages suits some cast, and the story never fixes the bat or the newest word before the last page. These are tried with every cast.
 
 ## Choices that the brief left open
@@ -101,6 +104,7 @@ Two more are claimed of the whole page, in app.stet, and rely on Stet's experime
 - On a full shelf, choosing a cover leads to a yes-or-no question about that book. "Keep it" goes back to the choice.
 - A question goes away once another tab has moved a book that it's about. The choice on a full shelf also goes once another tab has made room.
 - The ticket for "Try another ending" doesn't mention pins. A pinned word only changes when the child switches it, so "as few meanings as it takes" and "no other ending can be had" are reckoned with the pins in.
+- "No other ending can be had" has no notice and isn't scrolled to, so on a phone it may be out of sight.
 - Giving a book away opens no other, so Undo and the explanation stay.
 
 ## Where things are

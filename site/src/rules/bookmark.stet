@@ -325,7 +325,7 @@ fn Bookmark.open(edit self, number: Int, book: Book, open_at: Int, leaving: Shel
 }
 
 // "Try another ending" and then Next prints another ending, unless the reader was told that there's
-// none. If so, no meaning has changed.
+// none, in which case no meaning has changed.
 pub proof fn next_prints_another_ending(was: Bookmark, giving_away: Shelved?) {
   claim match try_another_ending(was, giving_away) {
     some((after, :no_other_ending)) => after.book.cast == was.book.cast
