@@ -1,0 +1,30 @@
+# Reviews
+
+## 2027-01-09, at 16d4f28
+
+**No bug found.**
+
+### Tried
+
+- The built page in Chromium, against a new model of the rules that uses the story's own needs and heights: 2,894 random steps, with every control that makes a move, pins, reloads and a full shelf. The save, the cards, the figures drawn, the words in the strip and each refusal's page and pins all agreed.
+- In that model alone, all 6,878 pairs of printed pages and cast that can be reached. Each of the 1,806 finished ones has another ending when nothing is pinned. Under every set of pins, each flip has a true reason.
+- 57 pictures by eye, one for each way that a page's needs can be met.
+- Double taps, a held Enter key, two tabs, a tab and a rollback from before the shelf, spoiled and cut-off saves, and screens from 320 pixels wide. With storage full, the page says that it can't save, and saves everything at the next move once there's room.
+
+### For the owner to decide
+
+Each was seen in the page. None breaks a written rule, but each could hurt a child. The worst is first.
+
+1. **A slow double tap gives a book away for good.** On a 390 by 844 phone with a full shelf, press "New book", and tap the middle of the fourth cover twice, 0.45 seconds apart. "Give it away" appears under the finger, the second tap presses it, and the book is gone before the question can be read. At 0.4 seconds or less the second tap is ignored. Tablets at 768 by 1024 and 1024 by 768 do the same, on other covers.
+2. **One pin can make "Try another ending" give the same ending.** Press Next seven times, pin the bat, and press "Try another ending" and then Next. That's "Cocoa by Moonlight" again, and a second copy of the book, which is what the ticket set out to stop. A pin on the pitcher, the trunk or the crane would do the same, as would 17% of single pins over all finished books in the model. The child is told only after saying yes, which on a full shelf has already cost a book, and isn't told which pin is in the way. The ticket doesn't mention pins, and README.md says that they're kept.
+3. **On a small phone, the child isn't told even then.** In case 2 at 375 by 667, "No other ending can be had…" is below the screen, with no notice, while Next is in sight. It's below the screen at 360 by 640 and 844 by 390 too. README.md names this gap.
+4. **A save that's cut short loses every book and ending, without a word.** With its last five characters removed, the page opened as a first visit. The text is kept under "bookmark.unread", but nothing brings it back. A spoiled book within a whole save also goes without a word. README.md names both.
+5. **A rollback to before the shelf empties it.** After one Next in the build of 9135995, today's build shows "Shelf 0/12" and Book 1. README.md names this gap. A tab that was merely left open on that build did no harm, since it refused to save.
+6. **Two tabs that save at the same instant lose one move,** in 20 of 20 scripted tries with a pin in each. One child is unlikely to manage it. README.md names this gap.
+
+### What's called proved
+
+`stet prove` still passed with each of these slips, made in a scratch copy. The committed code has neither.
+
+- `Bookmark.make_in`, which every move goes through, emptied the shelf on every move. The rules for moves are proved of `Bookmark.make`, and nothing claims that `make_in` only calls it.
+- "Tell it my way" searched with all the pins out, and pulled those whose words had changed, without asking whether they could have stayed. The claim says that a pulled pin's word changes, and not that it had to.
