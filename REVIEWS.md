@@ -15,7 +15,7 @@
 
 Each was seen in the page. None breaks a written rule, but each could hurt a child. The worst is first.
 
-1. **A slow double tap gives a book away for good.** On a 390 by 844 phone with a full shelf, press "New book", and tap the middle of the fourth cover twice, 0.45 seconds apart. "Give it away" appears under the finger, the second tap presses it, and the book is gone before the question can be read. At 0.4 seconds or less the second tap is ignored. Tablets at 768 by 1024 and 1024 by 768 do the same, on other covers.
+1. **Tapping a cover twice, slowly, can give a book away for good.** On a 390 by 844 phone with a full shelf, press "New book", and tap the middle of the fourth cover twice, 0.6 seconds apart. "Give it away" appears under the finger, the second tap presses it, and the book is gone before the question can be read. Within half a second the second tap is ignored. Tablets at 768 by 1024 and 1024 by 768 do the same, on other covers.
 2. **One pin can make "Try another ending" give the same ending.** Press Next seven times, pin the bat, and press "Try another ending" and then Next. That's "Cocoa by Moonlight" again, and a second copy of the book, which is what the ticket set out to stop. A pin on the pitcher, the trunk or the crane would do the same, as would 17% of single pins over all finished books in the model. The child is told only after saying yes, which on a full shelf has already cost a book, and isn't told which pin is in the way. The ticket doesn't mention pins, and README.md says that they're kept.
 3. **On a small phone, the child isn't told even then.** In case 2 at 375 by 667, "No other ending can be had…" is below the screen, with no notice, while Next is in sight. It's below the screen at 360 by 640 and 844 by 390 too. README.md names this gap.
 4. **A save that's cut short loses every book and ending, without a word.** With its last five characters removed, the page opened as a first visit. The text is kept under "bookmark.unread", but nothing brings it back. A spoiled book within a whole save also goes without a word. README.md names both.
