@@ -35,45 +35,50 @@ It's written in Stet, whose pages are experimental. It needs Node 22.15 or later
 
 ### Proved
 
-Everything that a reader does within the open book is a *move*: a switch, a pin, an Undo or a page turn. These are proved of every move, from every book, in site/src/rules.
+A *cast* is one meaning for each word. It *suits* a page if every sentence there has what it needs. The proofs are of the rules in site/src/rules, and "Where the proofs stop" says what they leave out.
 
-- **The printed words never change.** The pages so far stay as they are, through Undo and "Unpin and try again" too. Only turning past the last one adds a page, and turning changes no meaning.
-- **A thing keeps one sense throughout the book.** A book has one sense for each word, and with those senses every printed sentence has what it needs.
+Everything that a reader does within the open book is a *move*: a switch, a pin, an Undo or a page turn. These are proved of every move, from every book.
+
+- **The printed words never change,** not even through Undo or "Unpin and try again". Only turning past the last page adds one, and turning changes no meaning.
+- **A thing keeps one sense throughout the book.** A book has one cast, which suits every printed page.
 - **A pinned word keeps its meaning,** unless the move switches that word, undoes a switch of that word, or pulls out its pin.
-- **A switch changes as few other meanings as it can.** If any cast at all would do, the switch is made, and no such cast changes fewer words. A tie goes to the cast that comes first in words.stet: at the first word where two differ, the one with the earlier sense.
-- **Otherwise nothing changes, not even a pin, and a sentence is named,** with a page that it's on. Reading from the start, the switch is possible up to that sentence, and impossible once it's included. If no unpinning would allow the switch, that's reckoned with all the pins out.
-- **The pins named in a refusal are just those in the way.** Pulling them all out gets the switch made, and sparing any one of them doesn't. None are named if no unpinning would allow it.
-- **A tap asks for the word's next possible sense,** going round in the order of words.stet. If none is possible, it asks for the next.
-- **There's always a next page** until an ending is reached, and it's the first in its chapter that suits the cast. No move panics or goes on forever, short of running out of memory or stack.
+- **A switch changes as few other meanings as it can.** It's made whenever some cast has the new meaning, suits the printed pages and leaves the other pinned words alone. In a tie, look at the first card where two casts differ: the earlier meaning on that card wins.
+- **Otherwise nothing changes, not even a pin, and a sentence and its page are named.** Reading from the start, it's the sentence that first makes the switch impossible. If no unpinning would help, it's the first that does so with all the pins out.
+- **The pins named in a refusal are just those in the way.** Pulling them all out gets the switch made, and sparing any one of them doesn't. None are named if no unpinning would help.
+- **A tap asks for the word's next possible meaning,** going round its card. If none is possible, it asks for the next.
+- **There's always a next page** until an ending is reached, and it's the first in its chapter that suits the cast.
 - **Undoing a step brings back the book as it was before that step.** If the book isn't as the step left it, nothing happens.
-- **An ending is counted when it's turned to, once, and no move loses it.** There are never more than five.
-- **An ending's picture in the album changes only when that ending is printed again,** and then takes the book's cast. Its cast, saved or stock, always suits the page, and is one that would be given that ending.
+- **An ending is counted once, when Next reaches it, and no move loses it.** There are never more than five.
+- **An ending's picture in the album changes only when that ending is printed again,** and then takes the book's cast. The cast in the picture is always one that leads to that ending.
 - **No move touches the shelf,** and one that was meant for a book that's no longer open changes nothing.
 
 These are proved of beginning a book, taking one down and giving one away, from every shelf.
 
 - **A book on the shelf never changes, and comes back exactly as it was put away.** It only leaves by being opened, or by being the one that was chosen to give away. The others keep their order.
-- **An open book of two or more pages is never lost.** When another is opened, it goes first on the shelf, just as it was. One that has only its first page never does.
+- **An open book of two or more pages is never lost when another is opened.** It goes first on the shelf, just as it was. One that has only its first page is let go.
 - **The shelf holds at most twelve, and no number is reused.** A new book's number is one more than the highest that's been given.
-- **It all happens, or none of it does.** It happens just when the books that it names are in their places, a shelved one unchanged, and a new book has room and can be told as asked.
-- **A retelling has, word for word, the pages that it kept, and obeys every rule of a book.** "Tell it again from here" keeps the cast, and the pins of just the words that the copy has met, in their order.
-- **After "Try another ending", Next prints an ending other than the one in the book that it came from,** if any cast would that suits the seven pages and leaves the pinned words alone. No such cast changes fewer words, and ties go as for a switch. If there's none, the cast stays. Either way, every pin stays in, and no pinned word changes.
-- **The strip is given just the meanings that "Try another ending" changed, in the order of the cards,** and is told that there's no other ending just when that's so. What it draws is only tested.
-- **"Tell it my way" is possible for every refusal that names no pins.** It makes the switch in the copy with as few other changes as the remaining pins allow, pulls out only pins whose words have to change, and opens the page that follows from that cast. That they're the very pins that "Unpin and try again" would pull is only tested.
-- **Only an ending that "Tell it my way" prints changes the album.** None of these panics or goes on forever, short of running out of memory or stack.
+- **It all happens, or none of it does.** It's refused only if a book that it's about has moved, or has changed on the shelf, or if a new book has no room or can't be told as asked.
+- **A retelling has, word for word, the pages that it kept, and obeys every rule of a book.** "Tell it again from here" keeps the cast, and the pins of just the words that the copy has met.
+- **After "Try another ending", Next prints a different ending, if the pins allow one.** As few meanings change as it takes, and ties go as for a switch. If there's no other ending, the cast stays. Either way, every pin stays in, and no pinned word changes.
+- **The strip is given just the meanings that "Try another ending" changed, in the order of the cards,** and is told that there's no other ending just when that's so.
+- **"Tell it my way" is possible for every refusal that names no pins.** It makes the switch in the copy with as few other changes as the remaining pins allow, and opens the page that follows from that cast. Of the words that the copy keeps, only one that changes can lose its pin. That no pin is pulled needlessly is only tested.
+- **Only an ending that "Tell it my way" prints changes the album.**
+
+Nothing in either list panics or goes on forever, short of running out of memory or stack.
 
 Two more are claimed of the whole page, in app.stet, and rely on Stet's experimental model of pages.
 
-- **Only `reader.make` and `reader.rearrange` change what's saved.** The compiler checks that. Their few lines apply a move to the newest save, and are themselves only tested.
+- **Only `reader.make` and `reader.rearrange` change what's saved.** The compiler checks that.
 - **A book is only begun or given away after the reader has said yes** to a question about that very move. The question's words are only tested.
 
 ### Where the proofs stop
 
-- They take the hand-written tables as given: what each sentence needs in story.stet, and what each thing can do in words.stet. Tests compare those with a second reading of the English, in rules/plain.tests and rules/words.tests, for every page and cast. So a change to the story has to be made in both, and a mistake that both share would pass.
-- The claims share a few short functions with the code, which are only tested: when a need is met, which sentences a book has, which words it has met, and how many words two casts differ in.
-- No claim says which move a control makes, which book or step it's given, or what a view draws. Nor does one say that a saved book is read back as it was saved.
-- An open book is known by its number. If another tab has switched a word or turned a page in it since a question was asked, a yes applies to the book as it now is.
-- A tab that's still running the page from before the shelf drops the shelf when it saves, and so would a rollback. The text that it replaced is set aside under "bookmark.replaced", but nothing brings it back.
+- **The story is taken as given:** what each sentence needs in story.stet, and what each thing can do in words.stet. Tests compare those with a second reading of the English, in rules/plain.tests and rules/words.tests, for every page and cast. So a change to the story has to be made in both, and a mistake that both share would pass.
+- **A few short functions that the claims share with the code are only tested:** when a need is met, which sentences a book has, which words it has met, and how many words two casts differ in.
+- **The way from a control to a rule, and back to the screen, is only tested.** No claim says which move a control makes, which book or step it's given, or what a view draws. Nor does one say that `reader.make`, `reader.rearrange` and `Bookmark.make_in` pass the move on to the proved rules and do nothing more, so a slip in those few lines could break a rule above.
+- **Saving is outside the proofs.** No claim says that a book is saved, or is read back as it was. If the browser's storage is full, the page says so, and what it couldn't save is lost when the tab closes.
+- **An open book is known by its number.** If another tab has switched a word or turned a page in it since a question was asked, a yes applies to the book as it now is.
+- **A rollback to the page from before the shelf drops the shelf** when it next saves. The text that it replaced is set aside under "bookmark.replaced", but nothing brings it back.
 
 ### Checked as the page runs
 
