@@ -23,6 +23,7 @@ It's written in Stet, whose pages are experimental. It needs Node 22.15 or later
 - **The shelf holds twelve books besides the open one,** the last put away first. Books are numbered from 1 as they're begun, and no number is reused. A cover has its book's number, page count, and last printed page, drawn with that book's cast.
 - **A book on the shelf never changes,** and comes back with its pages, cast, pins and place. Tapping its cover puts the open book away, needs no yes, and works on a full shelf. A book that has only its first page is let go instead.
 - **A book of two or more pages is lost only when the reader chooses it and says yes.** "Give away" asks. So do "New book" and each retelling, which say what will become of the open book. If there's no room for it, the child chooses a shelved book to give away. Backing out changes nothing, not even what Undo can take back.
+- **Tapping one spot never gives a book away,** at any pace, from either shelf. The question opens on the roomier side of the tap that chose the book, so the child has to move to say yes. By keyboard, it starts on "Keep it".
 - **A retelling is a new book, which starts from the open one's cast and has its pages up to some page, word for word.** The open one is put away unchanged. Words that the copy hasn't met lose their pins. "Tell it again from here" is on every page before the last printed one.
 - **"Try another ending", on an ending, retells from page 7 with as few meanings changed as it takes** for Next to print an ending other than the one that's printed in the open book. The album doesn't come into it, and ties go as they do for a switch. Its question says that some words may change, on a full shelf too. The strip lists those that did, in the order of the cards, and the notice names them all. If the cast already leads to another ending, nothing changes and the usual hint shows.
 - **"Try another ending" never changes a pinned word, or pulls out a pin.** If the pins leave no other ending, the copy keeps the cast, and the strip says so.
@@ -91,6 +92,7 @@ Two more are claimed of the whole page, in app.stet, and rely on Stet's experime
 - **The controls,** and what the page shows after each. Eight fixed sessions of up to 250 steps, in two tabs, two of them from a full shelf, are compared with a plain model (sessions.tests). The tabs take turns: if two save within a few milliseconds, the browser may lose one's move.
 - **A tab that's out of date,** whether or not it has heard what the other did (two_tabs.tests).
 - **The shelf and the retellings** by keyboard, on screens from 320 pixels wide, and that every page fits with its cards at 1280 by 800 (shelf_layout.tests, in Chromium).
+- **"Give it away" is a finger's width from the tap that chose the book,** for a random spot and scroll position on each book of both shelves, on seven sizes of screen (giving_away.tests, in Chromium).
 - **The pictures,** for every page with every cast that suits it (scenes.tests). Everyone who's named is drawn once, in the right sense, doing what the sentence says, and above, behind or taller than another where it says so. No letter or digit is mirrored. No test judges whether a drawing looks like its subject.
 - **A tap on a picture goes to the figure that's seen there.** No unseen shape lies over another figure, on any page with any cast (layout.tests, in Chromium).
 - **A refusal is scrolled into sight,** and so is its sentence after "Show me", on five sizes of screen (layout.tests).
@@ -119,7 +121,7 @@ Two more are claimed of the whole page, in app.stet, and rely on Stet's experime
 | rules/ | The dictionary, the story, the search, the book, the moves, the shelf, and reading a spoiled save. No vars or views. |
 | reader.stet | The state, and the move that each control makes |
 | questions.stet | What's asked before a book is begun or given away |
-| views/ | The open book, the strip that explains a tap, its notice, the cards, the album and the shelf |
+| views/ | The open book, the strip that explains a tap, its notice, the cards, the album, the shelf, and where a question opens |
 | art/, scenes/ | The figures and scenery, and each page's picture |
 
 Of Stet's parts, it uses the look, icons, dialog and extra/undo. It leaves out toasts, since a child needs an explanation to stay, and a toast keeps to one corner, whatever was tapped there; widgets/floating, since a notice beside the tapped word would hide the sentence; tooltips, since they need a pointer to rest; and tabs, since the page numbers lead through a book that isn't all printed yet.

@@ -11,6 +11,12 @@ pub var waiting_for_room: (Int, Beginning)? = none
 // The move that the reader is being asked about.
 var asked: ShelfMove? = none
 
+// A place on the screen, in pixels from its top left corner.
+pub data Spot { x: F64, y: F64 }
+
+// Where the reader tapped to give a book away, if that's what the latest question was about.
+pub var giving_tap: Spot? = none
+
 // A question goes once another tab has moved a book that it's about, even if that's put back.
 task withdraw_question {
   run while @asked is some(move) and not reader.has_in_place(move)
@@ -36,22 +42,25 @@ pub fn begin(beginning: Beginning) {
   if reader.needs_room {
     @waiting_for_room = (reader.number, beginning)
   } else {
-    ask(:begin(reader.number, beginning, none))
+    ask(:begin(reader.number, beginning, none), none)
   }
 }
 
-pub fn make_room(giving_away: Shelved) {
+pub fn give_away(shelved: Shelved, tap: Spot) { ask(:give_away(shelved), tap) }
+
+pub fn make_room(giving_away: Shelved, tap: Spot) {
   if @waiting_for_room is some((shown, beginning)) {
-    ask(:begin(shown, copy beginning, copy giving_away))
+    ask(:begin(shown, copy beginning, copy giving_away), tap)
   }
 }
 
 pub fn back_out() { @waiting_for_room = none }
 
-pub action ask(move: ShelfMove) {
+action ask(move: ShelfMove, tap: Spot?) {
   skip if running
 
   @asked = move
+  @giving_tap = tap
   is_sure = await agrees_to(move)
   @asked = none
   if is_sure {

@@ -1,7 +1,7 @@
 // The shelf, both to take a book from and to make room on.
 import icons { Icon }
 import widgets/dialog
-import ../questions
+import ../questions { Spot }
 import ../reader
 import ../rules/shelf { Shelved, shelf_size }
 import ../scenes/snapshot { Snapshot }
@@ -35,7 +35,7 @@ pub view Shelf() {
               <button
                 class="plain"
                 aria-label="Give away Book {shelved.number}"
-                on.click={questions.ask(:give_away(shelved))}
+                on.click={questions.give_away(shelved, spot_of(event))}
               >
                 "Give away"
               </button>
@@ -54,7 +54,7 @@ pub view FullShelf() {
       <ul>
         for shelved in reader.shelf key shelved.number {
           <li>
-            <Cover shelved={shelved} verb="Give away" on.pick={questions.make_room(shelved)}/>
+            <Cover shelved={shelved} verb="Give away" on.pick={questions.make_room(shelved, value)}/>
             <div class="plank"></div>
           </li>
         }
@@ -71,7 +71,7 @@ view Bookcase(title: Str, way_out: Str, children: view(), on.close) {
   </dialog.Dialog>
 }
 
-view Cover(shelved: Shelved, verb: Str, autofocus: Bool = false, on.pick) {
+view Cover(shelved: Shelved, verb: Str, autofocus: Bool = false, on.pick: Spot) {
   live page = shelved.cover()
   live pages = "{shelved.book.pages.size} pages"
 
@@ -81,7 +81,7 @@ view Cover(shelved: Shelved, verb: Str, autofocus: Bool = false, on.pick) {
     data-book={shelved.number}
     style.--binding={shelved.number % 360 * 47}
     aria-label="{verb} Book {shelved.number}, {@page.title}, {@pages}"
-    on.click={on.pick()}
+    on.click={on.pick(spot_of(event))}
   >
     <span class="book-number">"Book {shelved.number}"</span>
     <Snapshot page={@page} cast={shelved.book.cast}/>
@@ -89,3 +89,5 @@ view Cover(shelved: Shelved, verb: Str, autofocus: Bool = false, on.pick) {
     <small>{@pages}</small>
   </button>
 }
+
+fn spot_of(event: PointerEvent) -> Spot { Spot { x: event.client_x, y: event.client_y } }

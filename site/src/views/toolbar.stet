@@ -1,9 +1,9 @@
 import icons { Icon }
-import widgets/dialog
 import ../questions
 import ../reader
 import ./bookcase { FullShelf, Shelf }
 import ./endings { Endings }
+import ./question { Question }
 
 pub view Toolbar() {
   <div class="toolbar">
@@ -17,5 +17,5 @@ pub view Toolbar() {
     </button>
   </div>
   <FullShelf/>
-  <dialog.ConfirmDialog/>
+  <Question/>
 }
