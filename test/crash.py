@@ -125,7 +125,32 @@ def a_crash_keeps_the_newest_book_and_ending():
         browser.expect("Endings 2/5", "Shelf 1/12", "Book 1", "Cocoa by Moonlight")
 
 
+def a_crash_keeps_every_kind_of_move():
+    moves = [
+        ["Make the bat a wooden bat"],
+        ["Pin the trunk"],
+        ["Pin the bat", "Pin the pitcher", "Undo"],
+        ["Next page", "Next page"],
+        ["Previous page"],
+        ["Tell it again from here", "Tell it again"],
+        ["New book", "Start again"],
+        ["Shelf", "Take down Book 1"],
+        ["Shelf", "Give away Book 2", "Give it away"],
+    ]
+    with Browser() as browser:
+        browser.expect("Endings 0/5")
+        for labels in moves:
+            before = browser.shown()
+            browser.press(*labels)
+            assert soon(lambda: browser.shown() != before), f"{labels} did nothing"
+            after = browser.shown()
+            browser.crash()
+            is_kept = soon(lambda: browser.shown() == after)
+            assert is_kept, f"after {labels}, the page shows {browser.shown()}, and not {after}"
+
+
 site = functools.partial(Site, directory=os.environ["SITE"])
 server = http.server.ThreadingHTTPServer(("127.0.0.1", 0), site)
 threading.Thread(target=server.serve_forever, daemon=True).start()
+a_crash_keeps_every_kind_of_move()
 a_crash_keeps_the_newest_book_and_ending()
