@@ -11,7 +11,7 @@ There are eight ambiguous words with eighteen meanings. Each of the eight pages 
 - **New book** puts this one on the **shelf**, and starts again. Tap a cover there to take that book down. The books, and the endings that you've found, are kept in the browser.
 - **Tell it again from here**, **Try another ending** and **Tell it my way** ask "what if?" in a copy of the book.
 
-It's written in Stet, whose pages are experimental. It needs Node 22.15 or later, and some tests need Chromium.
+It's written in Stet, whose pages are experimental. It needs Node 22.15 or later, and some tests need Chromium and Python 3.
 
     stet run --watch                  # serves the page
     stet prove --thorough             # proves the claims
@@ -30,6 +30,8 @@ It's written in Stet, whose pages are experimental. It needs Node 22.15 or later
 - **"Tell it my way" is offered with a refusal that no unpinning would cure.** It retells from the page before the one that's blamed, makes the switch there, pulling out the pins that "Unpin and try again" would, and prints and opens the next page. It all happens, or none of it does.
 - **Whenever another book is opened,** Undo has nothing to take back, and the old explanation and notice go.
 - **With two tabs, a tap or a yes applies to the book that the child was shown.** If that book has since left its place, or what was asked can no longer be done, nothing happens.
+- **Whatever was done two seconds or more before a crash is there on reopening.** Anything later may be lost. An older book may show for a moment first, and a move that's made in that moment is dropped.
+- **A save from before crashes were outlasted opens whole.** It's read where it lies, and the first move saves it in the new place.
 - **A spoiled book costs only itself,** whether it's open or shelved. A save from before there was a shelf opens as Book 1.
 - **If the reasons for a switch's flips aren't all in sight, a notice names the words that flipped.** One tap on it scrolls to the reasons, and nothing scrolls unasked. It keeps to the half of the screen that wasn't tapped. It goes with the explanation, or once the reasons have been in sight, and doesn't come back for that switch.
 - **"Or" allows both,** unless the sentence says that there's only one. Where two things have to be alike, a flip or a refusal says that they "can both eat, or neither can", and likewise for squealing and dancing.
@@ -79,17 +81,18 @@ Two more are claimed of the whole page, in app.stet, and rely on Stet's experime
 - **The way from a control to a rule, and back to the screen, is only tested.** No claim says which move a control makes, which book or step it's given, or what a view draws. Nor does one say that `reader.make`, `reader.rearrange` and `Bookmark.make_in` pass the move on to the proved rules and do nothing more, so a slip in those few lines could break a rule above.
 - **Saving is outside the proofs.** No claim says that a book is saved, or is read back as it was. If the browser's storage is full, the page says so, and what it couldn't save is lost when the tab closes.
 - **An open book is known by its number.** If another tab has switched a word or turned a page in it since a question was asked, a yes applies to the book as it now is.
-- **A rollback to the page from before the shelf drops the shelf** when it next saves. The text that it replaced is set aside under "bookmark.replaced", but nothing brings it back.
+- **After that first move, an edition from before crashes were outlasted has a save of its own.** A rollback to it, or a tab that was left open on it, has the books as they were before that move, and what it saves from then on never reaches this page. A rollback to before the shelf also drops the shelf from that save. The text that it replaced is set aside under "bookmark.replaced", but nothing brings it back.
 
 ### Checked as the page runs
 
 - A save is checked as it's read: each book's pages are in order and suit its cast, it's open at one of them, no pin, ending or book's number repeats, and the endings are endings. If that fails, each part is read by itself. A spoiled book is left out, and if it was the open one, a fresh book with a new number takes its place. A book whose number is another's gets a new one. A spoiled ending or picture in the album costs only itself. What's kept is only tested.
-- The spoiled text is set aside under "bookmark.replaced", or under "bookmark.unread" if nothing in it was good. Everything is saved as one text, so that a retelling is saved whole or not at all, and if that text isn't JSON, nothing in it is good.
+- The spoiled text is set aside under "bookmark.replaced", or under "bookmark.unread" if nothing in it was good. Everything is saved as one text, so that a retelling is saved whole or not at all, and if that text isn't JSON, nothing in it is good. The page then opens an earlier edition's save if there is one, or else as on a first visit. The child isn't told of anything that was spoiled.
 - A new book's cast is checked to suit the first page.
 
 ### Only tested
 
 - **The controls,** and what the page shows after each. Eight fixed sessions of up to 250 steps, in two tabs, two of them from a full shelf, are compared with a plain model (sessions.tests). The tabs take turns: if two save within a few milliseconds, the browser may lose one's move.
+- **A crash,** by killing Chromium two seconds after each kind of move (test/crash.py). A power cut isn't tried.
 - **A tab that's out of date,** whether or not it has heard what the other did (two_tabs.tests).
 - **The shelf and the retellings** by keyboard, on screens from 320 pixels wide, and that every page fits with its cards at 1280 by 800 (shelf_layout.tests, in Chromium).
 - **"Give it away" is a finger's width from the tap that chose the book,** for a random spot and scroll position on each book of both shelves, on seven sizes of screen (giving_away.tests, in Chromium).

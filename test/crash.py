@@ -85,7 +85,8 @@ class Browser:
         """Presses each button, by the start of its label, once it's there."""
         for label in labels:
             code = """(label => {
-              const button = [...document.querySelectorAll("button:enabled")].findLast(
+              const front = [...document.querySelectorAll("body, :modal")].at(-1)
+              const button = [...front.querySelectorAll("button:enabled")].find(
                 it => (it.ariaLabel ?? it.textContent.trim()).startsWith(label))
               button?.click()
               return button !== undefined

@@ -54,7 +54,7 @@ test "an ending's picture is replaced when it's printed again, and not before" {
 
 test "an older save opens as it was, and its ending has a cast that would be given it" {
   tab = open_tab("/")
-  tab.store(:local, "bookmark", older_save)
+  tab.store(:unsent, "bookmark", older_save)
   tab.reload()
   expect title(tab) == "Up in the Rafters" and tab.is_visible("trunk: a treasure chest, pinned")
   expect tab.is_visible("Endings 1/5")
@@ -65,7 +65,7 @@ test "whichever cast finishes a book, the album has the picture that was printed
   set_time_limit(5m)
   tab = open_tab("/")
   for cast in casts_for(:portrait) {
-    tab.store(:local, "bookmark", saved_text(:portrait, cast))
+    tab.store(:unsent, "bookmark", saved_text(:portrait, cast))
     turn_pages(tab, 1)
     heading = title(tab)
     ending = Page.all.first_where(page => page.title == heading) else panic("it's some page")
@@ -78,11 +78,11 @@ test "a spoiled cast in the album doesn't cost the reader the book or the ending
   tab = open_tab("/")
   turn_pages(tab, 7)
   tab.click("Pin the seal")
-  text = tab.stored(:local, "bookmark") else panic("nothing was saved")
+  text = tab.stored(:unsent, "bookmark") else panic("nothing was saved")
   (rest, casts) = text.cut_text(`"casts"`)
   spoiled =
     (casts else panic("no cast was saved")).replace("queen", each("king", "measuring_stick"))
-  tab.store(:local, "bookmark", "{rest}\"casts\"{spoiled}")
+  tab.store(:unsent, "bookmark", "{rest}\"casts\"{spoiled}")
   tab.reload()
   expect title(tab) == "Cocoa by Moonlight" and tab.count(css(".pin[aria-pressed=true]")) == 1
   expect in_album(tab, :cocoa) == [:furry_bat, :jug, :queen]
@@ -90,7 +90,7 @@ test "a spoiled cast in the album doesn't cost the reader the book or the ending
 
 test "a switch's puff of smoke is in the book, and never in the album" {
   tab = open_tab("/")
-  tab.store(:local, "bookmark", older_save)
+  tab.store(:unsent, "bookmark", older_save)
   tab.click("Make the trunk a tree trunk")
   expect tab.is_visible(css(".spread .puff"))
   tab.click("Endings 1/5")

@@ -119,12 +119,12 @@ test "no word changes if the cast already leads away from the ending that was pr
 
 test "saying no changes nothing, and “Tell it again from here” on page 7 changes no word" {
   tab = open_at_cocoa()
-  (screen, saved) = (tab.screen(), tab.stored(:local, "bookmark"))
+  (screen, saved) = (tab.screen(), tab.stored(:unsent, "bookmark"))
   tab.click("Try another ending")
   expect tab.has_text(css("dialog"), "Book 1 will go on the shelf, just as it is.")
   expect tab.has_text(css("dialog"), "some words may change")
   tab.click("Keep reading")
-  expect tab.screen() == screen and tab.stored(:local, "bookmark") == saved
+  expect tab.screen() == screen and tab.stored(:unsent, "bookmark") == saved
 
   tab.click("Page 7")
   tab.click("Tell it again from here")

@@ -11,7 +11,7 @@ with test_tabs
 fn open_with_no_room(width: Int, height: Int) -> BrowserTab {
   tab = open_tab("/")
   tab.resize(width, height)
-  tab.store(:local, "bookmark", json.encode(with_shelved(12)))
+  tab.store(:unsent, "bookmark", json.encode(with_shelved(12)))
   turn_pages(tab, 1)
   tab
 }

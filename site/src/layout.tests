@@ -24,7 +24,7 @@ test "in every picture, no unseen part of a figure lies over another figure" {
   tab.set_reduced_motion(true)
 
   casts = casts_for(page)
-  tab.store(:local, "bookmark", saved_text(page, casts[0]))
+  tab.store(:unsent, "bookmark", saved_text(page, casts[0]))
   words = drawn(tab).map(sense => sense.word)
   var seen = Set<List<Sense>>()
   for cast in casts {
@@ -32,7 +32,7 @@ test "in every picture, no unseen part of a figure lies over another figure" {
     senses = words.map(word => cast.sense(word))
     if seen.has(senses) { continue }
 
-    tab.store(:local, "bookmark", saved_text(page, cast))
+    tab.store(:unsent, "bookmark", saved_text(page, cast))
     for sense in senses { expect_to_cover_nobody(tab, sense) }
     seen.add(senses)
   }

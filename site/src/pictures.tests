@@ -127,7 +127,7 @@ test "every page has a picture" {
   while bookmark.page() != page { _ = bookmark.make(:turn_forward) }
 
   tab = open_tab("/")
-  tab.store(:local, "bookmark", json.encode(bookmark))
+  tab.store(:unsent, "bookmark", json.encode(bookmark))
   expect title(tab) == page.title
   expect_picture_to_match(tab)
 }

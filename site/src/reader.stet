@@ -9,8 +9,19 @@ import ./rules/shelf { ShelfMove }
 import ./rules/story { Page }
 import ./rules/words { Sense, Word }
 
-live saved =
+// What earlier editions of the page saved, which stands in until the first move. It isn't copied
+// over as the page opens, since what a crash took may not be back yet.
+live earlier =
   storage.slot("bookmark", Bookmark(), from_text: Bookmark.read, on.outside_change: forget_recent())
+
+// Only the area `:unsent` outlasts a crash.
+live saved = storage.slot(
+  "bookmark",
+  @earlier.value,
+  from_text: Bookmark.read,
+  area: :unsent,
+  on.outside_change: forget_recent(),
+)
 
 var history = undo.History<Step?>.new()
 

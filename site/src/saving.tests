@@ -1,5 +1,8 @@
-import test_tabs { css, open_tab }
-import ./helpers { FullSight, meanings, saved_text, tap_word, title, turn_pages }
+import test_tabs { css, open_blank_tab, open_tab }
+import ./helpers {
+  FullSight, covers, in_album, meanings, older_save, open_book, pinned, saved_text, take_down,
+  tap_word, title, turn_pages,
+}
 import ./rules/cast { Cast }
 import ./rules/story { Page }
 import ./views/flip_notice { Sight }
@@ -24,24 +27,24 @@ test "a saved book that breaks a rule isn't opened" {
   )
   tab = open_tab("/")
   turn_pages(tab, 1)
-  text = tab.stored(:local, "bookmark") else panic("nothing was saved")
-  tab.store(:local, "bookmark", text.replace(good, bad))
+  text = tab.stored(:unsent, "bookmark") else panic("nothing was saved")
+  tab.store(:unsent, "bookmark", text.replace(good, bad))
   tab.reload()
   expect title(tab) == "Up in the Rafters" and tab.is_disabled("Page 2")
 
   // The fresh book can be read, and the damaged one is set aside.
   turn_pages(tab, 1)
   expect title(tab) == "Hide and Seal"
-  expect tab.stored(:local, "bookmark.replaced") == text.replace(good, bad)
+  expect tab.stored(:unsent, "bookmark.replaced") == text.replace(good, bad)
 }
 
 test "a save with nothing good in it is set aside" {
   text: Text = each(saved_text(:runaway, Cast()).replace("runaway", "picnic"), `{"book":`, "[]")
   tab = open_tab("/")
-  tab.store(:local, "bookmark", text)
+  tab.store(:unsent, "bookmark", text)
   tab.reload()
   turn_pages(tab, 1)
-  expect title(tab) == "Hide and Seal" and tab.stored(:local, "bookmark.unread") == text
+  expect title(tab) == "Hide and Seal" and tab.stored(:unsent, "bookmark.unread") == text
 }
 
 test "a saved book isn't opened if a pin repeats, but a spoiled ending costs only itself" {
@@ -56,7 +59,7 @@ test "a saved book isn't opened if a pin repeats, but a spoiled ending costs onl
   book = "\{\"pages\":[\"rafters\"],\"cast\":\{\"senses\":[{senses}]},\"pins\":[{pins}]}"
 
   tab = open_tab("/")
-  tab.store(:local, "bookmark", "\{\"book\":{book},\"open_at\":0,\"endings\":[{endings}]}")
+  tab.store(:unsent, "bookmark", "\{\"book\":{book},\"open_at\":0,\"endings\":[{endings}]}")
   tab.reload()
   expect tab.is_visible("trunk: a treasure chest, pinned") == is_opened
   expect tab.is_visible("Endings {kept}/5")
@@ -65,17 +68,17 @@ test "a saved book isn't opened if a pin repeats, but a spoiled ending costs onl
 test "the endings outlast a saved book that can't be opened" {
   tab = open_tab("/")
   turn_pages(tab, 7)
-  text = tab.stored(:local, "bookmark") else panic("nothing was saved")
+  text = tab.stored(:unsent, "bookmark") else panic("nothing was saved")
 
   // Another edition of the story had a page that this one doesn't.
-  tab.store(:local, "bookmark", text.replace("runaway", "picnic"))
+  tab.store(:unsent, "bookmark", text.replace("runaway", "picnic"))
   tab.reload()
   expect title(tab) == "Up in the Rafters" and tab.is_visible("Endings 1/5")
 
   turn_pages(tab, 1)
   tab.reload()
   expect title(tab) == "Hide and Seal" and tab.is_visible("Endings 1/5")
-  expect tab.stored(:local, "bookmark.replaced") == text.replace("runaway", "picnic")
+  expect tab.stored(:unsent, "bookmark.replaced") == text.replace("runaway", "picnic")
 }
 
 test "whichever name in a save is spoiled, each ending that can still be read is kept" {
@@ -92,7 +95,7 @@ test "whichever name in a save is spoiled, each ending that can still be read is
   spoiled = parts.join("\"")
 
   tab = open_tab("/")
-  tab.store(:local, "bookmark", spoiled)
+  tab.store(:unsent, "bookmark", spoiled)
   tab.click("Pin the bat")
   tab.reload()
   kept = [Page.seesaw, :cocoa].filter(page => spoiled.contains(page.name))
@@ -120,4 +123,42 @@ test "two tabs share one book, and a stale refusal is dropped" {
   expect second.count(css(".objection")) == 1
   tap_word(first, "trunk", 3)
   expect second.count(css(".objection")) == 0 and meanings(second)[2] == "an elephant’s trunk"
+}
+
+// The page saved this in `:local`, after Next seven times, "Try another ending" and Next.
+const two_books = `{"book":{"pages":["rafters","runaway","airlift","whiskers","socket","handshake","portrait","home_run"],"cast":{"senses":["wooden_bat","ballplayer","elephant","wax_seal","tower_crane","furry_mouse","electric_fan","queen"]},"pins":[]},"open_at":7,"endings":["cocoa","home_run"],"casts":[["cocoa",{"senses":["furry_bat","jug","chest","wax_seal","bird_crane","furry_mouse","electric_fan","queen"]}],["home_run",{"senses":["wooden_bat","ballplayer","elephant","wax_seal","tower_crane","furry_mouse","electric_fan","queen"]}]],"number":2,"begun":2,"shelf":[{"number":1,"book":{"pages":["rafters","runaway","airlift","whiskers","socket","handshake","portrait","cocoa"],"cast":{"senses":["furry_bat","jug","chest","wax_seal","bird_crane","furry_mouse","electric_fan","queen"]},"pins":[]},"open_at":7}]}`
+
+test "a save from before crashes were outlasted opens whole, and gives way to the next move" {
+  tab = open_blank_tab()
+  tab.store(:local, "bookmark", two_books)
+  tab.visit("/")
+  expect open_book(tab) == "Book 2" and title(tab) == "The Bun in the Sky"
+  expect covers(tab) == ["Book 1, Cocoa by Moonlight, 8 pages"] and tab.is_visible("Endings 2/5")
+
+  // Opening the page writes nothing, which could take the place of what a crash had taken.
+  expect tab.stored(:unsent, "bookmark") is none
+
+  take_down(tab, 1)
+  tab.reload()
+  expect open_book(tab) == "Book 1" and title(tab) == "Cocoa by Moonlight"
+  expect covers(tab) == ["Book 2, The Bun in the Sky, 8 pages"]
+  expect in_album(tab, :cocoa).has(:furry_bat) and in_album(tab, :home_run).has(:wooden_bat)
+  expect tab.stored(:local, "bookmark") == two_books
+}
+
+test "an earlier edition's save may be older still, spoiled, or made while the page is open" {
+  (text, book, pins, endings) = each(
+    (copy older_save, "Book 1", "bat trunk", "Endings 1/5"),
+    (
+      two_books.replace(`"open_at":7,"endings"`, `"open_at":9,"endings"`),
+      "Book 3",
+      "bat",
+      "Endings 2/5",
+    ),
+  )
+  tab = open_tab("/")
+  tab.store(:local, "bookmark", text)
+  tab.click("Pin the bat")
+  tab.reload()
+  expect open_book(tab) == book and pinned(tab).join(" ") == pins and tab.is_visible(endings)
 }

@@ -15,7 +15,7 @@ test "each picture shows its cast doing what the page says, with no writing mirr
 
   tab = open_tab("/")
   for cast in casts {
-    tab.store(:local, "bookmark", saved_text(page, cast))
+    tab.store(:unsent, "bookmark", saved_text(page, cast))
     expect title(tab) == page.title
     expect_actors(tab, page, met.map(word => cast.sense(word)))
     expect_deeds(tab, page, cast)

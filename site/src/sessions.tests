@@ -97,7 +97,7 @@ test "whatever a reader does, the page agrees with a plain model" {
 }
 
 fn Model.fill_shelf(edit self, tab: BrowserTab) {
-  tab.store(:local, "bookmark", json.encode(with_shelved(12)))
+  tab.store(:unsent, "bookmark", json.encode(with_shelved(12)))
   book = PlainBook { pages: [:rafters, :runaway], cast: first_cast }
   shelf = List.filled_by(12, i => PutAway { number: 12 - i, book, open_at: 1 })
   @saved = Saved { ..@saved, number: 13, begun: 13, shelf }
@@ -286,7 +286,7 @@ fn Model.turn_to(edit self, index: Int) {
 
 // Those who haven't been met in a new book are a surprise, so the model has to look.
 fn saved_cast(tab: BrowserTab) -> List<Sense> {
-  bookmark = json.decode<Bookmark>(tab.stored(:local, "bookmark") else panic("nothing was saved"))
+  bookmark = json.decode<Bookmark>(tab.stored(:unsent, "bookmark") else panic("nothing was saved"))
   Word.all.map(word => bookmark.book.cast.sense(word))
 }
 

@@ -15,7 +15,7 @@ fn open_with_full_shelf(width: Int, height: Int) -> BrowserTab {
   tab = open_tab("/")
   tab.set_reduced_motion(true)
   tab.resize(width, height)
-  tab.store(:local, "bookmark", json.encode(with_shelved(12)))
+  tab.store(:unsent, "bookmark", json.encode(with_shelved(12)))
   tab
 }
 
@@ -51,12 +51,12 @@ test "at 1280 by 800, every page fits with its cards, its retelling and a refusa
     // The book goes on to its ending, so that this page can be told again.
     cast = casts_for(page)[0]
     pages = Chapter.all.filter_map(it => if it == page.chapter { page } else { it.page_for(cast) })
-    tab.store(:local, "bookmark", saved_book(pages, cast, Int(page.chapter)))
+    tab.store(:unsent, "bookmark", saved_book(pages, cast, Int(page.chapter)))
     expect tab.count(css(".running-head button")) == 1
     expect (page, tab.bounding_box(css("main")).height <= 800.0) == (page, true)
   }
 
-  tab.store(:local, "bookmark", saved_text(:cocoa, Cast()))
+  tab.store(:unsent, "bookmark", saved_text(:cocoa, Cast()))
   tab.click("Page 1")
   tab.click("Make the bat a wooden bat")
   expect tab.is_visible("Tell it my way") and tab.bounding_box(css("main")).height <= 800.0
@@ -118,7 +118,7 @@ test "“Tell it my way” shows its reasons, or else a notice of them" {
   set_time_limit(2m)
   (width, height) = each((320, 568), (320, 900), (390, 664), (844, 390), (1280, 800))
   tab = open_with_full_shelf(width, height)
-  tab.store(:local, "bookmark", saved_text(:cocoa, Cast()))
+  tab.store(:unsent, "bookmark", saved_text(:cocoa, Cast()))
   tab.click(css(actor(:furry_bat)))
   tab.click("Tell it my way")
   tab.click("Tell it again")

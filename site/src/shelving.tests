@@ -33,13 +33,13 @@ test "on a full shelf, the child chooses a book to give away, or backs out" {
 
   turn_pages(tab, 1)
   tab.click("Pin the bat")
-  (screen, saved) = (tab.screen(), tab.stored(:local, "bookmark"))
+  (screen, saved) = (tab.screen(), tab.stored(:unsent, "bookmark"))
   tab.click("New book")
   expect tab.is_visible("The shelf is full")
   tap_cover(tab, 3)
   tab.click("Keep it")
   tab.click("Keep reading")
-  expect tab.screen() == screen and tab.stored(:local, "bookmark") == saved
+  expect tab.screen() == screen and tab.stored(:unsent, "bookmark") == saved
 
   take_down(tab, 5)
   tab.click("New book")
@@ -107,7 +107,7 @@ test "the fullest shelf, of twelve finished books with every word pinned, outlas
   }
 
   tab = open_tab("/")
-  tab.store(:local, "bookmark", json.encode(bookmark))
+  tab.store(:unsent, "bookmark", json.encode(bookmark))
   for number in 1..=12 { take_down(tab, number) }
   tab.reload()
   expect open_book(tab) == "Book 12" and pinned(tab).size == 8 and page_count(tab) == 8
@@ -116,7 +116,7 @@ test "the fullest shelf, of twelve finished books with every word pinned, outlas
 
 test "an older save opens as Book 1, with an empty shelf" {
   tab = open_tab("/")
-  tab.store(:local, "bookmark", older_save)
+  tab.store(:unsent, "bookmark", older_save)
   tab.reload()
   expect open_book(tab) == "Book 1" and pinned(tab) == ["trunk"] and covers(tab).is_empty()
 }
@@ -131,9 +131,9 @@ test "a spoiled book costs only itself, whether it's open or shelved" {
 
   // Only the open book has the photograph, and only Book 1 has the seal that rolls away.
   is_open = each(true, false)
-  text = tab.stored(:local, "bookmark") else panic("nothing was saved")
+  text = tab.stored(:unsent, "bookmark") else panic("nothing was saved")
   tab.store(
-    :local,
+    :unsent,
     "bookmark",
     text.replace(if is_open { "portrait" } else { "runaway" }, "picnic"),
   )

@@ -112,7 +112,7 @@ test "a refusal goes away once its pin has been pulled out by hand" {
 
 test "“or” allows both, and the page says so" {
   tab = open_tab("/")
-  tab.store(:local, "bookmark", older_save)
+  tab.store(:unsent, "bookmark", older_save)
   tab.click("Pin the trunk")
   tab.click("Make the bat a wooden bat")
   turn_pages(tab, 1)

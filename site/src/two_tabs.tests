@@ -9,16 +9,16 @@ import ./views/flip_notice { Sight }
 with test_tabs, Sight = FullSight {}
 
 fn saved(tab: BrowserTab) -> Text {
-  tab.stored(:local, "bookmark") else panic("nothing was saved")
+  tab.stored(:unsent, "bookmark") else panic("nothing was saved")
 }
 
 // Takes some steps in a copy of the tab's browser, and saves what comes of them without the tab's
 // hearing. Gives what was saved.
 fn behind_its_back(tab: BrowserTab, steps: fn(BrowserTab)) -> Text {
   other = open_tab("/", browser: "elsewhere")
-  other.store(:local, "bookmark", saved(tab))
+  other.store(:unsent, "bookmark", saved(tab))
   steps(other)
-  tab.store(:local, "bookmark", saved(other), is_heard: false)
+  tab.store(:unsent, "bookmark", saved(other), is_heard: false)
   saved(other)
 }
 

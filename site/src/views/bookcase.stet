@@ -54,7 +54,11 @@ pub view FullShelf() {
       <ul>
         for shelved in reader.shelf key shelved.number {
           <li>
-            <Cover shelved={shelved} verb="Give away" on.pick={questions.make_room(shelved, value)}/>
+            <Cover
+              shelved={shelved}
+              verb="Give away"
+              on.pick={questions.make_room(shelved, value)}
+            />
             <div class="plank"></div>
           </li>
         }
