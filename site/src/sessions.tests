@@ -3,8 +3,8 @@ import json
 import random
 import test_tabs { BrowserTab, css, open_tab }
 import ./helpers {
-  FullSight, actor, album_place, covers, meanings, open_album, open_book, open_shelf, printed,
-  take_down, tap_cover, title,
+  FullSight, actor, album_place, cover, covers, meanings, open_album, open_book, open_shelf,
+  printed, take_down, title,
 }
 import ./rules/bookmark { Bookmark }
 import ./rules/plain { PlainBook }
@@ -199,7 +199,7 @@ fn Model.act(edit self, tab: BrowserTab, action: Action, pick: Int) -> Bool {
       if @saved.shelf.is_empty() { return false }
       at = pick / 3 % @saved.shelf.size
       open_shelf(tab)
-      tab.click("Give away Book {@saved.shelf[at].number}")
+      choose_to_give(tab, "Give away Book {@saved.shelf[at].number}")
       tab.click(if pick % 3 == 0 { "Give it away" } else { "Keep it" })
       tab.click("Back to the book")
       if pick % 3 == 0 { _ = @saved.shelf.remove(at) }
@@ -221,7 +221,7 @@ fn Model.answer(edit self, tab: BrowserTab, yes: Str, is_yes: Bool, pick: Int) -
   if not is_yes {
     tab.click("Keep reading")
   } else if is_full {
-    tap_cover(tab, @saved.shelf.remove(pick % 12).number)
+    choose_to_give(tab, css(cover(@saved.shelf.remove(pick % 12).number)))
     tab.click("Give it away")
   } else {
     tab.click(yes)
@@ -229,6 +229,9 @@ fn Model.answer(edit self, tab: BrowserTab, yes: Str, is_yes: Bool, pick: Int) -
 
   is_yes
 }
+
+// A tap here has its position read, which would take the whole session to Chromium.
+fn choose_to_give(tab: BrowserTab, target: Str) { tab.press_in(target, "enter") }
 
 fn Model.begin(edit self, book: PlainBook) {
   @saved.begun += 1
