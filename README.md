@@ -32,6 +32,7 @@ It's written in Stet, whose pages are experimental. It needs Node 22.15 or later
 - **With two tabs, a tap or a yes applies to the book that the child was shown.** If that book has since left its place, or what was asked can no longer be done, nothing happens.
 - **Whatever was done two seconds or more before a crash is there on reopening.** Anything later may be lost. An older book may show for a moment first, and a move that's made in that moment is dropped.
 - **A save from before crashes were outlasted opens whole.** It's read where it lies, and the first move saves it in the new place.
+- **While anything is unsaved, a bar along the top of the screen says so.** It can't be dismissed, and goes when a save works, which each move tries. The page, its dialogs and the notice of flips keep below it.
 - **A spoiled book costs only itself,** whether it's open or shelved. A save from before there was a shelf opens as Book 1.
 - **If the reasons for a switch's flips aren't all in sight, a notice names the words that flipped.** One tap on it scrolls to the reasons, and nothing scrolls unasked. It keeps to the half of the screen that wasn't tapped. It goes with the explanation, or once the reasons have been in sight, and doesn't come back for that switch.
 - **"Or" allows both,** unless the sentence says that there's only one. Where two things have to be alike, a flip or a refusal says that they "can both eat, or neither can", and likewise for squealing and dancing.
@@ -79,7 +80,7 @@ Two more are claimed of the whole page, in app.stet, and rely on Stet's experime
 - **The story is taken as given:** what each sentence needs in story.stet, and what each thing can do in words.stet. Tests compare those with a second reading of the English, in rules/plain.tests and rules/words.tests, for every page and cast. So a change to the story has to be made in both, and a mistake that both share would pass.
 - **A few short functions that the claims share with the code are only tested:** when a need is met, which sentences a book has, which words it has met, and how many words two casts differ in.
 - **The way from a control to a rule, and back to the screen, is only tested.** No claim says which move a control makes, which book or step it's given, or what a view draws. Nor does one say that `reader.make`, `reader.rearrange` and `Bookmark.make_in` pass the move on to the proved rules and do nothing more, so a slip in those few lines could break a rule above.
-- **Saving is outside the proofs.** No claim says that a book is saved, or is read back as it was. If the browser's storage is full, the page says so, and what it couldn't save is lost when the tab closes.
+- **Saving is outside the proofs.** No claim says that a book is saved, or is read back as it was. If the browser's storage is full, what the page couldn't save is lost when the tab closes.
 - **An open book is known by its number.** If another tab has switched a word or turned a page in it since a question was asked, a yes applies to the book as it now is.
 - **After that first move, an edition from before crashes were outlasted has a save of its own.** A rollback to it, or a tab that was left open on it, has the books as they were before that move, and what it saves from then on never reaches this page. A rollback to before the shelf also drops the shelf from that save. The text that it replaced is set aside under "bookmark.replaced", but nothing brings it back.
 
@@ -93,6 +94,7 @@ Two more are claimed of the whole page, in app.stet, and rely on Stet's experime
 
 - **The controls,** and what the page shows after each. Eight fixed sessions of up to 250 steps, in two tabs, two of them from a full shelf, are compared with a plain model (sessions.tests). The tabs take turns: if two save within a few milliseconds, the browser may lose one's move.
 - **A crash,** by killing Chromium two seconds after each kind of move (test/crash.py). A power cut isn't tried.
+- **The warning that something is unsaved,** in four random sessions that fill and empty the storage (unsaved.tests), and that it hides nothing, on five sizes of screen (unsaved_layout.tests, in Chromium).
 - **A tab that's out of date,** whether or not it has heard what the other did (two_tabs.tests).
 - **The shelf and the retellings** by keyboard, on screens from 320 pixels wide, and that every page fits with its cards at 1280 by 800 (shelf_layout.tests, in Chromium).
 - **"Give it away" is a finger's width from the tap that chose the book,** for a random spot and scroll position on each book of both shelves, on seven sizes of screen (giving_away.tests, in Chromium).
@@ -124,7 +126,7 @@ Two more are claimed of the whole page, in app.stet, and rely on Stet's experime
 | rules/ | The dictionary, the story, the search, the book, the moves, the shelf, and reading a spoiled save. No vars or views. |
 | reader.stet | The state, and the move that each control makes |
 | questions.stet | What's asked before a book is begun or given away |
-| views/ | The open book, the strip that explains a tap, its notice, the cards, the album, the shelf, and where a question opens |
+| views/ | The open book, the strip that explains a tap, its notice, the cards, the album, the shelf, where a question opens, and the warning |
 | art/, scenes/ | The figures and scenery, and each page's picture |
 
-Of Stet's parts, it uses the look, icons, dialog and extra/undo. It leaves out toasts, since a child needs an explanation to stay, and a toast keeps to one corner, whatever was tapped there; widgets/floating, since a notice beside the tapped word would hide the sentence; tooltips, since they need a pointer to rest; and tabs, since the page numbers lead through a book that isn't all printed yet.
+Of Stet's parts, it uses the look, icons, dialog and extra/undo. It leaves out toasts, since a child needs an explanation or a warning to stay, and a toast keeps to one corner, whatever was tapped there; widgets/floating, since a notice beside the tapped word would hide the sentence; tooltips, since they need a pointer to rest; and tabs, since the page numbers lead through a book that isn't all printed yet.

@@ -13,10 +13,25 @@
   --gold: #ffd166;
   --trouble: #b3261e;
   --beat: 0.4s; /* The time between one word flipping and the next. */
+  --warning-height: 0px;
 }
+
+/* While anything is unsaved, the page, its dialogs and whatever is scrolled to keep below the
+   warning. It takes more lines on a narrow screen, or with larger text. */
+:root:has(#save-warning) {
+  --warning-height: 2rem;
+  scroll-padding-top: var(--warning-height);
+
+  @media (max-width: 42em) { --warning-height: 2.5rem }
+  @media (max-width: 19em) { --warning-height: 5.5rem }
+}
+
+:where(:root:has(#save-warning)) dialog { top: var(--warning-height); max-height: calc(100% - var(--warning-height) - 16px) }
+dialog::backdrop { top: var(--warning-height) }
 
 body {
   min-height: 100dvh;
+  padding-top: var(--warning-height);
   color: var(--ink);
   background:
     radial-gradient(circle, #ffffff1c 1.5px, transparent 2px) 0 0 / 46px 46px,

@@ -4,6 +4,7 @@ import ./reader
 import ./views/cast_list { CastList }
 import ./views/flip_notice { RealSight, Sight }
 import ./views/news { NewsStrip }
+import ./views/save_warning { SaveWarning }
 import ./views/spread { Spread }
 import ./views/toolbar { Toolbar }
 
@@ -20,6 +21,7 @@ claim before reader.rearrange(move) {
 
 view Page() {
   <main class="light">
+    <SaveWarning/>
     <header>
       <h1>"Which Kind of " <em>"Bat"</em> "?"</h1>
       <Toolbar/>

@@ -20,6 +20,7 @@ live saved = storage.slot(
   @earlier.value,
   from_text: Bookmark.read,
   area: :unsent,
+  shows_notice: false,
   on.outside_change: forget_recent(),
 )
 
@@ -40,6 +41,7 @@ pub live number = @saved.value.number
 pub live shelf = @saved.value.shelf
 pub live is_worth_shelving = @saved.value.to_shelve() is not none
 pub live needs_room = @saved.value.needs_room()
+pub live is_unsaved = @saved.has_failed
 pub live can_undo = @history.can_undo()
 pub live refusal: Refusal? = if @news is :refused(it) { it } else { none }
 

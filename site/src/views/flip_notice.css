@@ -25,7 +25,7 @@ b { flex: none; padding: 7px 12px; border-radius: 10px; color: var(--paper); bac
 /* It keeps to the half of the screen that wasn't tapped. At the top, it lies over the title. */
 @media (orientation: portrait) {
   .flip-notice { width: min(370px, 100% - 20px) }
-  .high { top: 2px; bottom: auto }
+  .high { top: calc(var(--warning-height) + 2px); bottom: auto }
 }
 
 /* On a wide screen a figure may reach from top to bottom, so the notice goes beside it. */

@@ -57,8 +57,8 @@ pub RealSight is Sight {
 
     // A domino pokes out of the list as it topples, which doesn't count.
     (top, bottom) = (max(first.y, list.y).round(), (list.y + list.height).round())
-    screen = F64(Window.size().1)
-    (top >= 0.0 and bottom <= screen) or (top <= 0.0 and bottom >= screen)
+    (high, low) = (page.rect("#save-warning")?.height else 0.0, F64(Window.size().1))
+    (top >= high and bottom <= low) or (top <= high and bottom >= low)
   }
 }
 

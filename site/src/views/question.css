@@ -1,4 +1,4 @@
-.question { display: contents; --top: 8px; --right: 8px; --bottom: 8px; --left: 8px; --finger: 24px }
+.question { display: contents; --top: calc(var(--warning-height) + 8px); --right: 8px; --bottom: 8px; --left: 8px; --finger: 24px }
 
 /* The question is centered in what these leave of the screen, and scrolls if it doesn't fit. */
 .aside :global(dialog) {
