@@ -153,6 +153,23 @@ test "if a pin leaves no other ending, the copy keeps the cast and the pin, and 
   expect_ending(tab, "Cocoa by Moonlight", 1)
 }
 
+test "one pin doesn't make a copy that prints the same ending" {
+  tab = open_at_cocoa()
+  tab.click("Pin the bat")
+  saved = tab.stored(:unsent, "bookmark")
+  tab.click("Try another ending")
+  expect tab.count(css("dialog")) == 0 and tab.stored(:unsent, "bookmark") == saved
+  expect title(tab) == "Cocoa by Moonlight" and tab.is_visible("Shelf 0/12")
+  expect tab.has_text(css("#news"), "No other ending can be had")
+  expect tab.has_text(css("#news"), "The pin on the bat is in the way.")
+
+  tab.click("Undo")
+  expect pinned(tab).is_empty()
+  retell(tab, "Try another ending")
+  expect open_book(tab) == "Book 2"
+  expect_ending(tab, "The Bun in the Sky", 2)
+}
+
 test "on a full shelf, the question still says that some words may change" {
   set_time_limit(2m)
   tab = open_tab("/")
