@@ -324,21 +324,18 @@ fn Bookmark.open(edit self, number: Int, book: Book, open_at: Int, leaving: Shel
   self = Bookmark { ..self, book, open_at, number, begun: max(@begun, number), shelf }
 }
 
-// "Try another ending" and then Next prints another ending, unless the reader was told that there's
-// none, in which case no meaning has changed.
+// Whenever "Try another ending" makes a copy, pressing Next straight away prints another ending.
 pub proof fn next_prints_another_ending(was: Bookmark, giving_away: Shelved?) {
-  claim match try_another_ending(was, giving_away) {
-    some((after, :no_other_ending)) => after.book.cast == was.book.cast
-    some((after, _)) => after.page().is_ending() and after.page() != was.book.pages[7]
-    none => true
+  claim if try_another_ending(was, giving_away) is some(after) {
+    after.page().is_ending() and after.page() != was.book.pages[7]
   }
 }
 
-fn try_another_ending(was: Bookmark, giving_away: Shelved?) -> (Bookmark, News)? {
+fn try_another_ending(was: Bookmark, giving_away: Shelved?) -> Bookmark? {
   var after = copy was
-  news = try after.rearrange(:begin(was.number, :another_ending, giving_away))
+  _ = try after.rearrange(:begin(was.number, :another_ending, giving_away))
   _ = after.make(:turn_forward)
-  (after, news)
+  after
 }
 
 // The album never holds more than the story's five endings.
