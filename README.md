@@ -26,7 +26,7 @@ It's written in Stet, whose pages are experimental. It needs Node 22.15 or later
 - **Tapping one spot never gives a book away,** at any pace, from either shelf. The question opens on the roomier side of the tap that chose the book, so the child has to move to say yes. By keyboard, it starts on "Keep it".
 - **A retelling is a new book, which starts from the open one's cast and has its pages up to some page, word for word.** The open one is put away unchanged. Words that the copy hasn't met lose their pins. "Tell it again from here" is on every page before the last printed one.
 - **"Try another ending", on an ending, retells from page 7 with as few meanings changed as it takes** for Next to print an ending other than the one that's printed in the open book. The album doesn't come into it, and ties go as they do for a switch. Its question says that some words may change, on a full shelf too. The strip lists those that did, in the order of the cards, and the notice names them all. If the cast already leads to another ending, nothing changes and the usual hint shows.
-- **"Try another ending" never changes a pinned word, or pulls out a pin.** If the pins leave no other ending, the copy keeps the cast, and the strip says so.
+- **"Try another ending" never changes a pinned word, or pulls out a pin.** If the pins leave no other ending, it's refused: nothing is asked, and nothing changes, not even what Undo can take back. The strip is scrolled into sight, and names just the pins in the way, which the child pulls out on the cards. If another tab puts in such a pin while the question is open, a yes does nothing.
 - **"Tell it my way" is offered with a refusal that no unpinning would cure.** It retells from the page before the one that's blamed, makes the switch there, pulling out the pins that "Unpin and try again" would, and prints and opens the next page. It all happens, or none of it does.
 - **Whenever another book is opened,** Undo has nothing to take back, and the old explanation and notice go.
 - **With two tabs, a tap or a yes applies to the book that the child was shown.** If that book has since left its place, or what was asked can no longer be done, nothing happens.
@@ -63,8 +63,9 @@ These are proved of beginning a book, taking one down and giving one away, from 
 - **The shelf holds at most twelve, and no number is reused.** A new book's number is one more than the highest that's been given.
 - **It all happens, or none of it does.** It's refused only if a book that it's about has moved, or has changed on the shelf, or if a new book has no room or can't be told as asked.
 - **A retelling has, word for word, the pages that it kept, and obeys every rule of a book.** "Tell it again from here" keeps the cast, and the pins of just the words that the copy has met.
-- **After "Try another ending", Next prints a different ending, if the pins allow one.** As few meanings change as it takes, and ties go as for a switch. If there's no other ending, the cast stays. Either way, every pin stays in, and no pinned word changes.
-- **The strip is given just the meanings that "Try another ending" changed, in the order of the cards,** and is told that there's no other ending just when that's so.
+- **Whenever "Try another ending" makes a copy, Next prints a different ending.** As few meanings change as it takes, and ties go as for a switch. Every pin stays in, and no pinned word changes.
+- **The strip is given just the meanings that "Try another ending" changed, in the order of the cards.**
+- **"Try another ending" is refused just when the pins leave no other ending, and the pins named are just those in the way.** Pulling them all out allows another ending. Sparing any one doesn't, even if every newer pin comes out in its place. That the refusal comes before any question, and leaves Undo alone, is only tested.
 - **"Tell it my way" is possible for every refusal that names no pins.** It makes the switch in the copy with as few other changes as the remaining pins allow, and opens the page that follows from that cast. Of the words that the copy keeps, only one that changes can lose its pin. That no pin is pulled needlessly is only tested.
 - **Only an ending that "Tell it my way" prints changes the album.**
 
@@ -100,7 +101,7 @@ Two more are claimed of the whole page, in app.stet, and rely on Stet's experime
 - **"Give it away" is a finger's width from the tap that chose the book,** for a random spot and scroll position on each book of both shelves, on seven sizes of screen (giving_away.tests, in Chromium).
 - **The pictures,** for every page with every cast that suits it (scenes.tests). Everyone who's named is drawn once, in the right sense, doing what the sentence says, and above, behind or taller than another where it says so. No letter or digit is mirrored. No test judges whether a drawing looks like its subject.
 - **A tap on a picture goes to the figure that's seen there.** No unseen shape lies over another figure, on any page with any cast (layout.tests, in Chromium).
-- **A refusal is scrolled into sight,** and so is its sentence after "Show me", on five sizes of screen (layout.tests).
+- **A refusal is scrolled into sight,** and so is its sentence after "Show me", on five sizes of screen. A refusal of another ending is tried on four (layout.tests).
 - **The notice of flips,** from a word, a figure, a card and "Try another ending", at the top and the bottom of six sizes of screen (flip_notice.tests, in Chromium). Most other tests pretend that the reasons are in sight.
 - **The album draws the cast that was kept,** for every cast that can finish a book (album.tests).
 - **The reasons given for each flip.** Every word that changed is listed once, with a need that it mends.
@@ -115,8 +116,7 @@ Two more are claimed of the whole page, in app.stet, and rely on Stet's experime
 - The open book's number is at the top of its page, beside the button that retells it.
 - On a full shelf, choosing a cover leads to a yes-or-no question about that book. "Keep it" goes back to the choice.
 - A question goes away once another tab has moved a book that it's about. The choice on a full shelf also goes once another tab has made room.
-- The ticket for "Try another ending" doesn't mention pins. A pinned word only changes when the child switches it, so "as few meanings as it takes" and "no other ending can be had" are reckoned with the pins in.
-- "No other ending can be had" has no notice and isn't scrolled to, so on a phone it may be out of sight.
+- For "Try another ending", "as few meanings as it takes" is reckoned with the pins in.
 - Giving a book away opens no other, so Undo and the explanation stay.
 
 ## Where things are

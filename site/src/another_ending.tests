@@ -1,9 +1,10 @@
 // "Try another ending" changes the copy's cast, so that Next prints another ending.
 import test_tabs { BrowserTab, css, open_tab }
 import ./helpers {
-  FullSight, covers, in_album, meanings, open_book, page_count, pinned, printed, retell,
-  shelve_books, shelved_numbers, take_down, tap_cover, title, turn_pages,
+  FullSight, in_album, meanings, open_book, page_count, pinned, printed, retell, saved_text,
+  shelve_books, shelved_numbers, start_again, take_down, tap_cover, title, turn_pages,
 }
+import ./rules/cast { Cast }
 import ./views/flip_notice { Sight }
 
 with test_tabs, Sight = FullSight {}
@@ -143,16 +144,6 @@ test "the child can switch back to the old ending" {
   expect_ending(tab, "Cocoa by Moonlight", 1)
 }
 
-test "if a pin leaves no other ending, the copy keeps the cast and the pin, and the strip says so" {
-  tab = open_at_cocoa()
-  tab.click("Pin the crane")
-  expect_changes(tab, [])
-  expect tab.texts(css("#news"))
-    == ["No other ending can be had without pulling out a pin, so no word has changed."]
-  expect pinned(tab) == ["crane"] and covers(tab) == ["Book 1, Cocoa by Moonlight, 8 pages"]
-  expect_ending(tab, "Cocoa by Moonlight", 1)
-}
-
 test "one pin doesn't make a copy that prints the same ending" {
   tab = open_at_cocoa()
   tab.click("Pin the bat")
@@ -168,6 +159,53 @@ test "one pin doesn't make a copy that prints the same ending" {
   retell(tab, "Try another ending")
   expect open_book(tab) == "Book 2"
   expect_ending(tab, "The Bun in the Sky", 2)
+}
+
+// Presses the button, which asks nothing, changes nothing, and blames just these pins.
+fn expect_refusal(tab: BrowserTab, blame: Str) {
+  saved = tab.stored(:unsent, "bookmark")
+  tab.click("Try another ending")
+  expect tab.count(css("dialog, #news button")) == 0 and tab.stored(:unsent, "bookmark") == saved
+  expect tab.texts(css("#news")) == ["No other ending can be had! {blame}, and try again."]
+}
+
+test "a refusal names just the pins that are in the way, and the others stay in the copy" {
+  tab = open_at_cocoa()
+  for word in ["bat", "seal", "pitcher"] { tab.click("Pin the {word}") }
+  expect_refusal(
+    tab,
+    "The pins on the bat and the pitcher are in the way. Pull them out on their cards",
+  )
+  tab.click("Pin the bat")
+  expect_refusal(tab, "The pin on the pitcher is in the way. Pull it out on its card")
+  tab.click("Pin the pitcher")
+  expect_changes(tab, [
+    ("bat", "a wooden bat"),
+    ("pitcher", "a baseball player"),
+    ("trunk", "an elephant’s trunk"),
+    ("crane", "a building crane"),
+  ])
+  expect open_book(tab) == "Book 2" and tab.is_visible("seal: a wax seal, pinned")
+}
+
+test "where pulling out either of two pins would do, the newer is named" {
+  (older, newer) = each(("bat", "ruler"), ("ruler", "bat"))
+  tab = open_tab("/")
+  tab.store(:unsent, "bookmark", saved_text(:cocoa, Cast().recast(:computer_mouse)))
+  for word in [older, newer] { tab.click("Pin the {word}") }
+  expect_refusal(tab, "The pin on the {newer} is in the way. Pull it out on its card")
+}
+
+test "on a full shelf, a refusal asks for no book" {
+  set_time_limit(2m)
+  tab = open_at_cocoa()
+  tab.click("Pin the bat")
+  start_again(tab)
+  shelve_books(tab, 11)
+  turn_pages(tab, 1)
+  take_down(tab, 1)
+  expect_refusal(tab, "The pin on the bat is in the way. Pull it out on its card")
+  expect shelved_numbers(tab) == [13, 12, 11, 10, 9, 8, 7, 6, 5, 4, 3, 2]
 }
 
 test "on a full shelf, the question still says that some words may change" {

@@ -93,6 +93,21 @@ test "on any screen, a refusal is seen wherever it was asked for, and so is its 
   expect is_on_screen(tab, css(".obstacle"), height)
 }
 
+test "on any screen, a refusal of another ending is brought into sight, each time" {
+  set_time_limit(2m)
+  (width, height) = each((320, 568), (375, 667), (844, 390), (1280, 560))
+  tab = open_tab("/")
+  tab.set_reduced_motion(true)
+  tab.resize(width, height)
+  turn_pages(tab, 7)
+  tab.click("Pin the bat")
+  for _ in 0..2 {
+    tab.hover(css("h1"))
+    tab.click("Try another ending")
+    expect is_on_screen(tab, css(".objection", showing: "The pin on the bat"), height)
+  }
+}
+
 test "no screen scrolls sideways" {
   set_time_limit(2m)
   tab = open_tab("/")

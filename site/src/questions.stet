@@ -39,6 +39,8 @@ pub fn start_new_book() {
 }
 
 pub fn begin(beginning: Beginning) {
+  if beginning is :another_ending and reader.refuse_another_ending() { return }
+
   if reader.needs_room {
     @waiting_for_room = (reader.number, beginning)
   } else {

@@ -5,7 +5,7 @@ import ./rules/bookmark { Bookmark }
 import ./rules/cast { Cast }
 import ./rules/moves { Move, News, Step }
 import ./rules/reasons { Refusal }
-import ./rules/shelf { ShelfMove }
+import ./rules/shelf { ShelfMove, pins_against_another_ending }
 import ./rules/story { Page }
 import ./rules/words { Sense, Word }
 
@@ -69,10 +69,18 @@ pub fn unpin_and_retry() {
 fn ask_for(wanted: Sense, unpinning: [Word], tapped: Str) {
   @last_tapped = tapped
   @news = make(:choose(wanted, unpinning))
-
-  // On a small screen the strip may be out of sight, and the tap would seem to do nothing.
-  if @news is :refused(_) { Window.scroll_into_view("news") }
+  if @news is :refused(_) { show_refusal() }
 }
+
+// Returns false, and does nothing, if another ending can be had.
+pub fn refuse_another_ending() -> Bool {
+  @news = :no_other_ending(pins_against_another_ending(@book) else return false)
+  show_refusal()
+  true
+}
+
+// On a small screen the strip may be out of sight, and the tap would seem to do nothing.
+fn show_refusal() { Window.scroll_into_view("news") }
 
 pub fn toggle_pin(word: Word) { @news = make(:toggle_pin(word)) }
 

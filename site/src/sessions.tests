@@ -59,7 +59,7 @@ data Saved {
 type Strip =
   | nothing
   | dominoes(List<Sense>)
-  | no_other_ending
+  | no_other_ending(pins: List<Word>)
   | objection(wanted: Sense, sentence: Int, pins: List<Word>)
 
 // What one tab remembers for itself.
@@ -184,9 +184,13 @@ fn Model.act(edit self, tab: BrowserTab, action: Action, pick: Int) -> Bool {
     :retell => {
       if open_at == book.pages.size - 1 and open_at < 7 { return false }
       tab.click(if open_at == 7 { "Try another ending" } else { "Tell it again from here" })
-      if @answer(tab, "Tell it again", pick % 2 == 0, pick / 2) {
+      steered = if open_at == 7 { book.cast_for_another_ending() } else { none }
+      if open_at == 7 and steered is none {
+        expect tab.count(css("dialog")) == 0
+        @recent.strip = :no_other_ending(book.pins_against_another_ending())
+      } else if @answer(tab, "Tell it again", pick % 2 == 0, pick / 2) {
         @begin(book.first_pages(min(open_at + 1, 7)))
-        if open_at == 7 { @steer(book.cast_for_another_ending()) }
+        if steered is some(cast) { @steer(cast) }
       }
     }
     :take_down => {
@@ -238,12 +242,7 @@ fn Model.begin(edit self, book: PlainBook) {
   @open(PutAway { number: @saved.begun, book, open_at: book.pages.size - 1 })
 }
 
-fn Model.steer(edit self, found: List<Sense>?) {
-  cast = found else {
-    @recent.strip = :no_other_ending
-    return
-  }
-
+fn Model.steer(edit self, cast: List<Sense>) {
   @recent.strip = :dominoes(cast.filter(sense => not @saved.book.cast.has(sense)))
   @saved.book.cast = cast
 }
@@ -338,7 +337,13 @@ fn expect_strip(tab: BrowserTab, model: Model) {
   expect tab.texts(css(".domino b")).sorted()
     == changed.map(sense => "The {sense.word.name} is {sense.label}").sorted()
   expect tab.texts(css(".member.changed b")) == changed.map(sense => copy sense.word.name)
-  expect tab.has_text(css("#news"), "No other ending") == (model.recent.strip is :no_other_ending)
+  expect tab.has_text(css("#news"), "No other ending")
+    == (model.recent.strip is :no_other_ending(_))
+  if model.recent.strip is :no_other_ending(named) {
+    expect tab.has_text(css("#news"), blame_for(named))
+    expect tab.count(css("#news button, .obstacle")) == 0
+    return
+  }
 
   :objection(wanted, sentence, pins) = model.recent.strip else {
     expect tab.count(css(".objection, .obstacle")) == 0
@@ -354,9 +359,13 @@ fn expect_strip(tab: BrowserTab, model: Model) {
   expect tab.is_visible("Unpin and try again") == not pins.is_empty()
   expect tab.is_visible("Tell it my way") == pins.is_empty()
 
-  names = pins.map(pin => "the {pin.name}").join(" and ")
   (_, blame) = tab.texts(css(".why small")).join("").cut('.')
-  expect blame == match pins.size {
+  expect blame == blame_for(pins)
+}
+
+fn blame_for(pins: [Word]) -> Text {
+  names = pins.map(pin => "the {pin.name}").join(" and ")
+  match pins.size {
     0 => ""
     1 => " The pin on {names} is in the way."
     else => " The pins on {names} are in the way."

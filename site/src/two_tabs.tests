@@ -1,8 +1,8 @@
 // A tap or a yes applies to the book that the child was shown, whatever another tab has done.
 import test_tabs { BrowserTab, css, open_tab }
 import ./helpers {
-  FullSight, covers, open_book, open_shelf, page_count, shelve_books, shelved_numbers, start_again,
-  take_down, tap_cover, turn_pages,
+  FullSight, cover, covers, open_book, open_shelf, page_count, shelve_books, shelved_numbers,
+  start_again, take_down, tap_cover, turn_pages,
 }
 import ./views/flip_notice { Sight }
 
@@ -60,14 +60,30 @@ test "a yes to “New book” does nothing once another book is open" {
   expect saved(tab) == text
 }
 
-test "a yes to “Try another ending” heeds a pin that another tab has just put in" {
+test "a yes to “Try another ending” does nothing once another tab's pin leaves none" {
+  set_time_limit(2m)
   tab = open_tab("/")
   turn_pages(tab, 7)
+  is_full = each(false, true)
+  if is_full {
+    start_again(tab)
+    shelve_books(tab, 11)
+    turn_pages(tab, 1)
+    take_down(tab, 1)
+  }
+
   tab.click("Try another ending")
-  _ = behind_its_back(tab, other => other.click("Pin the bat"))
-  tab.click("Tell it again")
-  expect open_book(tab) == "Book 2" and tab.has_text(css("#news"), "No other ending")
-  expect tab.is_visible("bat: a furry bat, pinned")
+  if is_full { tab.press_in(css(cover(2)), "enter") }
+  if each(true, false) {
+    open_tab("/").click("Pin the bat")
+  } else {
+    _ = behind_its_back(tab, other => other.click("Pin the bat"))
+  }
+
+  text = saved(tab)
+  tab.click(if is_full { "Give it away" } else { "Tell it again" })
+  expect saved(tab) == text and tab.count(css("dialog")) == 0
+  expect open_book(tab) == "Book 1" and tab.is_visible("bat: a furry bat, pinned")
 }
 
 test "a tap or a yes does nothing to a shelved book that has moved, even if it's back" {

@@ -169,7 +169,7 @@ fn Book.allows(self, wanted: Sense) -> Bool {
 pub fn Book.steer_from(edit self, ending: Page) -> Bool {
   claim @pages == old @pages and @pins == old @pins
   claim result == (old self).can_avoid(ending)
-  claim (old self).is_steered(@cast, ending)
+  claim if result { (old self).is_steered(@cast, ending) } else { @cast == old @cast }
 
   @cast = @casts_avoiding(ending).min_by(cast => @cast.distance(cast)) else return false
   true
@@ -191,8 +191,11 @@ fn Book.casts_avoiding(self, ending: Page) -> List<Cast> {
 
 // The cast leaves the pinned words alone, suits every printed page, and is given another ending.
 pub spec fn Book.avoids(self, cast: Cast, ending: Page) -> Bool {
-  every pin in @pins { cast.sense(pin) == @cast.sense(pin) }
-    and every page in @pages { page.suits(cast) }
+  every pin in @pins { cast.sense(pin) == @cast.sense(pin) } and @avoids_unpinned(cast, ending)
+}
+
+pub spec fn Book.avoids_unpinned(self, cast: Cast, ending: Page) -> Bool {
+  every page in @pages { page.suits(cast) }
     and Chapter.garden.page_for(cast) is some(other)
     and other != ending
 }
@@ -202,16 +205,73 @@ pub spec fn Book.can_avoid(self, ending: Page) -> Bool {
 }
 
 // No cast that avoids the ending changes fewer words than this one, and any that changes as few
-// comes after it. If there's none, this is the book's own cast.
+// comes after it.
 pub spec fn Book.is_steered(self, best: Cast, ending: Page) -> Bool {
-  if not @can_avoid(ending) { return best == @cast }
-
   @avoids(best, ending) and every cast: Cast {
     if @avoids(cast, ending) and cast != best {
       @cast.distance(best) < @cast.distance(cast)
         or (@cast.distance(best) == @cast.distance(cast) and best.comes_before(cast))
     }
   }
+}
+
+// The cast would avoid the ending if the book had only these pins, less those that are pulled out.
+pub spec fn Book.avoids_without(
+  self,
+  pulled: [Word],
+  pins: [Word],
+  cast: Cast,
+  ending: Page,
+) -> Bool {
+  @avoids_unpinned(cast, ending)
+    and every pin in pins { pulled.has(pin) or cast.sense(pin) == @cast.sense(pin) }
+}
+
+// Pulling out these pins allows another ending. Sparing any one of them doesn't, even if every
+// newer pin comes out in its place. There are none if no unpinning would help.
+pub spec fn Book.is_held_by(self, named: [Word], ending: Page) -> Bool {
+  are_pins = every pin in named { @pins.has(pin) }
+  are_enough = any cast: Cast { @avoids_without(named, @pins, cast, ending) }
+  are_needed = every at, pin in @pins { not named.has(pin) or @is_in_the_way(at, named, ending) }
+  is_hopeless = every cast: Cast { not @avoids_unpinned(cast, ending) }
+
+  if is_hopeless { named.is_empty() } else { are_pins and are_enough and are_needed }
+}
+
+// This pin and the older ones that aren't pulled out leave no other ending.
+pub spec fn Book.is_in_the_way(self, at: Int, pulled: [Word], ending: Page) -> Bool {
+  every cast: Cast {
+    if @avoids_without(pulled, @pins[..at], cast, ending) {
+      cast.sense(@pins[at]) != @cast.sense(@pins[at])
+    }
+  }
+}
+
+// The pins that hold the book to this ending, or none if it can be given another. It pulls them all
+// out, and puts them back from the oldest, to see which won't go back.
+pub fn Book.pins_holding(self, ending: Page) -> List<Word>? {
+  claim (result is none) == @can_avoid(ending)
+  claim if result is some(named) { @is_held_by(named, ending) }
+
+  var left = Book { ..self, pins: [] }.casts_avoiding(ending)
+  if left.is_empty() { return some([]) }
+
+  var named = List<Word>()
+  for at, pin in @pins {
+    invariant left.size > 0 and every word in named { @pins[..at].has(word) }
+    invariant every cast: Cast {
+      left.has(cast) == @avoids_without(named, @pins[..at], cast, ending)
+    }
+
+    invariant named.is_empty() or not @can_avoid(ending)
+    invariant every i in 0..at { not named.has(@pins[i]) or @is_in_the_way(i, named, ending) }
+
+    kept = left.filter(cast => cast.sense(pin) == @cast.sense(pin))
+    if kept.is_empty() { named.push(pin) } else { left = kept }
+  }
+
+  prove @avoids_without(named, @pins, left[0], ending)
+  if named.is_empty() { none } else { named }
 }
 
 // The words that have been printed so far.

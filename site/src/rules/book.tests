@@ -1,5 +1,5 @@
 import ./plain { PlainBook }
-import ./shelf { as_plain }
+import ./shelf { as_plain, pins_against_another_ending }
 
 test "the next page follows from the cast, and then stays as it was printed" {
   var untouched = Book()
@@ -118,5 +118,7 @@ fn expect_steering(book: Book) -> Bool {
   expect retold.steer_from(book.pages[7]) == (expected is not none)
   expect as_plain(retold)
     == PlainBook { ..was, pages: was.pages[..7], cast: expected else was.cast }
+  expect pins_against_another_ending(book)
+    == if expected is none { some(was.pins_against_another_ending()) } else { none }
   expected is not none
 }

@@ -253,7 +253,7 @@ pub fn Bookmark.rearrange(edit self, move: ShelfMove) -> News? {
   }
 
   claim if move is :begin(_, :another_ending, _) and result is some(news) {
-    moves.tells_of_steering(news, @book.cast, was.book.retold(7), was.book.pages[7])
+    moves.tells_of_steering(news, @book.cast, was.book)
   }
 
   // No copy is begun with a pinned word changed, unless the reader insists on a switch.
@@ -304,7 +304,7 @@ fn Bookmark.begin(edit self, beginning: Beginning, giving_away: Shelved?) -> New
     :another_ending => {
       if not @book.is_finished() { return none }
       kept = @book.pages.size - 1
-      (book, news) = moves.steer(@book.retold(kept), @book.pages[kept])
+      (book, news) = try moves.steer(@book.retold(kept), @book.pages[kept])
       @open(number, book, kept - 1, giving_away)
       return news
     }

@@ -38,7 +38,8 @@ pub type News =
   | pinned(Word)
   // The meanings that changed for the sake of another ending, in the order of the cards.
   | steered(List<Sense>)
-  | no_other_ending
+  // "Try another ending" was refused, and these pins are in the way.
+  | no_other_ending(pins: List<Word>)
 
 // There's a step if a switch or a pin changed the book.
 pub data Outcome { news: News = :quiet, step: Step? = none }
@@ -70,7 +71,7 @@ pub spec fn answers(book: Book, news: News, was: Book, wanted: Sense, unpinning:
       and refusal.wanted == wanted
       and refusal.is_true_of(was)
       and every cast: Cast { not works_without(unpinning, cast, asked, printed) }
-    :quiet | :pinned(_) | :steered(_) | :no_other_ending => false
+    :quiet | :pinned(_) | :steered(_) | :no_other_ending(_) => false
   }
 }
 
@@ -121,9 +122,8 @@ pub fn insist(book: Book, wanted: Sense) -> (Book, News)? {
   (second.after, news)
 }
 
-// The news has just the meanings that changed, in the order of the cards, or else says why none
-// did.
-pub spec fn tells_of_steering(news: News, cast: Cast, was: Book, ending: Page) -> Bool {
+// The news has just the meanings that changed, in the order of the cards.
+pub spec fn tells_of_steering(news: News, cast: Cast, was: Book) -> Bool {
   match news {
     :steered(senses) => cast != was.cast
       and every sense: Sense {
@@ -132,20 +132,23 @@ pub spec fn tells_of_steering(news: News, cast: Cast, was: Book, ending: Page) -
       and every i in 0..senses.size {
         every j in 0..i { Int(senses[j].word) < Int(senses[i].word) }
       }
-    :quiet => cast == was.cast and was.avoids(cast, ending)
-    :no_other_ending => not was.can_avoid(ending)
-    :switched(_, _) | :refused(_) | :pinned(_) => false
+    :quiet => cast == was.cast
+    :switched(_, _) | :refused(_) | :pinned(_) | :no_other_ending(_) => false
   }
 }
 
-// Changes the cast so that the book won't be given this ending, if that can be done.
-pub fn steer(book: Book, ending: Page) -> (Book, News) {
-  claim result.0.pages == book.pages and result.0.pins == book.pins
-  claim book.is_steered(result.0.cast, ending)
-  claim tells_of_steering(result.1, result.0.cast, book, ending)
+// Changes the cast so that the book won't be given this ending, or gives none if it has to be.
+pub fn steer(book: Book, ending: Page) -> (Book, News)? {
+  claim (result is not none) == book.can_avoid(ending)
+  claim if result is some((after, news)) {
+    after.pages == book.pages
+      and after.pins == book.pins
+      and book.is_steered(after.cast, ending)
+      and tells_of_steering(news, after.cast, book)
+  }
 
   var after = copy book
-  if not after.steer_from(ending) { return (after, :no_other_ending) }
+  if not after.steer_from(ending) { return none }
 
   changed = Word.all.map(word => after.cast.sense(word)).filter(sense => not book.cast.has(sense))
   (after, if changed.is_empty() { :quiet } else { :steered(changed) })

@@ -117,6 +117,18 @@ pub fn PlainBook.cast_for_another_ending(self) -> List<Sense>? {
     .min_by(cast => cast.count(sense => not @cast.has(sense)))
 }
 
+// The pins that leave this finished book no other ending. The older are the first to be spared.
+pub fn PlainBook.pins_against_another_ending(self) -> List<Word> {
+  var spared = List<Word>()
+  for pin in @pins {
+    if PlainBook { ..self, pins: spared + [pin] }.cast_for_another_ending() is not none {
+      spared.push(pin)
+    }
+  }
+
+  @pins.filter(pin => not spared.has(pin))
+}
+
 pub fn PlainBook.sense_for_tap(self, word: Word) -> Sense {
   senses = Sense.all.filter(sense => sense.word == word)
   at = senses.find(@cast[Int(word)]) else panic("a word has one of its senses")

@@ -5,7 +5,7 @@ import ./cast { Cast }
 import ./moves { is_insisted }
 import ./reasons { Refusal }
 import ./story { Chapter, Page }
-import ./words { Sense }
+import ./words { Sense, Word }
 
 pub const shelf_size = 12
 
@@ -40,7 +40,7 @@ pub spec fn Beginning.is_possible(self, open: Book) -> Bool {
     :my_way(kept, wanted) => 1 <= kept < open.pages.size and any cast: Cast {
       cast.has(wanted) and every page in open.pages[..kept] { page.suits(cast) }
     }
-    :another_ending => open.pages.size == 8
+    :another_ending => open.pages.size == 8 and open.retold(7).can_avoid(open.pages[7])
   }
 }
 
@@ -67,6 +67,16 @@ pub fn ShelfMove.removes(self) -> Shelved? {
     :begin(_, _, giving_away) => giving_away
     :take_down(shelved) | :give_away(shelved) => shelved
   }
+}
+
+// The pins for which "Try another ending" is refused in this book, or none if it isn't refused.
+pub fn pins_against_another_ending(book: Book) -> List<Word>? {
+  require book.is_finished()
+  claim (result is none) == Beginning.another_ending.is_possible(book)
+  claim if result is some(named) { book.retold(7).is_held_by(named, book.pages[7]) }
+
+  kept = book.pages.size - 1
+  book.retold(kept).pins_holding(book.pages[kept])
 }
 
 // "Tell it my way" is never offered in vain.

@@ -3,7 +3,7 @@ import ../art/figure { Thumbnail }
 import ../questions
 import ../reader
 import ../rules/reasons { Flip, Refusal }
-import ../rules/words { Sense }
+import ../rules/words { Sense, Word }
 import ./flip_notice { FlipNotice }
 
 pub view NewsStrip() {
@@ -21,11 +21,7 @@ pub view NewsStrip() {
             <Domino sense={sense} turn={i}>"for a different ending"</Domino>
           }
         </ol>
-        :no_other_ending => <p class="hint">
-          "No other ending can be had"
-          if not reader.book.pins.is_empty() { " without pulling out a pin" }
-          ", so no word has changed."
-        </p>
+        :no_other_ending(pins) => <NoOtherEnding pins={pins}/>
       }
     </div>
   </div>
@@ -69,18 +65,13 @@ view Domino(sense: Sense, turn: Int, is_asked: Bool = false, children: view()) {
 view Objection(refusal: Refusal) {
   live wanted = refusal.wanted
   live needs = refusal.sentence.needs.map(need => need.clause()).join(" and ")
-  live pins = refusal.pins.map(pin => "the {pin.name}").join(" and ")
 
   <div class="objection">
     <span class="thumbnail crossed-out"><Thumbnail sense={@wanted}/></span>
     <div class="why">
       <b>"The {@wanted.word.name} can’t be {@wanted.label}! Page {refusal.page + 1} says:"</b>
       <blockquote>{refusal.sentence.plain_text()}</blockquote>
-      <small>
-        "That only works if {@needs}."
-        if refusal.pins.size == 1 { " The pin on {@pins} is in the way." }
-        if refusal.pins.size > 1 { " The pins on {@pins} are in the way." }
-      </small>
+      <small>"That only works if {@needs}." <PinsInTheWay pins={refusal.pins}/></small>
     </div>
     if refusal.page != reader.open_at {
       <button on.click={reader.show_obstacle()}>"Show me"</button>
@@ -93,4 +84,22 @@ view Objection(refusal: Refusal) {
       <button class="primary" on.click={reader.unpin_and_retry()}>"Unpin and try again"</button>
     }
   </div>
+}
+
+view NoOtherEnding(pins: [Word]) {
+  <div class="objection">
+    <p class="why">
+      <b>"No other ending can be had!"</b>
+      <PinsInTheWay pins={pins}/>
+      if pins.size == 1 { " Pull it out on its card, and try again." }
+      if pins.size > 1 { " Pull them out on their cards, and try again." }
+    </p>
+  </div>
+}
+
+view PinsInTheWay(pins: [Word]) {
+  live names = pins.map(pin => "the {pin.name}").join(" and ")
+
+  if pins.size == 1 { " The pin on {@names} is in the way." }
+  if pins.size > 1 { " The pins on {@names} are in the way." }
 }
