@@ -1,6 +1,13 @@
 // At 1280 by 800, the book, the strip and the cards fit without scrolling, whatever the strip says.
+import json
 import test_tabs { BrowserTab, css, open_tab }
-import ./helpers { tap_word, turn_pages }
+import ./helpers { retell, saved_book, tap_word, turn_pages }
+import ./rules/book { can_begin }
+import ./rules/bookmark { Bookmark }
+import ./rules/cast { Cast }
+import ./rules/moves { News }
+import ./rules/story { Chapter, Page }
+import ./rules/words { Sense, Word }
 
 with test_tabs
 
@@ -33,5 +40,92 @@ test "the cards stay on the screen when six words change, and when all eight do"
   turn_pages(tab, turns)
   tap_word(tab, word, 1)
   expect tab.count(css(".domino")) == changed
+  expect_to_fit(tab)
+}
+
+// A switch that's asked of a saved book, and how many letters the strip takes to explain it.
+data Trial { bookmark: Bookmark, wanted: Sense, letters: Int }
+
+// Of the books that are open at this page, gives the wordiest refusal, and the wordiest switch of
+// each size that nearly fills a row or more.
+fn wordiest_trials(page: Page) -> List<Trial> {
+  var by_size = Map<Int, Trial>()
+  for at, cast in Cast().variations(Word.all).filter(it => can_begin(it) and page.suits(it)) {
+    pages = Chapter.all.filter_map(it => if it == page.chapter { page } else { it.page_for(cast) })
+    kept = if page.is_ending() { 8 } else { 7 }
+    var bookmark = json.decode<Bookmark>(saved_book(pages[..kept], cast, Int(page.chapter)))
+    if at % 3 == 0 {
+      for word in Word.all { _ = bookmark.make(:toggle_pin(word)) }
+    }
+
+    for wanted in Sense.all.filter(sense => not cast.has(sense)) {
+      var after = copy bookmark
+      (size, letters) = measure(after.make(:choose(wanted, [])).news)
+      if size is 0 | 4..=8 and letters > (by_size.get(size)?.letters else 0) {
+        by_size[size] = Trial { bookmark, wanted, letters }
+      }
+    }
+  }
+
+  by_size.values()
+}
+
+// How many words changed, and about how many letters say why.
+fn measure(news: News) -> (Int, Int) {
+  match news {
+    :switched(_, flips) =>
+      (flips.size + 1, flips.sum(flip => flip.sense.label.size + flip.need.clause().size))
+    :refused(refusal) => {
+      needs = refusal.sentence.needs.sum(need => need.clause().size)
+      (0, refusal.sentence.text.size + needs + 15 * refusal.pins.size)
+    }
+    else => panic("a switch is made or refused")
+  }
+}
+
+// Opens a saved book, after which the next move may find no room, and so raise the warning.
+fn open_saved(tab: BrowserTab, bookmark: Bookmark, is_full: Bool) {
+  tab.set_storage_full(false)
+  tab.store(:unsent, "bookmark", json.encode(bookmark))
+  if is_full { tab.reload() }
+  tab.set_storage_full(is_full)
+}
+
+test "every page fits with its wordiest switches and refusal, with or without the warning" {
+  set_time_limit(3m)
+  trials = wordiest_trials(each(Page.all))
+  tab = open_on_laptop()
+  for is_full in [false, true] {
+    for trial in trials {
+      open_saved(tab, trial.bookmark, is_full)
+      tab.click("Make the {trial.wanted.word.name} {trial.wanted.label}")
+      expect tab.count(css(".domino, .objection")) > 0
+      expect_to_fit(tab)
+    }
+  }
+}
+
+test "another ending fits with the most words that it changes, and so does its refusal" {
+  set_time_limit(2m)
+  finished = Cast().variations(Word.all).filter(can_begin).map(cast => {
+    json.decode<Bookmark>(saved_book(Chapter.all.filter_map(it => it.page_for(cast)), cast, 7))
+  })
+
+  furthest = finished.max_by(was => {
+    var after = copy was
+    _ = after.rearrange(:begin(1, :another_ending, none))
+    after.book.cast.distance(was.book.cast)
+  }) else panic("some cast begins a book")
+
+  tab = open_on_laptop()
+  open_saved(tab, furthest, each(false, true))
+  retell(tab, "Try another ending")
+  expect tab.count(css(".domino")) >= 6
+  expect_to_fit(tab)
+
+  turn_pages(tab, 1)
+  for word in Word.all { tab.click("Pin the {word.name}") }
+  tab.click("Try another ending")
+  expect tab.has_text(css("#news"), "No other ending")
   expect_to_fit(tab)
 }
