@@ -35,6 +35,7 @@ It's written in Stet, whose pages are experimental. It needs Node 22.15 or later
 - **While anything is unsaved, a bar along the top of the screen says so.** It can't be dismissed, and goes when a save works, which each move tries. The page, its dialogs and the notice of flips keep below it.
 - **A spoiled book costs only itself,** whether it's open or shelved. A save from before there was a shelf opens as Book 1.
 - **If the reasons for a switch's flips aren't all in sight, a notice names the words that flipped.** One tap on it scrolls to the reasons, and nothing scrolls unasked. It keeps to the half of the screen that wasn't tapped. It goes with the explanation, or once the reasons have been in sight, and doesn't come back for that switch.
+- **At 1280 by 800, the book, the strip and the cards fit without scrolling,** even when all eight words change or the warning shows. On a wide screen the strip always has room for two rows of reasons, and the picture takes the height that's left.
 - **"Or" allows both,** unless the sentence says that there's only one. Where two things have to be alike, a flip or a refusal says that they "can both eat, or neither can", and likewise for squealing and dancing.
 
 ### Proved
@@ -99,6 +100,7 @@ Two more are claimed of the whole page, in app.stet, and rely on Stet's experime
 - **A tab that's out of date,** whether or not it has heard what the other did (two_tabs.tests).
 - **The shelf and the retellings** by keyboard, on screens from 320 pixels wide, and that every page fits with its cards at 1280 by 800 (shelf_layout.tests, in Chromium).
 - **"Give it away" is a finger's width from the tap that chose the book,** for a random spot and scroll position on each book of both shelves, on seven sizes of screen (giving_away.tests, in Chromium).
+- **That everything fits at 1280 by 800,** for every page with its wordiest switches and refusal, and for another ending, with and without the warning (fitting.tests, in Chromium). Other fonts aren't tried.
 - **The pictures,** for every page with every cast that suits it (scenes.tests). Everyone who's named is drawn once, in the right sense, doing what the sentence says, and above, behind or taller than another where it says so. No letter or digit is mirrored. No test judges whether a drawing looks like its subject.
 - **A tap on a picture goes to the figure that's seen there.** No unseen shape lies over another figure, on any page with any cast (layout.tests, in Chromium).
 - **A refusal is scrolled into sight,** and so is its sentence after "Show me", on five sizes of screen. A refusal of another ending is tried on four (layout.tests).

@@ -61,6 +61,15 @@ blockquote { margin: 0; padding: 0; border: 0; font: italic 1rem / 1.4 var(--fon
 @keyframes topple { from { transform: translateX(-16px) rotate(-5deg); opacity: 0 } }
 @keyframes shake { to { transform: translateX(-6px) } }
 
+/* There's always room here for eight dominoes, which close up into two rows of four. */
+@media (min-width: 1051px) {
+  #news { min-height: 140px }
+  ol { gap: 6px 14px }
+  .crowded .domino { flex: 0 1 calc(25% - 11px); gap: 6px; min-height: 64px; padding: 2px 6px; line-height: 1.15 }
+  .crowded .thumbnail { width: 42px }
+  .crowded .domino b { font-size: 0.88rem }
+}
+
 @media (max-width: 560px) {
   .domino + .domino::before { content: none }
 }

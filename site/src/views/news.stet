@@ -8,7 +8,7 @@ import ./flip_notice { FlipNotice }
 
 pub view NewsStrip() {
   <div id="news" role="status" tabindex="-1">
-    <div class="report" key={reader.news}>
+    <div class="report" class.crowded={reader.changed.size > 5} key={reader.news}>
       match reader.news {
         :quiet => <p class="hint">{hint(reader.open_at)}</p>
         :pinned(word) => <p class="hint">

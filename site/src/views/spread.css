@@ -127,6 +127,13 @@ nav > button { flex: none; min-width: 44px; min-height: 44px; border-radius: 22p
 .page-number:disabled { opacity: 0.3 }
 .page-number[aria-current="page"] { background: var(--gold) }
 
+/* The picture, which is 10 by 7, takes the height that the toolbar, the fullest strip and the cards
+   leave. So they all fit at 1280 by 800, and no word moves when the strip fills. */
+@media (min-width: 1051px) {
+  .spread { grid-template-columns: clamp(49%, (100dvh - var(--warning-height) - 360px) * 10 / 7, 56%) minmax(0, 1fr) }
+  article { line-height: 1.5 }
+}
+
 @media (max-width: 860px) {
   .spread { grid-template-columns: minmax(0, 1fr); padding: 6px 6px 10px }
   .picture-side { border-radius: 12px 12px 0 0 }
