@@ -30,7 +30,7 @@ It's written in Stet, whose pages are experimental. It needs Node 22.15 or later
 - **"Tell it my way" is offered with a refusal that no unpinning would cure.** It retells from the page before the one that's blamed, makes the switch there, pulling out the pins that "Unpin and try again" would, and prints and opens the next page. It all happens, or none of it does.
 - **Whenever another book is opened,** Undo has nothing to take back, and the old explanation and notice go.
 - **With two tabs, a tap or a yes applies to the book that the child was shown.** If that book has since left its place, or what was asked can no longer be done, nothing happens.
-- **Whatever was done two seconds or more before a crash is there on reopening.** Anything later may be lost. An older book may show for a moment first, and a move that's made in that moment is dropped.
+- **Whatever was done two seconds or more before a crash is there on reopening.** Anything later may be lost. An older book may show for a moment first, and a move that's made in that moment is dropped. This relies on IndexedDB: where a browser refuses that, a crash can lose a minute of moves, with no warning.
 - **A save from before crashes were outlasted opens whole.** It's read where it lies, and the first move saves it in the new place.
 - **While anything is unsaved, a bar along the top of the screen says so.** It can't be dismissed, and goes when a save works, which each move tries. The page, its dialogs and the notice of flips keep below it.
 - **A spoiled book costs only itself,** whether it's open or shelved. A save from before there was a shelf opens as Book 1.
@@ -66,7 +66,7 @@ These are proved of beginning a book, taking one down and giving one away, from 
 - **A retelling has, word for word, the pages that it kept, and obeys every rule of a book.** "Tell it again from here" keeps the cast, and the pins of just the words that the copy has met.
 - **Whenever "Try another ending" makes a copy, Next prints a different ending.** As few meanings change as it takes, and ties go as for a switch. Every pin stays in, and no pinned word changes.
 - **The strip is given just the meanings that "Try another ending" changed, in the order of the cards.**
-- **"Try another ending" is refused just when the pins leave no other ending, and the pins named are just those in the way.** Pulling them all out allows another ending. Sparing any one doesn't, even if every newer pin comes out in its place. That the refusal comes before any question, and leaves Undo alone, is only tested.
+- **"Try another ending" is refused just when the pins leave no other ending, and the pins named are just those in the way.** Pulling them all out allows another ending. Sparing any one doesn't, even if every newer pin comes out in its place. None are named if no unpinning would help. That the refusal comes before any question, and leaves Undo alone, is only tested.
 - **"Tell it my way" is possible for every refusal that names no pins.** It makes the switch in the copy with as few other changes as the remaining pins allow, and opens the page that follows from that cast. Of the words that the copy keeps, only one that changes can lose its pin. That no pin is pulled needlessly is only tested.
 - **Only an ending that "Tell it my way" prints changes the album.**
 
@@ -109,6 +109,12 @@ Two more are claimed of the whole page, in app.stet, and rely on Stet's experime
 - **The reasons given for each flip.** Every word that changed is listed once, with a need that it mends.
 - **Without pins, there's always another ending.** That's tried, against the plain model, on the book that each cast would print.
 - **The story.** Each of the 22 pages suits some cast, and the story never fixes the bat or the newest word before the last page. These are tried with every cast.
+
+## Other limits
+
+- A tab that couldn't save stops following the others. If another tab then saves, the first keeps its own book and its warning, and can't save until it's reloaded, which loses what it hadn't saved.
+- With larger text, a phone may scroll sideways: at 200% on a screen 390 pixels wide, or 150% on one 320 wide.
+- The page numbers are small for a child's finger, at 14 pixels each on a screen 320 wide.
 
 ## Choices that the brief left open
 
