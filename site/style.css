@@ -26,7 +26,7 @@
   @media (max-width: 19em) { --warning-height: 5.5rem }
 }
 
-:where(:root:has(#save-warning)) dialog { top: var(--warning-height); max-height: calc(100% - var(--warning-height) - 16px) }
+dialog { top: var(--warning-height); max-height: calc(100% - var(--warning-height) - 2em - 6px) }
 dialog::backdrop { top: var(--warning-height) }
 
 body {
