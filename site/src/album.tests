@@ -1,6 +1,7 @@
 import test_tabs { css, open_tab }
 import ./helpers {
-  FullSight, casts_for, drawn, in_album, older_save, saved_text, start_again, title, turn_pages,
+  FullSight, casts_for, drawn, in_album, older_save, read_save, saved_text, start_again, title,
+  turn_pages, write_save,
 }
 import ./rules/story { Page }
 import ./rules/words { Sense }
@@ -54,7 +55,7 @@ test "an ending's picture is replaced when it's printed again, and not before" {
 
 test "an older save opens as it was, and its ending has a cast that would be given it" {
   tab = open_tab("/")
-  tab.store(:unsent, "bookmark", older_save)
+  write_save(tab, older_save)
   tab.reload()
   expect title(tab) == "Up in the Rafters" and tab.is_visible("trunk: a treasure chest, pinned")
   expect tab.is_visible("Endings 1/5")
@@ -65,7 +66,7 @@ test "whichever cast finishes a book, the album has the picture that was printed
   set_time_limit(5m)
   tab = open_tab("/")
   for cast in casts_for(:portrait) {
-    tab.store(:unsent, "bookmark", saved_text(:portrait, cast))
+    write_save(tab, saved_text(:portrait, cast))
     turn_pages(tab, 1)
     heading = title(tab)
     ending = Page.all.first_where(page => page.title == heading) else panic("it's some page")
@@ -78,11 +79,11 @@ test "a spoiled cast in the album doesn't cost the reader the book or the ending
   tab = open_tab("/")
   turn_pages(tab, 7)
   tab.click("Pin the seal")
-  text = tab.stored(:unsent, "bookmark") else panic("nothing was saved")
+  text = read_save(tab)
   (rest, casts) = text.cut_text(`"casts"`)
   spoiled =
     (casts else panic("no cast was saved")).replace("queen", each("king", "measuring_stick"))
-  tab.store(:unsent, "bookmark", "{rest}\"casts\"{spoiled}")
+  write_save(tab, "{rest}\"casts\"{spoiled}")
   tab.reload()
   expect title(tab) == "Cocoa by Moonlight" and tab.count(css(".pin[aria-pressed=true]")) == 1
   expect in_album(tab, :cocoa) == [:furry_bat, :jug, :queen]
@@ -90,7 +91,7 @@ test "a spoiled cast in the album doesn't cost the reader the book or the ending
 
 test "a switch's puff of smoke is in the book, and never in the album" {
   tab = open_tab("/")
-  tab.store(:unsent, "bookmark", older_save)
+  write_save(tab, older_save)
   tab.click("Make the trunk a tree trunk")
   expect tab.is_visible(css(".spread .puff"))
   tab.click("Endings 1/5")

@@ -1,8 +1,9 @@
 // "Try another ending" changes the copy's cast, so that Next prints another ending.
 import test_tabs { BrowserTab, css, open_tab }
 import ./helpers {
-  FullSight, in_album, meanings, open_book, page_count, pinned, printed, retell, saved_text,
-  shelve_books, shelved_numbers, start_again, take_down, tap_cover, title, turn_pages,
+  FullSight, in_album, meanings, open_book, page_count, pinned, printed, read_save, retell,
+  saved_text, shelve_books, shelved_numbers, start_again, take_down, tap_cover, title, turn_pages,
+  write_save,
 }
 import ./rules/cast { Cast }
 import ./views/flip_notice { Sight }
@@ -120,12 +121,12 @@ test "no word changes if the cast already leads away from the ending that was pr
 
 test "saying no changes nothing, and “Tell it again from here” on page 7 changes no word" {
   tab = open_at_cocoa()
-  (screen, saved) = (tab.screen(), tab.stored(:unsent, "bookmark"))
+  (screen, saved) = (tab.screen(), read_save(tab))
   tab.click("Try another ending")
   expect tab.has_text(css("dialog"), "Book 1 will go on the shelf, just as it is.")
   expect tab.has_text(css("dialog"), "some words may change")
   tab.click("Keep reading")
-  expect tab.screen() == screen and tab.stored(:unsent, "bookmark") == saved
+  expect tab.screen() == screen and read_save(tab) == saved
 
   tab.click("Page 7")
   tab.click("Tell it again from here")
@@ -147,9 +148,9 @@ test "the child can switch back to the old ending" {
 test "one pin doesn't make a copy that prints the same ending" {
   tab = open_at_cocoa()
   tab.click("Pin the bat")
-  saved = tab.stored(:unsent, "bookmark")
+  saved = read_save(tab)
   tab.click("Try another ending")
-  expect tab.count(css("dialog")) == 0 and tab.stored(:unsent, "bookmark") == saved
+  expect tab.count(css("dialog")) == 0 and read_save(tab) == saved
   expect title(tab) == "Cocoa by Moonlight" and tab.is_visible("Shelf 0/12")
   expect tab.has_text(css("#news"), "No other ending can be had")
   expect tab.has_text(css("#news"), "The pin on the bat is in the way.")
@@ -163,9 +164,9 @@ test "one pin doesn't make a copy that prints the same ending" {
 
 // Presses the button, which asks nothing, changes nothing, and blames just these pins.
 fn expect_refusal(tab: BrowserTab, blame: Str) {
-  saved = tab.stored(:unsent, "bookmark")
+  saved = read_save(tab)
   tab.click("Try another ending")
-  expect tab.count(css("dialog, #news button")) == 0 and tab.stored(:unsent, "bookmark") == saved
+  expect tab.count(css("dialog, #news button")) == 0 and read_save(tab) == saved
   expect tab.texts(css("#news")) == ["No other ending can be had! {blame}, and try again."]
 }
 
@@ -191,7 +192,7 @@ test "a refusal names just the pins that are in the way, and the others stay in 
 test "where pulling out either of two pins would do, the newer is named" {
   (older, newer) = each(("bat", "ruler"), ("ruler", "bat"))
   tab = open_tab("/")
-  tab.store(:unsent, "bookmark", saved_text(:cocoa, Cast().recast(:computer_mouse)))
+  write_save(tab, saved_text(:cocoa, Cast().recast(:computer_mouse)))
   for word in [older, newer] { tab.click("Pin the {word}") }
   expect_refusal(tab, "The pin on the {newer} is in the way. Pull it out on its card")
 }

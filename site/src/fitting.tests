@@ -1,7 +1,7 @@
 // At 1280 by 800, the book, the strip and the cards fit without scrolling, whatever the strip says.
 import json
 import test_tabs { BrowserTab, css, open_tab }
-import ./helpers { retell, saved_book, tap_word, turn_pages }
+import ./helpers { retell, saved_book, tap_word, turn_pages, write_save }
 import ./rules/book { can_begin }
 import ./rules/bookmark { Bookmark }
 import ./rules/cast { Cast }
@@ -86,7 +86,7 @@ fn measure(news: News) -> (Int, Int) {
 // Opens a saved book, after which the next move may find no room, and so raise the warning.
 fn open_saved(tab: BrowserTab, bookmark: Bookmark, is_full: Bool) {
   tab.set_storage_full(false)
-  tab.store(:unsent, "bookmark", json.encode(bookmark))
+  write_save(tab, json.encode(bookmark))
   if is_full { tab.reload() }
   tab.set_storage_full(is_full)
 }

@@ -1,6 +1,8 @@
 // The notice that says which words flipped, while their reasons are off the screen.
 import test_tabs { BoundingBox, BrowserTab, becomes_true, css, open_tab, wait }
-import ./helpers { actor, older_save, retell, saved_text, start_again, tap_word, turn_pages }
+import ./helpers {
+  actor, older_save, retell, saved_text, start_again, tap_word, turn_pages, write_save,
+}
 import ./rules/cast { Cast }
 import ./rules/words { Word }
 
@@ -67,7 +69,7 @@ test "the notice stays as long as the explanation does" {
     0 => tab.click("Undo")
     1 => tab.press_in("Next page", "enter")
     2 => start_again(tab)
-    3 => tab.store(:unsent, "bookmark", older_save)
+    3 => write_save(tab, older_save)
     else => tab.press_in("Pin the bat", "enter")
   }
 
@@ -109,7 +111,7 @@ test "on any screen, a switch shows either its reasons or a notice that's clear 
   for word in [Word.trunk, :bat, :mouse] {
     target = target_for(control, word)
     for is_at_top in [true, false] {
-      tab.store(:unsent, "bookmark", saved_text(:portrait, Cast()))
+      write_save(tab, saved_text(:portrait, Cast()))
       scroll_to_edge(tab, target, is_at_top, height)
 
       heading = tab.bounding_box(css("h1"))
@@ -126,7 +128,7 @@ test "“Unpin and try again” has a notice too, if its reasons run off the scr
   tab = open_tab("/")
   tab.set_reduced_motion(true)
   tab.resize(390, 664)
-  tab.store(:unsent, "bookmark", saved_text(:portrait, Cast()))
+  write_save(tab, saved_text(:portrait, Cast()))
   tab.click("Pin the seal")
   tab.hover(css("h1"))
   tab.click(target_for(:word, :mouse))
@@ -147,7 +149,7 @@ test "“Try another ending” shows every word that changed, or else a notice t
   )
 
   for is_at_top in [true, false] {
-    tab.store(:unsent, "bookmark", save)
+    write_save(tab, save)
     scroll_to_edge(tab, "Try another ending", is_at_top, height)
     tab.click("Try another ending")
     tapped = tab.bounding_box("Tell it again")
@@ -181,7 +183,7 @@ test "the notice of another ending stays until its first word has been in sight 
   tab = open_tab("/")
   tab.set_reduced_motion(true)
   tab.resize(320, 568)
-  tab.store(:unsent, "bookmark", saved_text(:cocoa, Cast()))
+  write_save(tab, saved_text(:cocoa, Cast()))
   retell(tab, "Try another ending")
   expect tab.is_visible(notice)
 

@@ -2,7 +2,7 @@
 import json
 import random
 import test_tabs { BoundingBox, BrowserTab, css, open_tab, wait }
-import ./helpers { cover, open_book, open_shelf, shelved_numbers, turn_pages }
+import ./helpers { cover, open_book, open_shelf, shelved_numbers, turn_pages, write_save }
 import ./rules/shelf { with_shelved }
 
 with test_tabs
@@ -11,7 +11,7 @@ with test_tabs
 fn open_with_no_room(width: Int, height: Int) -> BrowserTab {
   tab = open_tab("/")
   tab.resize(width, height)
-  tab.store(:unsent, "bookmark", json.encode(with_shelved(12)))
+  write_save(tab, json.encode(with_shelved(12)))
   turn_pages(tab, 1)
   tab
 }

@@ -1,5 +1,5 @@
 import json
-import test_tabs { BrowserTab, css }
+import test_tabs { BrowserTab, TabStorageArea, css }
 import ./rules/book { can_begin }
 import ./rules/cast { Cast }
 import ./rules/story { Chapter, Page }
@@ -11,6 +11,20 @@ pub data FullSight {}
 
 pub FullSight is Sight {
   fn has_reasons(self) -> Bool { true }
+}
+
+// Where the page keeps its save, and any spoiled text that it sets aside.
+const save_area = TabStorageArea.unsent
+
+pub fn stored(tab: BrowserTab, key: Str) -> Text? { tab.stored(save_area, key) }
+
+pub fn read_save(tab: BrowserTab) -> Text {
+  stored(tab, "bookmark") else panic("nothing was saved")
+}
+
+// The page takes this for another tab's save.
+pub fn write_save(tab: BrowserTab, text: Str, is_heard: Bool = true) {
+  tab.store(save_area, "bookmark", text, is_heard: is_heard)
 }
 
 // Taps a word in one of the open page's sentences, which are counted from 1.

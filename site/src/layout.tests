@@ -1,6 +1,6 @@
 // What a reader can really see and reach, which takes a browser with layout.
 import test_tabs { BrowserTab, css, open_tab }
-import ./helpers { actor, casts_for, drawn, saved_text, turn_pages }
+import ./helpers { actor, casts_for, drawn, saved_text, turn_pages, write_save }
 import ./rules/story { Page }
 import ./rules/words { Sense }
 
@@ -24,7 +24,7 @@ test "in every picture, no unseen part of a figure lies over another figure" {
   tab.set_reduced_motion(true)
 
   casts = casts_for(page)
-  tab.store(:unsent, "bookmark", saved_text(page, casts[0]))
+  write_save(tab, saved_text(page, casts[0]))
   words = drawn(tab).map(sense => sense.word)
   var seen = Set<List<Sense>>()
   for cast in casts {
@@ -32,7 +32,7 @@ test "in every picture, no unseen part of a figure lies over another figure" {
     senses = words.map(word => cast.sense(word))
     if seen.has(senses) { continue }
 
-    tab.store(:unsent, "bookmark", saved_text(page, cast))
+    write_save(tab, saved_text(page, cast))
     for sense in senses { expect_to_cover_nobody(tab, sense) }
     seen.add(senses)
   }

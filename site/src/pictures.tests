@@ -2,6 +2,7 @@ import json
 import test_tabs { BrowserTab, css, open_tab }
 import ./helpers {
   FullSight, count_mirrored, doing, drawn, meanings, printed, tap_word, title, turn_pages,
+  write_save,
 }
 import ./rules/book { Book, can_begin }
 import ./rules/bookmark { Bookmark }
@@ -127,7 +128,7 @@ test "every page has a picture" {
   while bookmark.page() != page { _ = bookmark.make(:turn_forward) }
 
   tab = open_tab("/")
-  tab.store(:unsent, "bookmark", json.encode(bookmark))
+  write_save(tab, json.encode(bookmark))
   expect title(tab) == page.title
   expect_picture_to_match(tab)
 }

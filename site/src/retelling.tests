@@ -1,7 +1,7 @@
 import test_tabs { BrowserTab, css, open_tab }
 import ./helpers {
-  FullSight, covers, drawn, meanings, on_cover, open_book, page_count, pinned, retell, shelve_books,
-  shelved_numbers, take_down, tap_cover, title, turn_pages,
+  FullSight, covers, drawn, meanings, on_cover, open_book, page_count, pinned, read_save, retell,
+  shelve_books, shelved_numbers, take_down, tap_cover, title, turn_pages, write_save,
 }
 import ./views/flip_notice { Sight }
 
@@ -16,7 +16,7 @@ fn flipped(tab: BrowserTab) -> List<Text> {
 
 test "another ending takes one new page, and the first is still on the shelf" {
   tab = open_tab("/")
-  tab.store(:unsent, "bookmark", finished_save)
+  write_save(tab, finished_save)
   tab.reload()
   expect open_book(tab) == "Book 1" and covers(tab).is_empty()
   retell(tab, "Try another ending")
@@ -97,10 +97,10 @@ test "backing out of “Tell it my way” leaves the refusal, the pins and Undo"
   turn_pages(tab, 7)
   tab.click("Pin the trunk")
   tab.click("Make the bat a wooden bat")
-  (screen, saved) = (tab.screen(), tab.stored(:unsent, "bookmark"))
+  (screen, saved) = (tab.screen(), read_save(tab))
   tab.click("Tell it my way")
   tab.click("Keep reading")
-  expect tab.screen() == screen and tab.stored(:unsent, "bookmark") == saved
+  expect tab.screen() == screen and read_save(tab) == saved
 }
 
 test "a retelling asks first, and on a full shelf it needs room" {
@@ -110,11 +110,11 @@ test "a retelling asks first, and on a full shelf it needs room" {
   turn_pages(tab, 2)
   for question in ["Book 12 will go on the shelf, just as it is.", "The shelf is full"] {
     tab.click("Previous page")
-    saved = tab.stored(:unsent, "bookmark")
+    saved = read_save(tab)
     tab.click("Tell it again from here")
     expect tab.is_visible(question)
     tab.click("Keep reading")
-    expect tab.stored(:unsent, "bookmark") == saved
+    expect read_save(tab) == saved
 
     tab.click("Tell it again from here")
     if question != "The shelf is full" {

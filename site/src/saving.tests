@@ -1,7 +1,7 @@
 import test_tabs { css, open_blank_tab, open_tab }
 import ./helpers {
-  FullSight, covers, in_album, meanings, older_save, open_book, pinned, saved_text, take_down,
-  tap_word, title, turn_pages,
+  FullSight, covers, in_album, meanings, older_save, open_book, pinned, read_save, saved_text,
+  stored, take_down, tap_word, title, turn_pages, write_save,
 }
 import ./rules/cast { Cast }
 import ./rules/story { Page }
@@ -27,24 +27,24 @@ test "a saved book that breaks a rule isn't opened" {
   )
   tab = open_tab("/")
   turn_pages(tab, 1)
-  text = tab.stored(:unsent, "bookmark") else panic("nothing was saved")
-  tab.store(:unsent, "bookmark", text.replace(good, bad))
+  text = read_save(tab)
+  write_save(tab, text.replace(good, bad))
   tab.reload()
   expect title(tab) == "Up in the Rafters" and tab.is_disabled("Page 2")
 
   // The fresh book can be read, and the damaged one is set aside.
   turn_pages(tab, 1)
   expect title(tab) == "Hide and Seal"
-  expect tab.stored(:unsent, "bookmark.replaced") == text.replace(good, bad)
+  expect stored(tab, "bookmark.replaced") == text.replace(good, bad)
 }
 
 test "a save with nothing good in it is set aside" {
   text: Text = each(saved_text(:runaway, Cast()).replace("runaway", "picnic"), `{"book":`, "[]")
   tab = open_tab("/")
-  tab.store(:unsent, "bookmark", text)
+  write_save(tab, text)
   tab.reload()
   turn_pages(tab, 1)
-  expect title(tab) == "Hide and Seal" and tab.stored(:unsent, "bookmark.unread") == text
+  expect title(tab) == "Hide and Seal" and stored(tab, "bookmark.unread") == text
 }
 
 test "a saved book isn't opened if a pin repeats, but a spoiled ending costs only itself" {
@@ -59,7 +59,7 @@ test "a saved book isn't opened if a pin repeats, but a spoiled ending costs onl
   book = "\{\"pages\":[\"rafters\"],\"cast\":\{\"senses\":[{senses}]},\"pins\":[{pins}]}"
 
   tab = open_tab("/")
-  tab.store(:unsent, "bookmark", "\{\"book\":{book},\"open_at\":0,\"endings\":[{endings}]}")
+  write_save(tab, "\{\"book\":{book},\"open_at\":0,\"endings\":[{endings}]}")
   tab.reload()
   expect tab.is_visible("trunk: a treasure chest, pinned") == is_opened
   expect tab.is_visible("Endings {kept}/5")
@@ -68,17 +68,17 @@ test "a saved book isn't opened if a pin repeats, but a spoiled ending costs onl
 test "the endings outlast a saved book that can't be opened" {
   tab = open_tab("/")
   turn_pages(tab, 7)
-  text = tab.stored(:unsent, "bookmark") else panic("nothing was saved")
+  text = read_save(tab)
 
   // Another edition of the story had a page that this one doesn't.
-  tab.store(:unsent, "bookmark", text.replace("runaway", "picnic"))
+  write_save(tab, text.replace("runaway", "picnic"))
   tab.reload()
   expect title(tab) == "Up in the Rafters" and tab.is_visible("Endings 1/5")
 
   turn_pages(tab, 1)
   tab.reload()
   expect title(tab) == "Hide and Seal" and tab.is_visible("Endings 1/5")
-  expect tab.stored(:unsent, "bookmark.replaced") == text.replace("runaway", "picnic")
+  expect stored(tab, "bookmark.replaced") == text.replace("runaway", "picnic")
 }
 
 test "whichever name in a save is spoiled, each ending that can still be read is kept" {
@@ -95,7 +95,7 @@ test "whichever name in a save is spoiled, each ending that can still be read is
   spoiled = parts.join("\"")
 
   tab = open_tab("/")
-  tab.store(:unsent, "bookmark", spoiled)
+  write_save(tab, spoiled)
   tab.click("Pin the bat")
   tab.reload()
   kept = [Page.seesaw, :cocoa].filter(page => spoiled.contains(page.name))
@@ -136,7 +136,7 @@ test "a save from before crashes were outlasted opens whole, and gives way to th
   expect covers(tab) == ["Book 1, Cocoa by Moonlight, 8 pages"] and tab.is_visible("Endings 2/5")
 
   // Opening the page writes nothing, which could take the place of what a crash had taken.
-  expect tab.stored(:unsent, "bookmark") is none
+  expect stored(tab, "bookmark") is none
 
   take_down(tab, 1)
   tab.reload()

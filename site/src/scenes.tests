@@ -1,6 +1,8 @@
 // Every page's picture, with every cast that could be reading it.
 import test_tabs { BrowserTab, css, open_tab }
-import ./helpers { actor, casts_for, count_mirrored, has_drawing, met_by, saved_text, title }
+import ./helpers {
+  actor, casts_for, count_mirrored, has_drawing, met_by, saved_text, title, write_save,
+}
 import ./rules/cast { Cast }
 import ./rules/story { Page }
 import ./rules/words { Ability, Sense, Word }
@@ -15,7 +17,7 @@ test "each picture shows its cast doing what the page says, with no writing mirr
 
   tab = open_tab("/")
   for cast in casts {
-    tab.store(:unsent, "bookmark", saved_text(page, cast))
+    write_save(tab, saved_text(page, cast))
     expect title(tab) == page.title
     expect_actors(tab, page, met.map(word => cast.sense(word)))
     expect_deeds(tab, page, cast)

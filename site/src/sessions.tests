@@ -4,7 +4,7 @@ import random
 import test_tabs { BrowserTab, css, open_tab }
 import ./helpers {
   FullSight, actor, album_place, cover, covers, meanings, open_album, open_book, open_shelf,
-  printed, take_down, title,
+  printed, read_save, take_down, title, write_save,
 }
 import ./rules/bookmark { Bookmark }
 import ./rules/plain { PlainBook }
@@ -97,7 +97,7 @@ test "whatever a reader does, the page agrees with a plain model" {
 }
 
 fn Model.fill_shelf(edit self, tab: BrowserTab) {
-  tab.store(:unsent, "bookmark", json.encode(with_shelved(12)))
+  write_save(tab, json.encode(with_shelved(12)))
   book = PlainBook { pages: [:rafters, :runaway], cast: first_cast }
   shelf = List.filled_by(12, i => PutAway { number: 12 - i, book, open_at: 1 })
   @saved = Saved { ..@saved, number: 13, begun: 13, shelf }
@@ -288,7 +288,7 @@ fn Model.turn_to(edit self, index: Int) {
 
 // Those who haven't been met in a new book are a surprise, so the model has to look.
 fn saved_cast(tab: BrowserTab) -> List<Sense> {
-  bookmark = json.decode<Bookmark>(tab.stored(:unsent, "bookmark") else panic("nothing was saved"))
+  bookmark = json.decode<Bookmark>(read_save(tab))
   Word.all.map(word => bookmark.book.cast.sense(word))
 }
 

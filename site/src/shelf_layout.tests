@@ -3,7 +3,7 @@ import json
 import test_tabs { BrowserTab, css, open_tab }
 import ./helpers {
   actor, casts_for, cover, meanings, open_book, open_shelf, saved_book, saved_text, shelve_books,
-  take_down, turn_pages,
+  take_down, turn_pages, write_save,
 }
 import ./rules/cast { Cast }
 import ./rules/shelf { with_shelved }
@@ -15,7 +15,7 @@ fn open_with_full_shelf(width: Int, height: Int) -> BrowserTab {
   tab = open_tab("/")
   tab.set_reduced_motion(true)
   tab.resize(width, height)
-  tab.store(:unsent, "bookmark", json.encode(with_shelved(12)))
+  write_save(tab, json.encode(with_shelved(12)))
   tab
 }
 
@@ -51,12 +51,12 @@ test "at 1280 by 800, every page fits with its cards, its retelling and a refusa
     // The book goes on to its ending, so that this page can be told again.
     cast = casts_for(page)[0]
     pages = Chapter.all.filter_map(it => if it == page.chapter { page } else { it.page_for(cast) })
-    tab.store(:unsent, "bookmark", saved_book(pages, cast, Int(page.chapter)))
+    write_save(tab, saved_book(pages, cast, Int(page.chapter)))
     expect tab.count(css(".running-head button")) == 1
     expect (page, tab.bounding_box(css("main")).height <= 800.0) == (page, true)
   }
 
-  tab.store(:unsent, "bookmark", saved_text(:cocoa, Cast()))
+  write_save(tab, saved_text(:cocoa, Cast()))
   tab.click("Page 1")
   tab.click("Make the bat a wooden bat")
   expect tab.is_visible("Tell it my way") and tab.bounding_box(css("main")).height <= 800.0
@@ -118,7 +118,7 @@ test "“Tell it my way” shows its reasons, or else a notice of them" {
   set_time_limit(2m)
   (width, height) = each((320, 568), (320, 900), (390, 664), (844, 390), (1280, 800))
   tab = open_with_full_shelf(width, height)
-  tab.store(:unsent, "bookmark", saved_text(:cocoa, Cast()))
+  write_save(tab, saved_text(:cocoa, Cast()))
   tab.click(css(actor(:furry_bat)))
   tab.click("Tell it my way")
   tab.click("Tell it again")

@@ -1,8 +1,9 @@
 import json
 import test_tabs { css, open_tab }
 import ./helpers {
-  FullSight, tap_cover, covers, in_album, older_save, on_cover, open_book, open_shelf, page_count,
-  pinned, shelve_books, shelved_numbers, start_again, take_down, title, turn_pages,
+  FullSight, covers, in_album, older_save, on_cover, open_book, open_shelf, page_count, pinned,
+  read_save, shelve_books, shelved_numbers, start_again, take_down, tap_cover, title, turn_pages,
+  write_save,
 }
 import ./rules/bookmark { Bookmark }
 import ./rules/cast { Cast }
@@ -33,13 +34,13 @@ test "on a full shelf, the child chooses a book to give away, or backs out" {
 
   turn_pages(tab, 1)
   tab.click("Pin the bat")
-  (screen, saved) = (tab.screen(), tab.stored(:unsent, "bookmark"))
+  (screen, saved) = (tab.screen(), read_save(tab))
   tab.click("New book")
   expect tab.is_visible("The shelf is full")
   tap_cover(tab, 3)
   tab.click("Keep it")
   tab.click("Keep reading")
-  expect tab.screen() == screen and tab.stored(:unsent, "bookmark") == saved
+  expect tab.screen() == screen and read_save(tab) == saved
 
   take_down(tab, 5)
   tab.click("New book")
@@ -107,7 +108,7 @@ test "the fullest shelf, of twelve finished books with every word pinned, outlas
   }
 
   tab = open_tab("/")
-  tab.store(:unsent, "bookmark", json.encode(bookmark))
+  write_save(tab, json.encode(bookmark))
   for number in 1..=12 { take_down(tab, number) }
   tab.reload()
   expect open_book(tab) == "Book 12" and pinned(tab).size == 8 and page_count(tab) == 8
@@ -116,7 +117,7 @@ test "the fullest shelf, of twelve finished books with every word pinned, outlas
 
 test "an older save opens as Book 1, with an empty shelf" {
   tab = open_tab("/")
-  tab.store(:unsent, "bookmark", older_save)
+  write_save(tab, older_save)
   tab.reload()
   expect open_book(tab) == "Book 1" and pinned(tab) == ["trunk"] and covers(tab).is_empty()
 }
@@ -131,12 +132,8 @@ test "a spoiled book costs only itself, whether it's open or shelved" {
 
   // Only the open book has the photograph, and only Book 1 has the seal that rolls away.
   is_open = each(true, false)
-  text = tab.stored(:unsent, "bookmark") else panic("nothing was saved")
-  tab.store(
-    :unsent,
-    "bookmark",
-    text.replace(if is_open { "portrait" } else { "runaway" }, "picnic"),
-  )
+  text = read_save(tab)
+  write_save(tab, text.replace(if is_open { "portrait" } else { "runaway" }, "picnic"))
   tab.reload()
   if is_open {
     expect open_book(tab) == "Book 4" and page_count(tab) == 1 and shelved_numbers(tab) == [2, 1]

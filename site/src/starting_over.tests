@@ -1,6 +1,8 @@
 import json
 import test_tabs { css, open_tab }
-import ./helpers { FullSight, meanings, older_save, tap_word, title, turn_pages }
+import ./helpers {
+  FullSight, meanings, older_save, read_save, tap_word, title, turn_pages, write_save,
+}
 import ./rules/book { Book }
 import ./rules/bookmark { Bookmark }
 import ./rules/cast { Cast }
@@ -49,11 +51,11 @@ test "a finished book is only put away after asking, and “Keep reading” chan
   tab = open_tab("/")
   turn_pages(tab, 7)
   tab.click("Pin the seal")
-  (screen, saved) = (tab.screen(), tab.stored(:unsent, "bookmark"))
+  (screen, saved) = (tab.screen(), read_save(tab))
   tab.click("New book")
   expect tab.is_visible("Book 1 will go on the shelf, just as it is.")
   if each(true, false) { tab.click("Keep reading") } else { tab.press("escape") }
-  expect tab.screen() == screen and tab.stored(:unsent, "bookmark") == saved
+  expect tab.screen() == screen and read_save(tab) == saved
   expect title(tab) == "Cocoa by Moonlight" and tab.count(css(".pin[aria-pressed=true]")) == 1
   tab.click("Undo")
   expect tab.count(css(".pin[aria-pressed=true]")) == 0
@@ -67,12 +69,12 @@ test "a finished book is only put away after asking, and “Keep reading” chan
 test "a tab that's out of date doesn't replace another tab's book unasked" {
   tab = open_tab("/")
   turn_pages(tab, 7)
-  tab.store(:unsent, "bookmark", older_save, is_heard: false)
+  write_save(tab, older_save, is_heard: false)
   expect title(tab) == "Cocoa by Moonlight"
   tab.click("New book")
-  expect tab.stored(:unsent, "bookmark") == older_save
+  expect read_save(tab) == older_save
   tab.click("Keep reading")
-  expect tab.stored(:unsent, "bookmark") == older_save
+  expect read_save(tab) == older_save
 }
 
 test "each clue leads to its ending, which is counted once and outlasts the book" {
@@ -90,7 +92,7 @@ test "each clue leads to its ending, which is counted once and outlasts the book
   )
 
   tab = open_tab("/")
-  tab.store(:unsent, "bookmark", json.encode(Bookmark(Book(cast))))
+  write_save(tab, json.encode(Bookmark(Book(cast))))
   tab.click("Endings 0/5")
   expect tab.texts(css(".clue")).has(clue)
   tab.click("Back to the book")

@@ -1,6 +1,7 @@
 import test_tabs { css, open_tab }
 import ./helpers {
   FullSight, doing, has_drawing, meanings, older_save, printed, tap_word, title, turn_pages,
+  write_save,
 }
 import ./rules/words { Sense }
 import ./views/flip_notice { Sight }
@@ -112,7 +113,7 @@ test "a refusal goes away once its pin has been pulled out by hand" {
 
 test "“or” allows both, and the page says so" {
   tab = open_tab("/")
-  tab.store(:unsent, "bookmark", older_save)
+  write_save(tab, older_save)
   tab.click("Pin the trunk")
   tab.click("Make the bat a wooden bat")
   turn_pages(tab, 1)

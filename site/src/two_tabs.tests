@@ -1,25 +1,21 @@
 // A tap or a yes applies to the book that the child was shown, whatever another tab has done.
 import test_tabs { BrowserTab, css, open_tab }
 import ./helpers {
-  FullSight, cover, covers, open_book, open_shelf, page_count, shelve_books, shelved_numbers,
-  start_again, take_down, tap_cover, turn_pages,
+  FullSight, cover, covers, open_book, open_shelf, page_count, read_save, shelve_books,
+  shelved_numbers, start_again, take_down, tap_cover, turn_pages, write_save,
 }
 import ./views/flip_notice { Sight }
 
 with test_tabs, Sight = FullSight {}
 
-fn saved(tab: BrowserTab) -> Text {
-  tab.stored(:unsent, "bookmark") else panic("nothing was saved")
-}
-
 // Takes some steps in a copy of the tab's browser, and saves what comes of them without the tab's
 // hearing. Gives what was saved.
 fn behind_its_back(tab: BrowserTab, steps: fn(BrowserTab)) -> Text {
   other = open_tab("/", browser: "elsewhere")
-  other.store(:unsent, "bookmark", saved(tab))
+  write_save(other, read_save(tab))
   steps(other)
-  tab.store(:unsent, "bookmark", saved(other), is_heard: false)
-  saved(other)
+  write_save(tab, read_save(other), is_heard: false)
+  read_save(other)
 }
 
 test "a book that another tab has taken down isn't given away" {
@@ -47,7 +43,7 @@ test "a tap in a book that's no longer open changes no book" {
   tab.click("Pin the seal")
   text = behind_its_back(tab, other => take_down(other, 1))
   tab.click(each("Make the trunk a tree trunk", "Pin the bat", "Undo", "Next page", "Page 1"))
-  expect saved(tab) == text
+  expect read_save(tab) == text
   expect open_book(tab) == "Book 1" and tab.is_disabled("Undo") and tab.count(css(".domino")) == 0
 }
 
@@ -57,7 +53,7 @@ test "a yes to “New book” does nothing once another book is open" {
   tab.click("New book")
   text = behind_its_back(tab, other => take_down(other, 1))
   tab.click("Start again")
-  expect saved(tab) == text
+  expect read_save(tab) == text
 }
 
 test "a yes to “Try another ending” does nothing once another tab's pin leaves none" {
@@ -80,9 +76,9 @@ test "a yes to “Try another ending” does nothing once another tab's pin leav
     _ = behind_its_back(tab, other => other.click("Pin the bat"))
   }
 
-  text = saved(tab)
+  text = read_save(tab)
   tab.click(if is_full { "Give it away" } else { "Tell it again" })
-  expect saved(tab) == text and tab.count(css("dialog")) == 0
+  expect read_save(tab) == text and tab.count(css("dialog")) == 0
   expect open_book(tab) == "Book 1" and tab.is_visible("bat: a furry bat, pinned")
 }
 
@@ -98,7 +94,7 @@ test "a tap or a yes does nothing to a shelved book that has moved, even if it's
   })
 
   if is_giving { tab.click("Give it away") } else { tap_cover(tab, 2) }
-  expect saved(tab) == text
+  expect read_save(tab) == text
 }
 
 test "a book that has grown since it was to be let go is shelved, or else stays open" {
@@ -108,9 +104,13 @@ test "a book that has grown since it was to be let go is shelved, or else stays 
   shelve_books(first, count)
   first.click("New book")
   turn_pages(second, 1)
-  text = saved(second)
+  text = read_save(second)
   first.click("Start again")
-  if count == 12 { expect saved(first) == text } else { expect shelved_numbers(first) == [2, 1] }
+  if count == 12 {
+    expect read_save(first) == text
+  } else {
+    expect shelved_numbers(first) == [2, 1]
+  }
 }
 
 test "no book is given away to make room for one that's no longer open" {

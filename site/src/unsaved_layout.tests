@@ -1,7 +1,7 @@
 // The warning that something is unsaved stays in sight, and hides nothing.
 import json
 import test_tabs { BrowserTab, css, open_tab, wait }
-import ./helpers { cover, open_album, open_shelf, saved_text, tap_word, turn_pages }
+import ./helpers { cover, open_album, open_shelf, saved_text, tap_word, turn_pages, write_save }
 import ./rules/cast { Cast }
 import ./rules/shelf { with_shelved }
 
@@ -13,7 +13,7 @@ fn open_with_full_storage(width: Int, height: Int, save: Str) -> BrowserTab {
   tab = open_tab("/")
   tab.set_reduced_motion(true)
   tab.resize(width, height)
-  tab.store(:unsent, "bookmark", save)
+  write_save(tab, save)
   tab.set_storage_full(true)
   tab
 }
