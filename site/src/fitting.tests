@@ -1,7 +1,7 @@
 // At 1280 by 800, the book, the strip and the cards fit without scrolling, whatever the strip says.
 import json
-import test_tabs { BrowserTab, css, open_tab }
-import ./helpers { retell, saved_book, tap_word, turn_pages, write_save }
+import test_tabs { BrowserTab, css }
+import ./helpers { open_on_screen, retell, saved_book, tap_word, turn_pages, write_save }
 import ./rules/book { can_begin }
 import ./rules/bookmark { Bookmark }
 import ./rules/cast { Cast }
@@ -10,13 +10,6 @@ import ./rules/story { Chapter, Page }
 import ./rules/words { Sense, Word }
 
 with test_tabs
-
-fn open_on_laptop() -> BrowserTab {
-  tab = open_tab("/")
-  tab.set_reduced_motion(true)
-  tab.resize(1280, 800)
-  tab
-}
 
 fn expect_to_fit(tab: BrowserTab) {
   page = tab.bounding_box(css("body"))
@@ -36,7 +29,7 @@ fn expect_to_fit(tab: BrowserTab) {
 
 test "the cards stay on the screen when six words change, and when all eight do" {
   (turns, word, changed) = each((3, "mouse", 6), (5, "ruler", 8))
-  tab = open_on_laptop()
+  tab = open_on_screen(1280, 800)
   turn_pages(tab, turns)
   tap_word(tab, word, 1)
   expect tab.count(css(".domino")) == changed
@@ -94,7 +87,7 @@ fn open_saved(tab: BrowserTab, bookmark: Bookmark, is_full: Bool) {
 test "every page fits with its wordiest switches and refusal, with or without the warning" {
   set_time_limit(3m)
   trials = wordiest_trials(each(Page.all))
-  tab = open_on_laptop()
+  tab = open_on_screen(1280, 800)
   for is_full in [false, true] {
     for trial in trials {
       open_saved(tab, trial.bookmark, is_full)
@@ -117,7 +110,7 @@ test "another ending fits with the most words that it changes, and so does its r
     after.book.cast.distance(was.book.cast)
   }) else panic("some cast begins a book")
 
-  tab = open_on_laptop()
+  tab = open_on_screen(1280, 800)
   open_saved(tab, furthest, each(false, true))
   retell(tab, "Try another ending")
   expect tab.count(css(".domino")) >= 6

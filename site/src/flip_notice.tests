@@ -1,37 +1,29 @@
 // The notice that says which words flipped, while their reasons are off the screen.
-import test_tabs { BoundingBox, BrowserTab, becomes_true, css, open_tab, wait }
+import test_tabs { BrowserTab, becomes_true, css, open_tab, wait }
 import ./helpers {
-  actor, older_save, retell, saved_text, start_again, tap_word, turn_pages, write_save,
+  Control, is_on_screen, older_save, open_on_screen, retell, saved_text, start_again, tap_word,
+  target_for, turn_pages, write_save,
 }
 import ./rules/cast { Cast }
-import ./rules/words { Word }
+import ./rules/words { Sense, Word }
 
 with test_tabs
 
 const notice = css(".flip-notice")
 const reasons = css(".domino:not(:first-child)")
 
-fn is_within(box: BoundingBox, width: Int, height: Int) -> Bool {
-  box.x.round() >= 0.0
-    and box.y.round() >= 0.0
-    and (box.x + box.width).round() <= F64(width)
-    and (box.y + box.height).round() <= F64(height)
-}
-
 test "on a phone, the screen says which words flipped, and one tap shows why" {
-  tab = open_tab("/")
-  tab.set_reduced_motion(true)
-  tab.resize(390, 664)
+  tab = open_on_screen(390, 664)
   heading = tab.bounding_box(css("h1"))
   tap_word(tab, "bat", 1)
   expect tab.bounding_box(css("h1")) == heading
   expect tab.texts(notice) == ["The pitcher and the trunk flipped. Why?"]
   box = tab.bounding_box(notice)
-  expect is_within(box, 390, 664)
+  expect is_on_screen(box, 390, 664)
   expect not tab.bounding_boxes(css(".word, .toolbar button")).any(it => it.overlaps(box))
 
   tab.click(notice)
-  expect tab.bounding_boxes(reasons).all(it => is_within(it, 390, 664))
+  expect tab.bounding_boxes(reasons).all(it => is_on_screen(it, 390, 664))
   expect not tab.is_visible(notice)
 }
 
@@ -97,19 +89,15 @@ test "the notice goes once the reasons have been in sight, and the next switch h
   expect tab.texts(notice) == ["The pitcher flipped. Why?"]
 }
 
-type Control = figure | word | card
-
 test "on any screen, a switch shows either its reasons or a notice that's clear of the tap" {
   set_time_limit(3m)
   (width, height) = each((320, 568), (390, 664), (844, 390), (768, 950), (1280, 560), (1280, 800))
   control = each(Control.all)
-  tab = open_tab("/")
-  tab.set_reduced_motion(true)
-  tab.resize(width, height)
+  tab = open_on_screen(width, height)
 
   // The trunk flips nobody, and the mouse flips nearly everybody.
-  for word in [Word.trunk, :bat, :mouse] {
-    target = target_for(control, word)
+  for wanted in [Sense.elephant, :wooden_bat, :computer_mouse] {
+    target = target_for(control, wanted)
     for is_at_top in [true, false] {
       write_save(tab, saved_text(:portrait, Cast()))
       scroll_to_edge(tab, target, is_at_top, height)
@@ -125,13 +113,10 @@ test "on any screen, a switch shows either its reasons or a notice that's clear 
 }
 
 test "“Unpin and try again” has a notice too, if its reasons run off the screen" {
-  tab = open_tab("/")
-  tab.set_reduced_motion(true)
-  tab.resize(390, 664)
-  write_save(tab, saved_text(:portrait, Cast()))
+  tab = open_on_screen(390, 664, saved_text(:portrait, Cast()))
   tab.click("Pin the seal")
   tab.hover(css("h1"))
-  tab.click(target_for(:word, :mouse))
+  tab.click(target_for(:word, :computer_mouse))
   tab.click("Unpin and try again")
   expect tab.is_visible(notice)
   expect_reasons_or_notice(tab, css(".domino:first-child"), 390, 664)
@@ -140,9 +125,7 @@ test "“Unpin and try again” has a notice too, if its reasons run off the scr
 test "“Try another ending” shows every word that changed, or else a notice that names them all" {
   set_time_limit(3m)
   (width, height) = each((320, 568), (390, 664), (844, 390), (768, 950), (1280, 560), (1280, 800))
-  tab = open_tab("/")
-  tab.set_reduced_motion(true)
-  tab.resize(width, height)
+  tab = open_on_screen(width, height)
   (save, named) = each(
     (saved_text(:cocoa, Cast()), "bat, the pitcher, the trunk and the crane"),
     (saved_text(:hiding, Cast().recast(:sports_fan).recast(:measuring_stick)), "trunk"),
@@ -155,17 +138,17 @@ test "“Try another ending” shows every word that changed, or else a notice t
     tapped = tab.bounding_box("Tell it again")
     tab.click("Tell it again")
     expect tab.is_focused(css("#book-number"))
-    if tab.bounding_boxes(css(".domino")).all(it => is_within(it, width, height)) {
+    if tab.bounding_boxes(css(".domino")).all(it => is_on_screen(it, width, height)) {
       expect not tab.is_visible(notice)
       continue
     }
 
     expect tab.texts(notice) == ["The {named} flipped. Why?"]
     box = tab.bounding_box(notice)
-    expect is_within(box, width, height) and not box.overlaps(tapped)
+    expect is_on_screen(box, width, height) and not box.overlaps(tapped)
     expect not box.overlaps(tab.bounding_box("Next page"))
     tab.click(notice)
-    expect tab.bounding_boxes(css(".domino")).all(it => is_within(it, width, height))
+    expect tab.bounding_boxes(css(".domino")).all(it => is_on_screen(it, width, height))
     expect not tab.is_visible(notice)
   }
 }
@@ -180,10 +163,7 @@ test "on a phone, the notice of another ending leaves Next to be pressed" {
 }
 
 test "the notice of another ending stays until its first word has been in sight too" {
-  tab = open_tab("/")
-  tab.set_reduced_motion(true)
-  tab.resize(320, 568)
-  write_save(tab, saved_text(:cocoa, Cast()))
+  tab = open_on_screen(320, 568, saved_text(:cocoa, Cast()))
   retell(tab, "Try another ending")
   expect tab.is_visible(notice)
 
@@ -191,7 +171,8 @@ test "the notice of another ending stays until its first word has been in sight 
   tab.scroll_by(css("#book-number"), 0.0, first.y + first.height / 2.0)
   wait(1s)
   expect tab.bounding_box(css(".domino:first-child")).y < 0.0
-  expect tab.bounding_boxes(reasons).all(it => is_within(it, 320, 568)) and tab.is_visible(notice)
+  expect tab.bounding_boxes(reasons).all(it => is_on_screen(it, 320, 568))
+    and tab.is_visible(notice)
 
   tab.scroll_by(css(".domino:last-child"), 0.0, -first.height)
   expect becomes_true(2s, () => not tab.is_visible(notice))
@@ -205,17 +186,9 @@ fn scroll_to_edge(tab: BrowserTab, target: Str, is_top: Bool, height: Int) {
   tab.scroll_by(target, 0.0, distance)
 }
 
-fn target_for(control: Control, word: Word) -> Text {
-  match control {
-    :figure => css(word.senses().map(actor).join(", "))
-    :word => css(".word.of-{word.name}")
-    :card => "Make the {word.name} {Cast().sense(word).alternatives()[0].label}"
-  }
-}
-
 fn expect_reasons_or_notice(tab: BrowserTab, tapped: Str, width: Int, height: Int) {
   flipped = tab.texts(css(".domino:not(:first-child) b")).map(it => copy it.words().list()[1])
-  if flipped.is_empty() or tab.bounding_boxes(reasons).all(it => is_within(it, width, height)) {
+  if flipped.is_empty() or tab.bounding_boxes(reasons).all(it => is_on_screen(it, width, height)) {
     expect not tab.is_visible(notice)
     return
   }
@@ -223,12 +196,12 @@ fn expect_reasons_or_notice(tab: BrowserTab, tapped: Str, width: Int, height: In
   named = Word.all.filter(word => tab.has_text(notice, word.name)).map(word => copy word.name)
   expect named.sorted() == flipped.sorted()
   box = tab.bounding_box(notice)
-  expect is_within(box, width, height) and not box.overlaps(tab.bounding_box(tapped))
+  expect is_on_screen(box, width, height) and not box.overlaps(tab.bounding_box(tapped))
 
   // If there are more reasons than the screen holds, they fill it.
   tab.click(notice)
   all = tab.bounding_box(css("#news"))
-  expect is_within(all, width, height)
+  expect is_on_screen(all, width, height)
     or (all.y.round() <= 0.0 and (all.y + all.height).round() >= F64(height))
   expect not tab.is_visible(notice)
 }

@@ -1,24 +1,18 @@
 // Tapping one spot never gives a book away. The child has to move to say yes.
-import json
 import random
-import test_tabs { BoundingBox, BrowserTab, css, open_tab, wait }
-import ./helpers { cover, open_book, open_shelf, shelved_numbers, turn_pages, write_save }
-import ./rules/shelf { with_shelved }
+import test_tabs { BoundingBox, BrowserTab, css, wait }
+import ./helpers {
+  cover, full_shelf_save, is_on_screen, open_book, open_on_screen, open_shelf, shelved_numbers,
+  turn_pages,
+}
 
 with test_tabs
 
-// Book 13 is open at its second page, so a new book needs room.
-fn open_with_no_room(width: Int, height: Int) -> BrowserTab {
-  tab = open_tab("/")
-  tab.resize(width, height)
-  write_save(tab, json.encode(with_shelved(12)))
-  turn_pages(tab, 1)
-  tab
-}
-
 test "six slow taps on a cover give nothing away, but moving to “Give it away” does" {
   set_time_limit(2m)
-  tab = open_with_no_room(390, 844)
+  tab = open_on_screen(390, 844, full_shelf_save())
+  tab.set_reduced_motion(false)
+  turn_pages(tab, 1)
   tab.click("New book")
   tab.hover(css(cover(9)))
   for _ in 0..6 {
@@ -38,8 +32,8 @@ test "wherever a book is chosen to give away, the yes is in sight and a finger's
   set_time_limit(3m)
   (width, height) =
     each((320, 568), (390, 844), (568, 320), (844, 390), (768, 1024), (1024, 768), (1280, 800))
-  tab = open_with_no_room(width, height)
-  tab.set_reduced_motion(true)
+  tab = open_on_screen(width, height, full_shelf_save())
+  turn_pages(tab, 1)
   is_making_room = each(true, false)
   if is_making_room { tab.click("New book") } else { open_shelf(tab) }
 
@@ -50,9 +44,7 @@ test "wherever a book is chosen to give away, the yes is in sight and a finger's
     tab.pointer_down()
     tab.pointer_up()
     yes = tab.bounding_box("Give it away")
-    expect not yes.overlaps(finger)
-    expect yes.x >= 0.0 and yes.x + yes.width <= F64(width)
-    expect yes.y >= 0.0 and yes.y + yes.height <= F64(height)
+    expect not yes.overlaps(finger) and is_on_screen(yes, width, height, slack: 0.0)
     tab.press("escape")
   }
 }

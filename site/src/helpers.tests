@@ -1,7 +1,8 @@
 import json
-import test_tabs { BrowserTab, TabStorageArea, css }
+import test_tabs { BoundingBox, BrowserTab, TabStorageArea, css, open_tab }
 import ./rules/book { can_begin }
 import ./rules/cast { Cast }
+import ./rules/shelf { with_shelved }
 import ./rules/story { Chapter, Page }
 import ./rules/words { Ability, Sense, Word }
 import ./views/flip_notice { Sight }
@@ -25,6 +26,23 @@ pub fn read_save(tab: BrowserTab) -> Text {
 // The page takes this for another tab's save.
 pub fn write_save(tab: BrowserTab, text: Str, is_heard: Bool = true) {
   tab.store(save_area, "bookmark", text, is_heard: is_heard)
+}
+
+// Opens the page on a screen of this size, where things stand still to be measured.
+pub fn open_on_screen(width: Int, height: Int, save: Str? = none) -> BrowserTab {
+  tab = open_tab("/")
+  tab.set_reduced_motion(true)
+  tab.resize(width, height)
+  if save is some(text) { write_save(tab, text) }
+  tab
+}
+
+// A browser scrolls by whole pixels, so what it scrolls to may stick out by less than half of one.
+pub fn is_on_screen(box: BoundingBox, width: Int, height: Int, slack: F64 = 0.49) -> Bool {
+  box.x >= -slack
+    and box.y >= -slack
+    and box.x + box.width <= F64(width) + slack
+    and box.y + box.height <= F64(height) + slack
 }
 
 // Taps a word in one of the open page's sentences, which are counted from 1.
@@ -60,7 +78,22 @@ pub fn saved_book(pages: [Page], cast: Cast, at: Int) -> Text {
   json.fill(`{"book":{"pages":?,"cast":?,"pins":[]},"open_at":?}`, names, cast, at)
 }
 
+// Books 1 to 12 are on the shelf, and Book 13 is open at its first page.
+pub fn full_shelf_save() -> Text { json.encode(with_shelved(12)) }
+
 pub fn actor(sense: Sense) -> Text { ".actor[data-sense={sense.name}]" }
+
+// The three places where a switch can be asked for.
+pub type Control = figure | word | card
+
+// What to tap to ask for a sense. A figure or a word asks for it only if it's the next one round.
+pub fn target_for(control: Control, wanted: Sense) -> Text {
+  match control {
+    :figure => css(wanted.word.senses().map(actor).join(", "))
+    :word => css(".word.of-{wanted.word.name}")
+    :card => "Make the {wanted.word.name} {wanted.label}"
+  }
+}
 
 // The senses that are in the picture.
 pub fn drawn(tab: BrowserTab) -> List<Sense> {

@@ -1,6 +1,9 @@
 // What a reader can really see and reach, which takes a browser with layout.
 import test_tabs { BrowserTab, css, open_tab }
-import ./helpers { actor, casts_for, drawn, saved_text, turn_pages, write_save }
+import ./helpers {
+  Control, actor, casts_for, drawn, is_on_screen, open_on_screen, saved_text, target_for,
+  turn_pages, write_save,
+}
 import ./rules/story { Page }
 import ./rules/words { Sense }
 
@@ -54,29 +57,16 @@ test "on a phone, a tap that's refused brings the reason onto the screen" {
   turn_pages(tab, 7)
   tab.click("Page 1")
   tab.click(css(actor(:furry_bat)))
-  expect is_on_screen(tab, css(".objection"), 664)
+  expect is_on_screen(tab.bounding_box(css(".objection")), 390, 664)
 }
-
-fn is_on_screen(tab: BrowserTab, target: Str, screen_height: Int) -> Bool {
-  box = tab.bounding_box(target)
-  box.y.round() >= 0.0 and (box.y + box.height).round() <= F64(screen_height)
-}
-
-type Control = figure | word | card
 
 test "on any screen, a refusal is seen wherever it was asked for, and so is its sentence" {
   set_time_limit(2m)
   (width, height) = each((320, 568), (390, 664), (844, 390), (768, 950), (1280, 560))
-  target = match each(Control.all) {
-    :figure => css(actor(:bird_crane))
-    :word => css(".word.of-crane")
-    :card => "Make the crane a paper crane"
-  }
+  target = target_for(each(Control.all), :paper_crane)
 
   // With the wooden bat pinned, the crane that flew the ferry's rope can't be anything else.
-  tab = open_tab("/")
-  tab.set_reduced_motion(true)
-  tab.resize(width, height)
+  tab = open_on_screen(width, height)
   tab.click("Make the bat a wooden bat")
   turn_pages(tab, 6)
   tab.click("Pin the bat")
@@ -85,26 +75,25 @@ test "on any screen, a refusal is seen wherever it was asked for, and so is its 
   for _ in 0..2 {
     tab.hover(css("h1"))
     tab.click(target)
-    expect is_on_screen(tab, css(".objection"), height)
+    expect is_on_screen(tab.bounding_box(css(".objection")), width, height)
   }
 
   tab.hover("Pin the ruler")
   tab.click("Show me")
-  expect is_on_screen(tab, css(".obstacle"), height)
+  expect is_on_screen(tab.bounding_box(css(".obstacle")), width, height)
 }
 
 test "on any screen, a refusal of another ending is brought into sight, each time" {
   set_time_limit(2m)
   (width, height) = each((320, 568), (375, 667), (844, 390), (1280, 560))
-  tab = open_tab("/")
-  tab.set_reduced_motion(true)
-  tab.resize(width, height)
+  tab = open_on_screen(width, height)
   turn_pages(tab, 7)
   tab.click("Pin the bat")
   for _ in 0..2 {
     tab.hover(css("h1"))
     tab.click("Try another ending")
-    expect is_on_screen(tab, css(".objection", showing: "The pin on the bat"), height)
+    refusal = tab.bounding_box(css(".objection", showing: "The pin on the bat"))
+    expect is_on_screen(refusal, width, height)
   }
 }
 

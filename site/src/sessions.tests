@@ -3,12 +3,11 @@ import json
 import random
 import test_tabs { BrowserTab, css, open_tab }
 import ./helpers {
-  FullSight, actor, album_place, cover, covers, meanings, open_album, open_book, open_shelf,
-  printed, read_save, take_down, title, write_save,
+  FullSight, actor, album_place, cover, covers, full_shelf_save, meanings, open_album, open_book,
+  open_shelf, printed, read_save, take_down, title, write_save,
 }
 import ./rules/bookmark { Bookmark }
 import ./rules/plain { PlainBook }
-import ./rules/shelf { with_shelved }
 import ./rules/story { Page }
 import ./rules/words { Sense, Word }
 import ./views/flip_notice { Sight }
@@ -97,7 +96,7 @@ test "whatever a reader does, the page agrees with a plain model" {
 }
 
 fn Model.fill_shelf(edit self, tab: BrowserTab) {
-  write_save(tab, json.encode(with_shelved(12)))
+  write_save(tab, full_shelf_save())
   book = PlainBook { pages: [:rafters, :runaway], cast: first_cast }
   shelf = List.filled_by(12, i => PutAway { number: 12 - i, book, open_at: 1 })
   @saved = Saved { ..@saved, number: 13, begun: 13, shelf }

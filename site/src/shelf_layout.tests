@@ -1,23 +1,13 @@
 // How the shelf and the retellings look and work on a real screen, and by keyboard.
-import json
 import test_tabs { BrowserTab, css, open_tab }
 import ./helpers {
-  actor, casts_for, cover, meanings, open_book, open_shelf, saved_book, saved_text, shelve_books,
-  take_down, turn_pages, write_save,
+  actor, casts_for, cover, full_shelf_save, is_on_screen, meanings, open_book, open_on_screen,
+  open_shelf, saved_book, saved_text, shelve_books, take_down, turn_pages, write_save,
 }
 import ./rules/cast { Cast }
-import ./rules/shelf { with_shelved }
 import ./rules/story { Chapter, Page }
 
 with test_tabs
-
-fn open_with_full_shelf(width: Int, height: Int) -> BrowserTab {
-  tab = open_tab("/")
-  tab.set_reduced_motion(true)
-  tab.resize(width, height)
-  write_save(tab, json.encode(with_shelved(12)))
-  tab
-}
 
 fn expect_to_fit_across(tab: BrowserTab, selector: Str, width: Int) {
   boxes = tab.bounding_boxes(css(selector))
@@ -28,7 +18,7 @@ fn expect_to_fit_across(tab: BrowserTab, selector: Str, width: Int) {
 test "neither the shelf, its questions nor the retellings scroll sideways" {
   set_time_limit(2m)
   width = each(320, 561, 861, 1280)
-  tab = open_with_full_shelf(width, 600)
+  tab = open_on_screen(width, 600, full_shelf_save())
   open_shelf(tab)
   expect_to_fit_across(tab, ".bookcase, .bookcase button", width)
   expect not tab.overflows_horizontally(css(".bookcase"))
@@ -46,7 +36,7 @@ test "neither the shelf, its questions nor the retellings scroll sideways" {
 
 test "at 1280 by 800, every page fits with its cards, its retelling and a refusal" {
   set_time_limit(3m)
-  tab = open_with_full_shelf(1280, 800)
+  tab = open_on_screen(1280, 800, full_shelf_save())
   for page in Page.all {
     // The book goes on to its ending, so that this page can be told again.
     cast = casts_for(page)[0]
@@ -63,7 +53,7 @@ test "at 1280 by 800, every page fits with its cards, its retelling and a refusa
 }
 
 test "a tap on a figure on a cover takes the book down, and switches nothing" {
-  tab = open_with_full_shelf(1280, 800)
+  tab = open_on_screen(1280, 800, full_shelf_save())
   open_shelf(tab)
   (figure, whole) =
     (tab.bounding_box(css("{cover(3)} {actor(:jug)}")), tab.bounding_box(css(cover(3))))
@@ -79,7 +69,7 @@ test "a tap on a figure on a cover takes the book down, and switches nothing" {
 
 test "books can be given away, taken down and made room for by keyboard" {
   set_time_limit(2m)
-  tab = open_with_full_shelf(320, 568)
+  tab = open_on_screen(320, 568, full_shelf_save())
   turn_pages(tab, 1)
   tab.press_in("New book", "enter")
   expect tab.is_focused(css(cover(12)))
@@ -117,13 +107,11 @@ test "the notice of flips goes when another book is opened" {
 test "“Tell it my way” shows its reasons, or else a notice of them" {
   set_time_limit(2m)
   (width, height) = each((320, 568), (320, 900), (390, 664), (844, 390), (1280, 800))
-  tab = open_with_full_shelf(width, height)
-  write_save(tab, saved_text(:cocoa, Cast()))
+  tab = open_on_screen(width, height, saved_text(:cocoa, Cast()))
   tab.click(css(actor(:furry_bat)))
   tab.click("Tell it my way")
   tab.click("Tell it again")
   reasons = tab.bounding_boxes(css(".domino:not(:first-child)"))
   expect reasons.size == 3
-  expect tab.is_visible(css(".flip-notice"))
-    or reasons.all(it => it.y.round() >= 0.0 and (it.y + it.height).round() <= F64(height))
+  expect tab.is_visible(css(".flip-notice")) or reasons.all(it => is_on_screen(it, width, height))
 }

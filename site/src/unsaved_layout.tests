@@ -1,22 +1,13 @@
 // The warning that something is unsaved stays in sight, and hides nothing.
-import json
-import test_tabs { BrowserTab, css, open_tab, wait }
-import ./helpers { cover, open_album, open_shelf, saved_text, tap_word, turn_pages, write_save }
+import test_tabs { BrowserTab, css, wait }
+import ./helpers {
+  cover, full_shelf_save, open_album, open_on_screen, open_shelf, saved_text, tap_word, turn_pages,
+}
 import ./rules/cast { Cast }
-import ./rules/shelf { with_shelved }
 
 with test_tabs
 
 const warning = css("#save-warning")
-
-fn open_with_full_storage(width: Int, height: Int, save: Str) -> BrowserTab {
-  tab = open_tab("/")
-  tab.set_reduced_motion(true)
-  tab.resize(width, height)
-  write_save(tab, save)
-  tab.set_storage_full(true)
-  tab
-}
 
 fn expect_below_warning(tab: BrowserTab, selector: Str) {
   bar = tab.bounding_box(warning)
@@ -27,7 +18,8 @@ fn expect_below_warning(tab: BrowserTab, selector: Str) {
 test "on any screen, the page and its dialogs keep below the warning" {
   set_time_limit(2m)
   (width, height) = each((320, 568), (375, 667), (844, 390), (768, 1024), (1280, 800))
-  tab = open_with_full_storage(width, height, json.encode(with_shelved(12)))
+  tab = open_on_screen(width, height, full_shelf_save())
+  tab.set_storage_full(true)
   turn_pages(tab, 1)
   tab.scroll_by(css("article"), 0.0, -2000.0)
   expect_below_warning(tab, "button, .sentence")
@@ -47,7 +39,8 @@ test "on any screen, the page and its dialogs keep below the warning" {
 }
 
 test "on a page that's scrolled, the warning covers nothing that was in sight, or is scrolled to" {
-  tab = open_with_full_storage(375, 480, saved_text(:cocoa, Cast()))
+  tab = open_on_screen(375, 480, saved_text(:cocoa, Cast()))
+  tab.set_storage_full(true)
   tab.scroll_by(css("h1"), 0.0, tab.bounding_box(css("article")).y - 2.0)
   tab.click("Previous page")
   expect tab.bounding_box(css("h1")).y < 0.0
@@ -62,7 +55,8 @@ test "on a page that's scrolled, the warning covers nothing that was in sight, o
 }
 
 test "the notice of flips keeps below the warning, and reasons under the warning aren't in sight" {
-  tab = open_with_full_storage(390, 664, saved_text(:rafters, Cast()))
+  tab = open_on_screen(390, 664, saved_text(:rafters, Cast()))
+  tab.set_storage_full(true)
   tap_word(tab, "pitcher", 3)
   expect_below_warning(tab, ".flip-notice.high")
 
