@@ -1,7 +1,7 @@
 import test_tabs { css, open_tab }
 import ./helpers {
-  FullSight, casts_for, drawn, in_album, older_save, read_save, saved_text, start_again, title,
-  turn_pages, write_save,
+  FullSight, casts_for, drawn, in_album, older_save, pinned, read_save, saved_text, start_again,
+  title, turn_pages, write_save,
 }
 import ./rules/story { Page }
 import ./rules/words { Sense }
@@ -85,7 +85,7 @@ test "a spoiled cast in the album doesn't cost the reader the book or the ending
     (casts else panic("no cast was saved")).replace("queen", each("king", "measuring_stick"))
   write_save(tab, "{rest}\"casts\"{spoiled}")
   tab.reload()
-  expect title(tab) == "Cocoa by Moonlight" and tab.count(css(".pin[aria-pressed=true]")) == 1
+  expect title(tab) == "Cocoa by Moonlight" and pinned(tab) == ["seal"]
   expect in_album(tab, :cocoa) == [:furry_bat, :jug, :queen]
 }
 

@@ -1,8 +1,8 @@
 // The notice that says which words flipped, while their reasons are off the screen.
 import test_tabs { BrowserTab, becomes_true, css, open_tab, wait }
 import ./helpers {
-  Control, is_on_screen, older_save, open_on_screen, retell, saved_text, start_again, tap_word,
-  target_for, turn_pages, write_save,
+  Control, flipped, is_on_screen, older_save, open_on_screen, retell, saved_text, start_again,
+  tap_word, target_for, turn_pages, write_save,
 }
 import ./rules/cast { Cast }
 import ./rules/words { Sense, Word }
@@ -187,14 +187,14 @@ fn scroll_to_edge(tab: BrowserTab, target: Str, is_top: Bool, height: Int) {
 }
 
 fn expect_reasons_or_notice(tab: BrowserTab, tapped: Str, width: Int, height: Int) {
-  flipped = tab.texts(css(".domino:not(:first-child) b")).map(it => copy it.words().list()[1])
-  if flipped.is_empty() or tab.bounding_boxes(reasons).all(it => is_on_screen(it, width, height)) {
+  words = flipped(tab)
+  if words.is_empty() or tab.bounding_boxes(reasons).all(it => is_on_screen(it, width, height)) {
     expect not tab.is_visible(notice)
     return
   }
 
   named = Word.all.filter(word => tab.has_text(notice, word.name)).map(word => copy word.name)
-  expect named.sorted() == flipped.sorted()
+  expect named.sorted() == words.sorted()
   box = tab.bounding_box(notice)
   expect is_on_screen(box, width, height) and not box.overlaps(tab.bounding_box(tapped))
 

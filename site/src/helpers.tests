@@ -2,7 +2,7 @@ import json
 import test_tabs { BoundingBox, BrowserTab, TabStorageArea, css, open_tab }
 import ./rules/book { can_begin }
 import ./rules/cast { Cast }
-import ./rules/shelf { with_shelved }
+import ./rules/fixtures { with_shelved }
 import ./rules/story { Chapter, Page }
 import ./rules/words { Ability, Sense, Word }
 import ./views/flip_notice { Sight }
@@ -97,17 +97,20 @@ pub fn target_for(control: Control, wanted: Sense) -> Text {
 
 // The senses that are in the picture.
 pub fn drawn(tab: BrowserTab) -> List<Sense> {
-  Sense.all.filter(sense => tab.count(css(".actor[data-sense={sense.name}]")) > 0)
+  Sense.all.filter(sense => tab.count(css(actor(sense))) > 0)
 }
 
 // The senses that the picture shows doing something.
 pub fn doing(tab: BrowserTab, ability: Ability) -> List<Sense> {
-  Sense.all.filter(
-    sense => tab.count(css("[data-sense={sense.name}][data-doing={ability.name}]")) > 0
-  )
+  Sense.all.filter(sense => tab.count(css("{actor(sense)}[data-doing={ability.name}]")) > 0)
 }
 
 pub fn meanings(tab: BrowserTab) -> List<Text> { tab.texts(css(".meaning")) }
+
+// The words that followed the last switch, in the order that the strip has them.
+pub fn flipped(tab: BrowserTab) -> List<Text> {
+  tab.texts(css(".domino:not(:first-child) b")).map(it => copy it.words().list()[1])
+}
 
 // A color that's in just this sense's drawing, by which a test can tell what was really drawn.
 table telltale(sense: Sense) -> Str {

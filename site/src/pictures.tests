@@ -1,7 +1,7 @@
 import json
 import test_tabs { BrowserTab, css, open_tab }
 import ./helpers {
-  FullSight, count_mirrored, doing, drawn, meanings, printed, tap_word, title, turn_pages,
+  FullSight, actor, count_mirrored, doing, drawn, meanings, printed, tap_word, title, turn_pages,
   write_save,
 }
 import ./rules/book { Book, can_begin }
@@ -27,10 +27,10 @@ test "the first picture shows who snores and who pours" {
 
 test "a thing in the picture can be tapped, and goes round all its senses" {
   tab = open_tab("/")
-  tab.click(css("[data-sense=chest]"))
+  tab.click(css(actor(:chest)))
   expect doing(tab, :pour) == [:jug, :elephant]
-  tab.click(css("[data-sense=elephant]"))
-  tab.click(css("[data-sense=tree]"))
+  tab.click(css(actor(:elephant)))
+  tab.click(css(actor(:tree)))
   expect drawn(tab) == [:furry_bat, :jug, :chest]
 }
 
@@ -88,7 +88,7 @@ test "the fan's foam “1” reads the right way round when he faces left" {
 
   // He faces left, so his green jersey and hat are mirrored.
   expect count_mirrored(tab, "[fill='#4aa653']") == 2
-  expect tab.count(css("[data-sense=sports_fan] .lettering")) == 1
+  expect tab.count(css("{actor(:sports_fan)} .lettering")) == 1
   expect count_mirrored(tab, ".lettering") == 0
 }
 
@@ -116,7 +116,7 @@ fn expect_picture_to_match(tab: BrowserTab) {
 }
 
 fn count_actors(tab: BrowserTab, senses: [Sense]) -> Int {
-  tab.count(css(senses.map(sense => ".actor[data-sense={sense.name}]").join(", ")))
+  tab.count(css(senses.map(actor).join(", ")))
 }
 
 test "every page has a picture" {

@@ -1,7 +1,7 @@
 import test_tabs { BrowserTab, css, open_tab }
 import ./helpers {
-  FullSight, covers, drawn, meanings, on_cover, open_book, page_count, pinned, read_save, retell,
-  shelve_books, shelved_numbers, take_down, tap_cover, title, turn_pages, write_save,
+  FullSight, covers, drawn, flipped, meanings, on_cover, open_book, page_count, pinned, read_save,
+  retell, shelve_books, shelved_numbers, take_down, tap_cover, title, turn_pages, write_save,
 }
 import ./views/flip_notice { Sight }
 
@@ -9,10 +9,6 @@ with test_tabs, Sight = FullSight {}
 
 // This was saved before there was a shelf.
 const finished_save = `{"book":{"pages":["rafters","runaway","airlift","whiskers","socket","handshake","portrait","cocoa"],"cast":{"senses":["furry_bat","jug","chest","wax_seal","bird_crane","furry_mouse","electric_fan","queen"]},"pins":[]},"open_at":7,"endings":["cocoa"],"casts":[["cocoa",{"senses":["furry_bat","jug","chest","wax_seal","bird_crane","furry_mouse","electric_fan","queen"]}]]}`
-
-fn flipped(tab: BrowserTab) -> List<Text> {
-  tab.texts(css(".domino:not(:first-child) b")).map(it => copy it.words().list()[1])
-}
 
 test "another ending takes one new page, and the first is still on the shelf" {
   tab = open_tab("/")

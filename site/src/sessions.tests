@@ -4,7 +4,7 @@ import random
 import test_tabs { BrowserTab, css, open_tab }
 import ./helpers {
   FullSight, actor, album_place, cover, covers, full_shelf_save, meanings, open_album, open_book,
-  open_shelf, printed, read_save, take_down, title, write_save,
+  open_shelf, page_count, pinned, printed, read_save, take_down, title, write_save,
 }
 import ./rules/bookmark { Bookmark }
 import ./rules/plain { PlainBook }
@@ -110,7 +110,7 @@ fn Model.act(edit self, tab: BrowserTab, action: Action, pick: Int) -> Bool {
     :tap => {
       words = book.pages[open_at].words()
       word = words[pick % words.size]
-      tab.click(css(".actor[data-sense={book.cast[Int(word)].name}]"))
+      tab.click(css(actor(book.cast[Int(word)])))
       @choose(book, book.sense_for_tap(word))
     }
     :choose => {
@@ -298,10 +298,9 @@ fn expect_book(tab: BrowserTab, model: Model) {
   expect title(tab) == page.title
   expect printed(tab) == page.sentences().map(sentence => sentence.plain_text())
   expect tab.texts(css(".page-number[aria-current=page]")) == ["{open_at + 1}"]
-  expect tab.count(css(".page-number:not([disabled])")) == book.pages.size
+  expect page_count(tab) == book.pages.size
   expect meanings(tab) == book.met().map(word => copy book.cast[Int(word)].label)
-  expect tab.texts(css(".member:has(.pin[aria-pressed=true]) b"))
-    == book.met().filter(word => book.pins.has(word)).map(word => copy word.name)
+  expect pinned(tab) == book.met().filter(word => book.pins.has(word)).map(word => copy word.name)
   expect tab.is_enabled("Undo") == not model.recent.history.is_empty()
   expect tab.is_enabled("Next page") == (open_at < 7)
   expect tab.is_visible("Tell it again from here") == (open_at < book.pages.size - 1)

@@ -2,7 +2,7 @@
 import test_tabs { BrowserTab, css, open_tab }
 import ./helpers {
   actor, casts_for, cover, full_shelf_save, is_on_screen, meanings, open_book, open_on_screen,
-  open_shelf, saved_book, saved_text, shelve_books, take_down, turn_pages, write_save,
+  open_shelf, retell, saved_book, saved_text, shelve_books, take_down, turn_pages, write_save,
 }
 import ./rules/cast { Cast }
 import ./rules/story { Chapter, Page }
@@ -109,8 +109,7 @@ test "“Tell it my way” shows its reasons, or else a notice of them" {
   (width, height) = each((320, 568), (320, 900), (390, 664), (844, 390), (1280, 800))
   tab = open_on_screen(width, height, saved_text(:cocoa, Cast()))
   tab.click(css(actor(:furry_bat)))
-  tab.click("Tell it my way")
-  tab.click("Tell it again")
+  retell(tab, "Tell it my way")
   reasons = tab.bounding_boxes(css(".domino:not(:first-child)"))
   expect reasons.size == 3
   expect tab.is_visible(css(".flip-notice")) or reasons.all(it => is_on_screen(it, width, height))

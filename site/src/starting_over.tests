@@ -1,7 +1,8 @@
 import json
 import test_tabs { css, open_tab }
 import ./helpers {
-  FullSight, meanings, older_save, read_save, tap_word, title, turn_pages, write_save,
+  FullSight, meanings, older_save, pinned, read_save, start_again, tap_word, title, turn_pages,
+  write_save,
 }
 import ./rules/book { Book }
 import ./rules/bookmark { Bookmark }
@@ -41,8 +42,7 @@ test "an unfinished book is only put away after asking" {
   tab.click("Keep reading")
   expect title(tab) == "Hide and Seal"
 
-  tab.click("New book")
-  tab.click("Start again")
+  start_again(tab)
   expect meanings(tab) == ["a furry bat", "a water jug", "a treasure chest"]
   expect tab.is_disabled("Page 2") and tab.is_disabled("Undo")
 }
@@ -56,12 +56,11 @@ test "a finished book is only put away after asking, and “Keep reading” chan
   expect tab.is_visible("Book 1 will go on the shelf, just as it is.")
   if each(true, false) { tab.click("Keep reading") } else { tab.press("escape") }
   expect tab.screen() == screen and read_save(tab) == saved
-  expect title(tab) == "Cocoa by Moonlight" and tab.count(css(".pin[aria-pressed=true]")) == 1
+  expect title(tab) == "Cocoa by Moonlight" and pinned(tab) == ["seal"]
   tab.click("Undo")
-  expect tab.count(css(".pin[aria-pressed=true]")) == 0
+  expect pinned(tab).is_empty()
 
-  tab.click("New book")
-  tab.click("Start again")
+  start_again(tab)
   expect title(tab) == "Up in the Rafters" and tab.is_disabled("Page 2")
   expect tab.is_visible("Endings 1/5")
 }
@@ -102,8 +101,7 @@ test "each clue leads to its ending, which is counted once and outlasts the book
   tab.click("Previous page")
   turn_pages(tab, 1)
 
-  tab.click("New book")
-  tab.click("Start again")
+  start_again(tab)
   tab.click("Endings 1/5")
   expect tab.texts(css(".found")) == [ending] and tab.count(css(".clue")) == 4
   expect not tab.texts(css(".clue")).has(clue)
@@ -114,8 +112,7 @@ test "new books have the same first page, and different surprises after it" {
   tab = open_tab("/")
   var later = Set<Text>()
   for _ in 0..12 {
-    tab.click("New book")
-    tab.click("Start again")
+    start_again(tab)
     turn_pages(tab, 5)
     expect meanings(tab)[..3] == ["a furry bat", "a water jug", "a treasure chest"]
     for meaning in meanings(tab)[3..] { later.add(meaning) }

@@ -1,7 +1,7 @@
 import test_tabs { css, open_tab }
 import ./helpers {
-  FullSight, doing, has_drawing, meanings, older_save, printed, tap_word, title, turn_pages,
-  write_save,
+  FullSight, actor, doing, has_drawing, meanings, older_save, pinned, printed, tap_word, title,
+  turn_pages, write_save,
 }
 import ./rules/words { Sense }
 import ./views/flip_notice { Sight }
@@ -22,7 +22,7 @@ test "a switch lists each word that it changed, and why" {
   // Each has its drawing in the list, and they change in the picture in the same order.
   for turn, sense in [Sense.sea_seal, :ballplayer, :wooden_bat, :elephant] {
     expect has_drawing(tab, ".domino:nth-child({turn + 1})", sense)
-    style = tab.attribute(css(".actor[data-sense={sense.name}]"), "style") else ""
+    style = tab.attribute(css(actor(sense)), "style") else ""
     expect style.contains("--turn: {turn}")
   }
 
@@ -59,7 +59,7 @@ test "the pins that are in the way are all named and pulled out, and another is 
   )
 
   tab.click("Unpin and try again")
-  expect tab.texts(css(".member:has([aria-pressed=true].pin) b")) == ["seal"]
+  expect pinned(tab) == ["seal"]
   expect meanings(tab) == [
     "a wooden bat",
     "a baseball player",

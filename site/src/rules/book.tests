@@ -1,5 +1,6 @@
+import ./fixtures { as_plain }
 import ./plain { PlainBook }
-import ./shelf { as_plain, pins_against_another_ending }
+import ./shelf { pins_against_another_ending }
 
 test "the next page follows from the cast, and then stays as it was printed" {
   var untouched = Book()

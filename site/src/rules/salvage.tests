@@ -1,5 +1,5 @@
 import ./bookmark { Bookmark }
-import ./shelf { numbers, with_shelved }
+import ./fixtures { numbers, with_shelved }
 
 // Book 4 is finished and open, 3 and 1 are on the shelf, and 2 and 5 have gone.
 fn well_stocked() -> Bookmark {

@@ -1,24 +1,8 @@
 import ./bookmark { Bookmark }
 import ./cast { Cast }
-import ./plain { PlainBook }
+import ./fixtures { as_plain, new_book, numbers, with_shelved }
+import ./plain
 import ./words { Word }
-
-fn new_book(bookmark: Bookmark, giving_away: Shelved? = none) -> ShelfMove {
-  :begin(bookmark.number, :afresh(Cast()), giving_away)
-}
-
-// That many books of two pages have been put away, and the next is open at its first page.
-pub fn with_shelved(count: Int) -> Bookmark {
-  var bookmark = Bookmark()
-  for _ in 0..count {
-    _ = bookmark.make(:turn_forward)
-    _ = bookmark.rearrange(new_book(bookmark))
-  }
-
-  bookmark
-}
-
-pub fn numbers(bookmark: Bookmark) -> List<Int> { bookmark.shelf.map(shelved => shelved.number) }
 
 test "a book comes back with its pages, its cast, its pins in their order, and its place" {
   var bookmark = Bookmark()
@@ -81,14 +65,6 @@ test "a retelling that can't be made costs nothing, not even the book that was t
   ]
   for beginning in beginnings {
     expect bookmark.rearrange(:begin(13, beginning, before.shelf[0])) is none and bookmark == before
-  }
-}
-
-pub fn as_plain(book: Book) -> PlainBook {
-  PlainBook {
-    pages: book.pages,
-    cast: Word.all.map(word => book.cast.sense(word)),
-    pins: book.pins,
   }
 }
 
