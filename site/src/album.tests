@@ -1,13 +1,50 @@
+// The album of endings: its clues, its count and its pictures.
+import json
 import test_tabs { css, open_tab }
 import ./helpers {
   FullSight, casts_for, drawn, in_album, older_save, pinned, read_save, saved_text, start_again,
   title, turn_pages, write_save,
 }
+import ./rules/book { Book }
+import ./rules/bookmark { Bookmark }
+import ./rules/cast { Cast }
 import ./rules/story { Page }
 import ./rules/words { Sense }
 import ./views/flip_notice { Sight }
 
 with test_tabs, Sight = FullSight {}
+
+test "each clue leads to its ending, which is counted once and outlasts the book" {
+  batting = Cast().recast(:wooden_bat).recast(:ballplayer).recast(:elephant)
+  (cast, ending, clue) = each(
+    (batting, "The Bun in the Sky", "Give a queen something to swing."),
+    (batting.recast(:measuring_stick), "The Seesaw", "Bring two long, thin bits of wood."),
+    (Cast(), "Cocoa by Moonlight", "Bring a jug to a queen."),
+    (Cast().recast(:measuring_stick), "Ready or Not", "No queen, and a trunk with room inside."),
+    (
+      Cast().recast(:measuring_stick).recast(:elephant),
+      "The Lemonade Fountain",
+      "An elephant, a jug and no queen.",
+    ),
+  )
+
+  tab = open_tab("/")
+  write_save(tab, json.encode(Bookmark(Book(cast))))
+  tab.click("Endings 0/5")
+  expect tab.texts(css(".clue")).has(clue)
+  tab.click("Back to the book")
+
+  turn_pages(tab, 7)
+  picture = tab.attribute(css("svg[role=img]"), "aria-label")
+  tab.click("Previous page")
+  turn_pages(tab, 1)
+
+  start_again(tab)
+  tab.click("Endings 1/5")
+  expect tab.texts(css(".found")) == [ending] and tab.count(css(".clue")) == 4
+  expect not tab.texts(css(".clue")).has(clue)
+  expect tab.attribute(css(".album svg[role=img]"), "aria-label") == picture
+}
 
 test "the album draws an ending with the child's own cast, long after that book has gone" {
   tab = open_tab("/")

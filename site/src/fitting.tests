@@ -1,7 +1,10 @@
 // At 1280 by 800, the book, the strip and the cards fit without scrolling, whatever the strip says.
 import json
 import test_tabs { BrowserTab, css }
-import ./helpers { open_on_screen, retell, saved_book, tap_word, turn_pages, write_save }
+import ./helpers {
+  casts_for, full_shelf_save, open_on_screen, retell, saved_book, saved_text, tap_word, turn_pages,
+  write_save,
+}
 import ./rules/book { can_begin }
 import ./rules/bookmark { Bookmark }
 import ./rules/cast { Cast }
@@ -25,6 +28,24 @@ fn expect_to_fit(tab: BrowserTab) {
   for words in tab.bounding_boxes(css(".sentence, .domino small, .why, .meaning")) {
     expect parts.any(it => it.y <= words.y and words.y + words.height <= it.y + it.height)
   }
+}
+
+test "at 1280 by 800, every page fits with its cards, its retelling and a refusal" {
+  set_time_limit(3m)
+  tab = open_on_screen(1280, 800, full_shelf_save())
+  for page in Page.all {
+    // The book goes on to its ending, so that this page can be told again.
+    cast = casts_for(page)[0]
+    pages = Chapter.all.filter_map(it => if it == page.chapter { page } else { it.page_for(cast) })
+    write_save(tab, saved_book(pages, cast, Int(page.chapter)))
+    expect tab.count(css(".running-head button")) == 1
+    expect (page, tab.bounding_box(css("main")).height <= 800.0) == (page, true)
+  }
+
+  write_save(tab, saved_text(:cocoa, Cast()))
+  tab.click("Page 1")
+  tab.click("Make the bat a wooden bat")
+  expect tab.is_visible("Tell it my way") and tab.bounding_box(css("main")).height <= 800.0
 }
 
 test "the cards stay on the screen when six words change, and when all eight do" {

@@ -1,8 +1,8 @@
 // The notice that says which words flipped, while their reasons are off the screen.
 import test_tabs { BrowserTab, becomes_true, css, open_tab, wait }
 import ./helpers {
-  Control, flipped, is_on_screen, older_save, open_on_screen, retell, saved_text, start_again,
-  tap_word, target_for, turn_pages, write_save,
+  Control, actor, flipped, is_on_screen, older_save, open_on_screen, retell, saved_text,
+  shelve_books, start_again, take_down, tap_word, target_for, turn_pages, write_save,
 }
 import ./rules/cast { Cast }
 import ./rules/words { Sense, Word }
@@ -68,6 +68,16 @@ test "the notice stays as long as the explanation does" {
   expect tab.count(reasons) == 0 and not tab.is_visible(notice)
 }
 
+test "the notice of flips goes when another book is opened" {
+  tab = open_tab("/")
+  tab.resize(390, 664)
+  shelve_books(tab, 1)
+  tab.click(css(".spread {actor(:furry_bat)}"))
+  expect tab.is_visible(notice)
+  take_down(tab, 1)
+  expect not tab.is_visible(notice)
+}
+
 test "the notice goes once the reasons have been in sight, and the next switch has its own" {
   set_time_limit(2m)
   tab = open_with_notice()
@@ -120,6 +130,17 @@ test "“Unpin and try again” has a notice too, if its reasons run off the scr
   tab.click("Unpin and try again")
   expect tab.is_visible(notice)
   expect_reasons_or_notice(tab, css(".domino:first-child"), 390, 664)
+}
+
+test "“Tell it my way” shows its reasons, or else a notice of them" {
+  set_time_limit(2m)
+  (width, height) = each((320, 568), (320, 900), (390, 664), (844, 390), (1280, 800))
+  tab = open_on_screen(width, height, saved_text(:cocoa, Cast()))
+  tab.click(css(actor(:furry_bat)))
+  retell(tab, "Tell it my way")
+  boxes = tab.bounding_boxes(reasons)
+  expect boxes.size == 3
+  expect tab.is_visible(notice) or boxes.all(it => is_on_screen(it, width, height))
 }
 
 test "“Try another ending” shows every word that changed, or else a notice that names them all" {

@@ -1,4 +1,4 @@
-import test_tabs { BrowserTab, css, open_tab }
+import test_tabs { css, open_tab }
 import ./helpers {
   FullSight, covers, drawn, flipped, meanings, on_cover, open_book, page_count, pinned, read_save,
   retell, shelve_books, shelved_numbers, take_down, tap_cover, title, turn_pages, write_save,

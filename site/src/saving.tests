@@ -1,3 +1,4 @@
+// What the page opens with, from a save that's whole, spoiled or old.
 import test_tabs { css, open_blank_tab, open_tab }
 import ./helpers {
   FullSight, covers, in_album, meanings, older_save, open_book, pinned, read_save, saved_text,
@@ -114,15 +115,6 @@ test "the book can still be played with when nothing can be saved" {
   expect meanings(tab)[3] == "a seal from the sea"
   tab.click("Undo")
   expect meanings(tab)[3] == "a wax seal" and title(tab) == "Pancakes First"
-}
-
-test "two tabs share one book, and a stale refusal is dropped" {
-  (first, second) = (open_tab("/"), open_tab("/"))
-  first.click("Pin the trunk")
-  tap_word(second, "bat", 1)
-  expect second.count(css(".objection")) == 1
-  tap_word(first, "trunk", 3)
-  expect second.count(css(".objection")) == 0 and meanings(second)[2] == "an elephant’s trunk"
 }
 
 // The page saved this in `:local`, after Next seven times, "Try another ending" and Next.

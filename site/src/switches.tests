@@ -1,3 +1,4 @@
+// Switches and pins, what the strip says about them, and Undo.
 import test_tabs { css, open_tab }
 import ./helpers {
   FullSight, actor, doing, has_drawing, meanings, older_save, pinned, printed, tap_word, title,
@@ -143,4 +144,19 @@ test "a flip and a refusal both say that two things can both eat, or neither can
   expect tab.is_visible(
     "That only works if the seal and the bat can both eat, or neither can. The pin on the bat is in the way."
   )
+}
+
+test "Undo takes back a whole switch, and the unpinning that allowed it" {
+  tab = open_tab("/")
+  expect tab.is_disabled("Undo")
+  tab.click("Pin the trunk")
+  tap_word(tab, "bat", 1)
+  tab.click("Unpin and try again")
+  tab.click("Undo")
+  expect meanings(tab) == ["a furry bat", "a water jug", "a treasure chest"]
+  expect tab.is_visible("trunk: a treasure chest, pinned") and tab.count(css(".domino")) == 0
+
+  // The refused tap wasn't a step, so only the pin is left to undo.
+  tab.click("Undo")
+  expect tab.is_visible("trunk: a treasure chest") and tab.is_disabled("Undo")
 }

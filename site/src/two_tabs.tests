@@ -1,8 +1,10 @@
-// A tap or a yes applies to the book that the child was shown, whatever another tab has done.
+// Two tabs share one save. A tap or a yes applies to the book that the child was shown, whatever
+// the other tab has done.
 import test_tabs { BrowserTab, css, open_tab }
 import ./helpers {
-  FullSight, cover, covers, open_book, open_shelf, page_count, read_save, shelve_books,
-  shelved_numbers, start_again, take_down, tap_cover, turn_pages, write_save,
+  FullSight, cover, covers, meanings, older_save, open_book, open_shelf, page_count, read_save,
+  shelve_books, shelved_numbers, start_again, take_down, tap_cover, tap_word, title, turn_pages,
+  write_save,
 }
 import ./views/flip_notice { Sight }
 
@@ -16,6 +18,22 @@ fn behind_its_back(tab: BrowserTab, steps: fn(BrowserTab)) -> Text {
   steps(other)
   write_save(tab, read_save(other), is_heard: false)
   read_save(other)
+}
+
+test "two tabs share one book, and a stale refusal is dropped" {
+  (first, second) = (open_tab("/"), open_tab("/"))
+  first.click("Pin the trunk")
+  tap_word(second, "bat", 1)
+  expect second.count(css(".objection")) == 1
+  tap_word(first, "trunk", 3)
+  expect second.count(css(".objection")) == 0 and meanings(second)[2] == "an elephant’s trunk"
+}
+
+test "Undo never takes back a printed page, whichever tab printed it" {
+  (tab, other) = (open_tab("/"), open_tab("/"))
+  tap_word(tab, "bat", 1)
+  if each(true, false) { turn_pages(tab, 1) } else { turn_pages(other, 1) }
+  expect tab.is_disabled("Undo")
 }
 
 test "a book that another tab has taken down isn't given away" {
@@ -45,6 +63,17 @@ test "a tap in a book that's no longer open changes no book" {
   tab.click(each("Make the trunk a tree trunk", "Pin the bat", "Undo", "Next page", "Page 1"))
   expect read_save(tab) == text
   expect open_book(tab) == "Book 1" and tab.is_disabled("Undo") and tab.count(css(".domino")) == 0
+}
+
+test "a tab that's out of date doesn't replace another tab's book unasked" {
+  tab = open_tab("/")
+  turn_pages(tab, 7)
+  write_save(tab, older_save, is_heard: false)
+  expect title(tab) == "Cocoa by Moonlight"
+  tab.click("New book")
+  expect read_save(tab) == older_save
+  tab.click("Keep reading")
+  expect read_save(tab) == older_save
 }
 
 test "a yes to “New book” does nothing once another book is open" {
