@@ -1,7 +1,8 @@
 // Every page's picture, with every cast that could be reading it.
 import test_tabs { BrowserTab, css, open_tab }
 import ./helpers {
-  actor, casts_for, count_mirrored, has_drawing, met_by, saved_text, title, write_save,
+  actor, casts_for, count_mirrored, has_drawing, meanings, met_by, printed, saved_text, title,
+  write_save,
 }
 import ./rules/cast { Cast }
 import ./rules/story { Page }
@@ -19,7 +20,7 @@ test "each picture shows its cast doing what the page says, with no writing mirr
   for cast in casts {
     write_save(tab, saved_text(page, cast))
     expect title(tab) == page.title
-    expect_actors(tab, page, met.map(word => cast.sense(word)))
+    expect_actors(tab, met.map(word => cast.sense(word)))
     expect_deeds(tab, page, cast)
     expect_places(tab, page, cast)
     expect_props(tab, page, cast)
@@ -29,14 +30,16 @@ test "each picture shows its cast doing what the page says, with no writing mirr
   }
 }
 
-// Everyone whom the page names is drawn once. The others who have been met may look on, and nobody
-// else is there.
-fn expect_actors(tab: BrowserTab, page: Page, met: [Sense]) {
+// Everyone whom the page names is drawn once, in the sense that's on their card. The others who
+// have been met may look on, and nobody else is there.
+fn expect_actors(tab: BrowserTab, met: [Sense]) {
   drawn = met.filter(sense => has_drawing(tab, actor(sense), sense))
   expect tab.count(css(".actor")) == drawn.size
+  expect meanings(tab) == met.map(sense => copy sense.label)
 
-  named = met.filter(sense => page.words().has(sense.word))
-  expect named.filter(sense => not drawn.has(sense)) == []
+  text = printed(tab).join(" ")
+  named = met.filter(sense => text.contains(sense.word.name))
+  expect named.size > 0 and named.filter(sense => not drawn.has(sense)) == []
   expect tab.attribute(css("svg[role=img]"), "aria-label")
     == "A picture of: " + named.map(sense => sense.label).join(", ")
 }

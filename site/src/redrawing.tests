@@ -1,14 +1,11 @@
-import json
+// The open book's picture follows the cast as the reader plays. What each picture holds is tested
+// in every_picture.tests.
 import test_tabs { BrowserTab, css, open_tab }
 import ./helpers {
   FullSight, actor, count_mirrored, doing, drawn, meanings, printed, tap_word, title, turn_pages,
-  write_save,
 }
-import ./rules/book { Book, can_begin }
-import ./rules/bookmark { Bookmark }
-import ./rules/cast { Cast }
 import ./rules/story { Page }
-import ./rules/words { Sense, Word }
+import ./rules/words { Sense }
 import ./views/flip_notice { Sight }
 
 with test_tabs, Sight = FullSight {}
@@ -117,18 +114,4 @@ fn expect_picture_to_match(tab: BrowserTab) {
 
 fn count_actors(tab: BrowserTab, senses: [Sense]) -> Int {
   tab.count(css(senses.map(actor).join(", ")))
-}
-
-test "every page has a picture" {
-  page = each(Page.all)
-  cast = Cast()
-    .variations(Word.all)
-    .first_where(it => can_begin(it) and page.chapter.page_for(it) == page)
-  var bookmark = Bookmark(Book(cast else panic("no cast gets this page")))
-  while bookmark.page() != page { _ = bookmark.make(:turn_forward) }
-
-  tab = open_tab("/")
-  write_save(tab, json.encode(bookmark))
-  expect title(tab) == page.title
-  expect_picture_to_match(tab)
 }
