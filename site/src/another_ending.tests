@@ -197,6 +197,35 @@ test "where pulling out either of two pins would do, the newer is named" {
   expect_refusal(tab, "The pin on the {newer} is in the way. Pull it out on its card")
 }
 
+test "a refusal names the pins from the oldest, and Undo gives a pin its place back" {
+  tab = open_at_cocoa()
+  for word in ["ruler", "fan", "mouse", "crane", "seal", "trunk", "pitcher", "bat"] {
+    tab.click("Pin the {word}")
+  }
+
+  rest = "are in the way. Pull them out on their cards"
+  expect_refusal(tab, "The pins on the crane and the trunk and the pitcher and the bat {rest}")
+
+  for button in ["Pin the crane", "Undo"] { tab.click(button) }
+  expect_refusal(tab, "The pins on the crane and the trunk and the pitcher and the bat {rest}")
+
+  for _ in 0..2 { tab.click("Pin the crane") }
+  expect_refusal(tab, "The pins on the trunk and the pitcher and the bat and the crane {rest}")
+}
+
+test "a refusal goes when the page is turned, and comes again in a copy that has the same pin" {
+  tab = open_at_cocoa()
+  tab.click("Pin the bat")
+  expect_refusal(tab, "The pin on the bat is in the way. Pull it out on its card")
+  tab.click("Previous page")
+  expect tab.texts(css("#news")) == [hint]
+
+  retell(tab, "Tell it again from here")
+  expect_ending(tab, "Cocoa by Moonlight", 1)
+  expect open_book(tab) == "Book 2" and tab.is_visible("Shelf 1/12")
+  expect_refusal(tab, "The pin on the bat is in the way. Pull it out on its card")
+}
+
 test "on a full shelf, a refusal asks for no book" {
   set_time_limit(2m)
   tab = open_at_cocoa()

@@ -1,4 +1,4 @@
-import test_tabs { css, open_tab }
+import test_tabs { BrowserTab, css, open_tab }
 import ./helpers { FullSight, has_drawing, meanings, printed, tap_word, title, turn_pages }
 import ./rules/words { Sense }
 
@@ -42,6 +42,32 @@ test "the book can be read from cover to cover" {
   expect title(tab) == "Up and Over" and tab.texts(css("[aria-current=page]")) == ["3"]
   expect not tab.is_visible("The End")
 }
+
+test "each page has its hint, and “New book” is gold on the ending alone" {
+  hints: List<Text> = [
+    "Which kind of bat? Tap a colored word to switch what it means.",
+    "This page was picked to suit your cast. Which kind of seal is it?",
+    "Like someone just as they are? Pin them, and then try to trick them into changing.",
+    "Turn back a page or two. The words are the same, but are the pictures?",
+    "How many words can you flip with just one tap?",
+    "How many words can you flip with just one tap?",
+    "Everyone’s here! Your cast decides how the story ends.",
+    "A different cast gets a different ending.",
+  ]
+  tab = open_tab("/")
+  for at, hint in hints {
+    if at > 0 { turn_pages(tab, 1) }
+    expect tab.texts(css("#news")) == [hint]
+    expect is_gold(tab, "New book") == tab.is_visible("The End")
+  }
+
+  expect is_gold(tab, "New book")
+  tab.click("Previous page")
+  expect not is_gold(tab, "New book")
+}
+
+// Only the page's own style sheet knows the color, so this goes by the class that it gilds.
+fn is_gold(tab: BrowserTab, button: Str) -> Bool { tab.is_visible(css(".inviting", text: button)) }
 
 test "the cast list has the words met so far, and any sense can be chosen from it" {
   tab = open_tab("/")

@@ -1,9 +1,9 @@
 import json
 import test_tabs { css, open_tab }
 import ./helpers {
-  FullSight, covers, in_album, older_save, on_cover, open_book, open_shelf, page_count, pinned,
-  read_save, shelve_books, shelved_numbers, start_again, take_down, tap_cover, title, turn_pages,
-  write_save,
+  FullSight, cover, covers, in_album, older_save, on_cover, open_book, open_shelf, page_count,
+  pinned, read_save, shelve_books, shelved_numbers, start_again, take_down, tap_cover, title,
+  turn_pages, write_save,
 }
 import ./rules/bookmark { Bookmark }
 import ./rules/cast { Cast }
@@ -80,6 +80,22 @@ test "a cover has its book's cast, and nothing on the shelf changes the album" {
   tab.click("Back to the book")
   expect tab.is_visible("Shelf 0/12") and tab.is_visible("Endings 1/5")
   expect in_album(tab, :hiding) == [:tree, :furry_mouse, :measuring_stick]
+}
+
+test "a switch's puffs of smoke are in the open book, and never on a cover" {
+  tab = open_tab("/")
+  shelve_books(tab, 1)
+  tab.click("Make the bat a wooden bat")
+  open_shelf(tab)
+  expect tab.count(css(".spread .puff")) == 3 and not tab.is_visible(css("{cover(1)} .puff"))
+  tab.click("Back to the book")
+
+  expect on_cover(tab, 1) == [:furry_bat, :jug, :chest, :wax_seal]
+  expect tab.texts(css(".domino b")) == [
+    "The bat is a wooden bat",
+    "The pitcher is a baseball player",
+    "The trunk is an elephant’s trunk",
+  ]
 }
 
 test "opening another book ends Undo and the explanation, and giving one away doesn't" {
