@@ -9,7 +9,7 @@ import ./rules/book { can_begin }
 import ./rules/bookmark { Bookmark }
 import ./rules/cast { Cast }
 import ./rules/moves { News }
-import ./rules/story { Chapter, Page }
+import ./rules/story { Chapter, Page, pages_before_ending }
 import ./rules/words { Sense, Word }
 
 with test_tabs
@@ -66,7 +66,7 @@ fn wordiest_trials(page: Page) -> List<Trial> {
   var by_size = Map<Int, Trial>()
   for at, cast in Cast().variations(Word.all).filter(it => can_begin(it) and page.suits(it)) {
     pages = Chapter.all.filter_map(it => if it == page.chapter { page } else { it.page_for(cast) })
-    kept = if page.is_ending() { 8 } else { 7 }
+    kept = if page.is_ending() { pages.size } else { pages_before_ending }
     var bookmark = json.decode<Bookmark>(saved_book(pages[..kept], cast, Int(page.chapter)))
     if at % 3 == 0 {
       for word in Word.all { _ = bookmark.make(:toggle_pin(word)) }
@@ -122,7 +122,8 @@ test "every page fits with its wordiest switches and refusal, with or without th
 test "another ending fits with the most words that it changes, and so does its refusal" {
   set_time_limit(2m)
   finished = Cast().variations(Word.all).filter(can_begin).map(cast => {
-    json.decode<Bookmark>(saved_book(Chapter.all.filter_map(it => it.page_for(cast)), cast, 7))
+    pages = Chapter.all.filter_map(it => it.page_for(cast))
+    json.decode<Bookmark>(saved_book(pages, cast, pages.size - 1))
   })
 
   furthest = finished.max_by(was => {

@@ -1,7 +1,9 @@
 // What the reader is asked before a book is begun or given away.
 import widgets/dialog
 import ./reader
+import ./rules/another_ending
 import ./rules/cast { Cast }
+import ./rules/reasons { Refusal }
 import ./rules/shelf { Beginning, ShelfMove, Shelved }
 
 // The book that's to be begun once the reader has chosen one to give away, and the number of the
@@ -38,9 +40,20 @@ pub fn start_new_book() {
   begin(:afresh(casts[Random.below(casts.size)]))
 }
 
-pub fn begin(beginning: Beginning) {
-  if beginning is :another_ending and reader.refuse_another_ending() { return }
+pub fn tell_again_from_here() { begin(:retold(reader.open_at + 1)) }
 
+pub fn tell_my_way(refusal: Refusal) { begin(:my_way(refusal.page, refusal.wanted)) }
+
+// A refusal comes before any question, so that no book is given away for nothing.
+pub fn try_another_ending() {
+  match another_ending.verdict(reader.book) {
+    :allowed => begin(:another_ending)
+    :blocked(pins) => reader.refuse_another_ending(pins)
+    :hopeless => reader.refuse_another_ending([])
+  }
+}
+
+fn begin(beginning: Beginning) {
   if reader.needs_room {
     @waiting_for_room = (reader.number, beginning)
   } else {

@@ -5,7 +5,7 @@ import ./rules/bookmark { Bookmark }
 import ./rules/cast { Cast }
 import ./rules/moves { Move, News, Step }
 import ./rules/reasons { Refusal }
-import ./rules/shelf { ShelfMove, pins_against_another_ending }
+import ./rules/shelf { ShelfMove }
 import ./rules/story { Page }
 import ./rules/words { Sense, Word }
 
@@ -48,7 +48,7 @@ pub live refusal: Refusal? = if @news is :refused(it) { it } else { none }
 // The words that were last changed, in the order that the strip has them.
 pub live changed: List<Word> = match @news {
   :switched(wanted, flips) => [wanted.word] + flips.map(flip => flip.sense.word)
-  :steered(senses) => senses.map(sense => sense.word)
+  :another_ending(senses) => senses.map(sense => sense.word)
   else => []
 }
 
@@ -72,11 +72,9 @@ fn ask_for(wanted: Sense, unpinning: [Word], tapped: Str) {
   if @news is :refused(_) { show_refusal() }
 }
 
-// Returns false, and does nothing, if another ending can be had.
-pub fn refuse_another_ending() -> Bool {
-  @news = :no_other_ending(pins_against_another_ending(@book) else return false)
+pub fn refuse_another_ending(pins: [Word]) {
+  @news = :no_other_ending(pins)
   show_refusal()
-  true
 }
 
 // On a small screen the strip may be out of sight, and the tap would seem to do nothing.

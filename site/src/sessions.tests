@@ -7,7 +7,7 @@ import ./helpers {
   open_shelf, page_count, pinned, printed, read_save, take_down, title, write_save,
 }
 import ./rules/bookmark { Bookmark }
-import ./rules/plain { PlainBook }
+import ./rules/plain { PlainBook, ending_index }
 import ./rules/story { Page }
 import ./rules/words { Sense, Word }
 import ./views/flip_notice { Sight }
@@ -159,7 +159,7 @@ fn Model.act(edit self, tab: BrowserTab, action: Action, pick: Int) -> Bool {
       @recent.strip = :nothing
     }
     :next => {
-      if open_at == 7 { return false }
+      if open_at == ending_index { return false }
       tab.click("Next page")
       @turn_forward()
     }
@@ -174,22 +174,24 @@ fn Model.act(edit self, tab: BrowserTab, action: Action, pick: Int) -> Bool {
     }
     :new_book => {
       tab.click("New book")
-      is_yes = pick % 3 < (if book.pages.size == 8 { 2 } else { 1 })
+      is_yes = pick % 3 < (if book.pages.size > ending_index { 2 } else { 1 })
       if not @answer(tab, "Start again", is_yes, pick / 3) { return true }
 
       cast = first_cast[..3] + saved_cast(tab)[3..]
       @begin(PlainBook { pages: [:rafters], cast })
     }
     :retell => {
-      if open_at == book.pages.size - 1 and open_at < 7 { return false }
-      tab.click(if open_at == 7 { "Try another ending" } else { "Tell it again from here" })
-      steered = if open_at == 7 { book.cast_for_another_ending() } else { none }
-      if open_at == 7 and steered is none {
+      if open_at == book.pages.size - 1 and open_at < ending_index { return false }
+      tab.click(
+        if open_at == ending_index { "Try another ending" } else { "Tell it again from here" }
+      )
+      other_cast = if open_at == ending_index { book.cast_for_another_ending() } else { none }
+      if open_at == ending_index and other_cast is none {
         expect tab.count(css("dialog")) == 0
         @recent.strip = :no_other_ending(book.pins_against_another_ending())
       } else if @answer(tab, "Tell it again", pick % 2 == 0, pick / 2) {
-        @begin(book.first_pages(min(open_at + 1, 7)))
-        if steered is some(cast) { @steer(cast) }
+        @begin(book.first_pages(min(open_at + 1, ending_index)))
+        if other_cast is some(cast) { @recast(cast) }
       }
     }
     :take_down => {
@@ -241,7 +243,7 @@ fn Model.begin(edit self, book: PlainBook) {
   @open(PutAway { number: @saved.begun, book, open_at: book.pages.size - 1 })
 }
 
-fn Model.steer(edit self, cast: List<Sense>) {
+fn Model.recast(edit self, cast: List<Sense>) {
   @recent.strip = :dominoes(cast.filter(sense => not @saved.book.cast.has(sense)))
   @saved.book.cast = cast
 }
@@ -274,7 +276,9 @@ fn Model.turn_forward(edit self) {
       plain.page_to_print(next, @saved.book.cast) else panic("there's no next page")
     )
     @recent.history.clear()
-    if next == 7 { @saved.endings[@saved.book.pages[7]] = @saved.book.cast }
+    if next == ending_index {
+      @saved.endings[@saved.book.pages[ending_index]] = @saved.book.cast
+    }
   }
 
   @turn_to(next)
@@ -302,9 +306,9 @@ fn expect_book(tab: BrowserTab, model: Model) {
   expect meanings(tab) == book.met().map(word => copy book.cast[Int(word)].label)
   expect pinned(tab) == book.met().filter(word => book.pins.has(word)).map(word => copy word.name)
   expect tab.is_enabled("Undo") == not model.recent.history.is_empty()
-  expect tab.is_enabled("Next page") == (open_at < 7)
+  expect tab.is_enabled("Next page") == (open_at < ending_index)
   expect tab.is_visible("Tell it again from here") == (open_at < book.pages.size - 1)
-  expect tab.is_visible("Try another ending") == (open_at == 7)
+  expect tab.is_visible("Try another ending") == (open_at == ending_index)
   expect tab.is_visible("Endings {endings.size}/5")
 }
 

@@ -1,6 +1,6 @@
 // One reader's book: the pages that have been printed so far, and what their words mean now.
 import json { Json }
-import ./cast { Cast, is_in_order }
+import ./cast { Cast }
 import ./sentences { Sentence }
 import ./story { Chapter, Page }
 import ./switching { Switch }
@@ -32,8 +32,14 @@ pub fn Book.new(cast: Cast = Cast()) -> Book {
 
 pub fn Book.sentences(self) -> List<Sentence> { @pages.flat_map(page => page.sentences()) }
 
+pub fn Book.last_page(self) -> Page {
+  claim result == @pages.last()
+
+  @pages[@pages.size - 1]
+}
+
 pub fn Book.is_finished(self) -> Bool {
-  claim result == @pages[@pages.size - 1].is_ending()
+  claim result == @last_page().is_ending()
 
   @pages.size == Chapter.all.size
 }
@@ -75,6 +81,8 @@ pub fn Book.unpin(edit self, words: [Word]) {
   @pins.retain(pin => not words.has(pin))
 }
 
+const photograph_index = Int(Chapter.photograph)
+
 // A copy of the first pages, with the same cast. A word that they don't mention loses its pin.
 pub fn Book.retold(self, kept: Int) -> Book {
   require 1 <= kept <= @pages.size
@@ -82,17 +90,24 @@ pub fn Book.retold(self, kept: Int) -> Book {
   claim result.pins == @pins.filter(pin => result.words().has(pin))
 
   // Everyone is in the photograph, so a copy that gets that far keeps every pin.
-  claim if kept >= 7 { result.pins == @pins }
+  claim if kept > photograph_index { result.pins == @pins }
 
   shortened = Book { pages: @pages[..kept], cast: @cast, pins: [] }
   met = shortened.words()
-  prove if kept >= 7 { shortened.pages[6] == :portrait }
+  prove if kept > photograph_index { shortened.pages[photograph_index] == :portrait }
   prove every word: Word { Page.portrait.words().has(word) }
-  prove if kept >= 7 {
+  prove if kept > photograph_index {
     every word: Word { met.has(word) }
   }
 
   Book { ..shortened, pins: @pins.filter(pin => met.has(pin)) }
+}
+
+// A copy with the same pages and pins. It's for the caller to leave the pinned words alone.
+internal fn Book.with_cast(self, cast: Cast) -> Book {
+  proved require every page in @pages { page.suits(cast) }
+
+  Book { ..self, cast }
 }
 
 pub data Impossible {}
@@ -162,116 +177,6 @@ fn Book.allows(self, wanted: Sense) -> Bool {
   claim result == @is_possible(wanted)
 
   Switch { from: @cast, wanted, pins: @pins }.find_obstacle(@sentences()) is none
-}
-
-// Changes as few meanings as it takes for the book to be given some other ending. Returns false if
-// no cast would do.
-pub fn Book.steer_from(edit self, ending: Page) -> Bool {
-  claim @pages == old @pages and @pins == old @pins
-  claim result == (old self).can_avoid(ending)
-  claim if result { (old self).is_steered(@cast, ending) } else { @cast == old @cast }
-
-  @cast = @casts_avoiding(ending).min_by(cast => @cast.distance(cast)) else return false
-  true
-}
-
-fn Book.casts_avoiding(self, ending: Page) -> List<Cast> {
-  claim every cast: Cast { result.has(cast) == @avoids(cast, ending) }
-  claim is_in_order(result)
-
-  free = Word.all.filter(word => not @pins.has(word))
-  prove every word: Word { free.has(word) == not @pins.has(word) }
-
-  // A cast that suits the first page is given some ending.
-  prove @pages[0] == :rafters
-  @cast.variations(free).filter(cast => {
-    @pages.all(page => page.suits(cast)) and Chapter.garden.page_for(cast) != ending
-  })
-}
-
-// The cast leaves the pinned words alone, suits every printed page, and is given another ending.
-pub spec fn Book.avoids(self, cast: Cast, ending: Page) -> Bool {
-  every pin in @pins { cast.sense(pin) == @cast.sense(pin) } and @avoids_unpinned(cast, ending)
-}
-
-pub spec fn Book.avoids_unpinned(self, cast: Cast, ending: Page) -> Bool {
-  every page in @pages { page.suits(cast) }
-    and Chapter.garden.page_for(cast) is some(other)
-    and other != ending
-}
-
-pub spec fn Book.can_avoid(self, ending: Page) -> Bool {
-  any cast: Cast { @avoids(cast, ending) }
-}
-
-// No cast that avoids the ending changes fewer words than this one, and any that changes as few
-// comes after it.
-pub spec fn Book.is_steered(self, best: Cast, ending: Page) -> Bool {
-  @avoids(best, ending) and every cast: Cast {
-    if @avoids(cast, ending) and cast != best {
-      @cast.distance(best) < @cast.distance(cast)
-        or (@cast.distance(best) == @cast.distance(cast) and best.comes_before(cast))
-    }
-  }
-}
-
-// The cast would avoid the ending if the book had only these pins, less those that are pulled out.
-pub spec fn Book.avoids_without(
-  self,
-  pulled: [Word],
-  pins: [Word],
-  cast: Cast,
-  ending: Page,
-) -> Bool {
-  @avoids_unpinned(cast, ending)
-    and every pin in pins { pulled.has(pin) or cast.sense(pin) == @cast.sense(pin) }
-}
-
-// Pulling out these pins allows another ending. Sparing any one of them doesn't, even if every
-// newer pin comes out in its place. There are none if no unpinning would help.
-pub spec fn Book.is_held_by(self, named: [Word], ending: Page) -> Bool {
-  are_pins = every pin in named { @pins.has(pin) }
-  are_enough = any cast: Cast { @avoids_without(named, @pins, cast, ending) }
-  are_needed = every at, pin in @pins { not named.has(pin) or @is_in_the_way(at, named, ending) }
-  is_hopeless = every cast: Cast { not @avoids_unpinned(cast, ending) }
-
-  if is_hopeless { named.is_empty() } else { are_pins and are_enough and are_needed }
-}
-
-// This pin and the older ones that aren't pulled out leave no other ending.
-pub spec fn Book.is_in_the_way(self, at: Int, pulled: [Word], ending: Page) -> Bool {
-  every cast: Cast {
-    if @avoids_without(pulled, @pins[..at], cast, ending) {
-      cast.sense(@pins[at]) != @cast.sense(@pins[at])
-    }
-  }
-}
-
-// The pins that hold the book to this ending, or none if it can be given another. It pulls them all
-// out, and puts them back from the oldest, to see which won't go back.
-pub fn Book.pins_holding(self, ending: Page) -> List<Word>? {
-  claim (result is none) == @can_avoid(ending)
-  claim if result is some(named) { @is_held_by(named, ending) }
-
-  var left = Book { ..self, pins: [] }.casts_avoiding(ending)
-  if left.is_empty() { return some([]) }
-
-  var named = List<Word>()
-  for at, pin in @pins {
-    invariant left.size > 0 and every word in named { @pins[..at].has(word) }
-    invariant every cast: Cast {
-      left.has(cast) == @avoids_without(named, @pins[..at], cast, ending)
-    }
-
-    invariant named.is_empty() or not @can_avoid(ending)
-    invariant every i in 0..at { not named.has(@pins[i]) or @is_in_the_way(i, named, ending) }
-
-    kept = left.filter(cast => cast.sense(pin) == @cast.sense(pin))
-    if kept.is_empty() { named.push(pin) } else { left = kept }
-  }
-
-  prove @avoids_without(named, @pins, left[0], ending)
-  if named.is_empty() { none } else { named }
 }
 
 // The words that have been printed so far.

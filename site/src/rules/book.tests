@@ -1,7 +1,3 @@
-import ./fixtures { as_plain }
-import ./plain { PlainBook }
-import ./shelf { pins_against_another_ending }
-
 test "the next page follows from the cast, and then stays as it was printed" {
   var untouched = Book()
   untouched.print_next_page()
@@ -70,56 +66,4 @@ test "a tap goes round the senses, and asks for the next even if none is possibl
   book.switch(:ballplayer)
   book.toggle_pin(:pitcher)
   expect book.next_sense(:trunk) == :tree
-}
-
-fn finished(take book: Book) -> Book {
-  while not book.is_finished() { book.print_next_page() }
-  book
-}
-
-test "steering from an ending goes round a pin, and changes nothing if there's no way round" {
-  var book = finished(Book(Cast().recast(:computer_mouse))).retold(7)
-  var free = copy book
-  expect free.steer_from(:cocoa)
-  expect free.cast == book.cast.recast(:elephant).recast(:sports_fan).recast(:measuring_stick)
-
-  book.toggle_pin(:ruler)
-  var pinned = copy book
-  expect pinned.steer_from(:cocoa) and pinned.pins == [:ruler]
-  expect pinned.cast
-    == book.cast.recast(:wooden_bat).recast(:ballplayer).recast(:elephant).recast(:tower_crane)
-
-  book.toggle_pin(:bat)
-  before = copy book
-  expect not book.steer_from(:cocoa) and book == before
-}
-
-test "steering from an ending agrees with the plain model, from the book that each cast would print" {
-  set_time_limit(2m)
-  for at, cast in Cast().variations(Word.all).filter(can_begin) {
-    var book = finished(Book(cast))
-    expect expect_steering(book)
-
-    // A switch on the last page may leave a cast that would be given another ending.
-    book.switch(book.next_sense(Word.all[at % 8])) catch _ {}
-    expect expect_steering(book)
-
-    for step in [1, 8, 64] {
-      book.toggle_pin(Word.all[at / step % 8])
-      _ = expect_steering(book)
-    }
-  }
-}
-
-// Gives whether there was another ending.
-fn expect_steering(book: Book) -> Bool {
-  was = as_plain(book)
-  expected = was.cast_for_another_ending()
-  var retold = book.retold(7)
-  expect retold.steer_from(book.pages[7]) == (expected is not none)
-  expect as_plain(retold)
-    == PlainBook { ..was, pages: was.pages[..7], cast: expected else was.cast }
-  expect pins_against_another_ending(book)
-    == if expected is none { some(was.pins_against_another_ending()) } else { none }
-  expected is not none
 }

@@ -1,4 +1,5 @@
 import json { Json }
+import ./another_ending
 import ./book { Book }
 import ./cast { Cast }
 import ./moves { Move, News, Outcome, Step }
@@ -253,7 +254,7 @@ pub fn Bookmark.rearrange(edit self, move: ShelfMove) -> News? {
   }
 
   claim if move is :begin(_, :another_ending, _) and result is some(news) {
-    moves.tells_of_steering(news, @book.cast, was.book)
+    another_ending.lists_changes(news, @book.cast, was.book.cast)
   }
 
   // No copy is begun with a pinned word changed, unless the reader insists on a switch.
@@ -303,9 +304,8 @@ fn Bookmark.begin(edit self, beginning: Beginning, giving_away: Shelved?) -> New
     }
     :another_ending => {
       if not @book.is_finished() { return none }
-      kept = @book.pages.size - 1
-      (book, news) = try moves.steer(@book.retold(kept), @book.pages[kept])
-      @open(number, book, kept - 1, giving_away)
+      (book, news) = try another_ending.retell(@book)
+      @open(number, book, book.pages.size - 1, giving_away)
       return news
     }
   }
@@ -322,20 +322,6 @@ fn Bookmark.open(edit self, number: Int, book: Book, open_at: Int, leaving: Shel
   var shelf = @shelf.filter(it => it != leaving)
   if @to_shelve() is some(shelved) { shelf.insert(0, shelved) }
   self = Bookmark { ..self, book, open_at, number, begun: max(@begun, number), shelf }
-}
-
-// Whenever "Try another ending" makes a copy, pressing Next straight away prints another ending.
-pub proof fn next_prints_another_ending(was: Bookmark, giving_away: Shelved?) {
-  claim if try_another_ending(was, giving_away) is some(after) {
-    after.page().is_ending() and after.page() != was.book.pages[7]
-  }
-}
-
-fn try_another_ending(was: Bookmark, giving_away: Shelved?) -> Bookmark? {
-  var after = copy was
-  _ = try after.rearrange(:begin(was.number, :another_ending, giving_away))
-  _ = after.make(:turn_forward)
-  after
 }
 
 // The album never holds more than the story's five endings.

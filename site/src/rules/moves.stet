@@ -2,7 +2,6 @@
 import ./book { Book }
 import ./cast { Cast }
 import ./reasons { Flip, Refusal, works_without }
-import ./story { Page }
 import ./switching { Switch }
 import ./words { Sense, Word }
 
@@ -37,8 +36,8 @@ pub type News =
   | refused(Refusal)
   | pinned(Word)
   // The meanings that changed for the sake of another ending, in the order of the cards.
-  | steered(List<Sense>)
-  // "Try another ending" was refused, and these pins are in the way.
+  | another_ending(changed: List<Sense>)
+  // "Try another ending" was refused, and these pins are to blame, if any are.
   | no_other_ending(pins: List<Word>)
 
 // There's a step if a switch or a pin changed the book.
@@ -71,7 +70,7 @@ pub spec fn answers(book: Book, news: News, was: Book, wanted: Sense, unpinning:
       and refusal.wanted == wanted
       and refusal.is_true_of(was)
       and every cast: Cast { not works_without(unpinning, cast, asked, printed) }
-    :quiet | :pinned(_) | :steered(_) | :no_other_ending(_) => false
+    :quiet | :pinned(_) | :another_ending(_) | :no_other_ending(_) => false
   }
 }
 
@@ -120,38 +119,6 @@ pub fn insist(book: Book, wanted: Sense) -> (Book, News)? {
 
   (second, news) = choose(book, wanted, refusal.pins)
   (second.after, news)
-}
-
-// The news has just the meanings that changed, in the order of the cards.
-pub spec fn tells_of_steering(news: News, cast: Cast, was: Book) -> Bool {
-  match news {
-    :steered(senses) => cast != was.cast
-      and every sense: Sense {
-        senses.has(sense) == (cast.has(sense) and not was.cast.has(sense))
-      }
-      and every i in 0..senses.size {
-        every j in 0..i { Int(senses[j].word) < Int(senses[i].word) }
-      }
-    :quiet => cast == was.cast
-    :switched(_, _) | :refused(_) | :pinned(_) | :no_other_ending(_) => false
-  }
-}
-
-// Changes the cast so that the book won't be given this ending, or gives none if it has to be.
-pub fn steer(book: Book, ending: Page) -> (Book, News)? {
-  claim (result is not none) == book.can_avoid(ending)
-  claim if result is some((after, news)) {
-    after.pages == book.pages
-      and after.pins == book.pins
-      and book.is_steered(after.cast, ending)
-      and tells_of_steering(news, after.cast, book)
-  }
-
-  var after = copy book
-  if not after.steer_from(ending) { return none }
-
-  changed = Word.all.map(word => after.cast.sense(word)).filter(sense => not book.cast.has(sense))
-  (after, if changed.is_empty() { :quiet } else { :steered(changed) })
 }
 
 // A pin is never blamed in vain: pulling out those that a refusal names gets the switch made.

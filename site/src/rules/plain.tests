@@ -50,6 +50,9 @@ const chapters: List<List<Page>> = [
   [:home_run, :seesaw, :cocoa, :hiding, :fountain],
 ]
 
+// The ending is the eighth page, so this is its index, and also how many pages come before it.
+pub const ending_index = 7
+
 pub fn page_to_print(chapter: Int, cast: [Sense]) -> Page? {
   chapters[chapter].first_where(page => not makes_sense(page, cast).has(false))
 }
@@ -90,7 +93,7 @@ pub fn PlainBook.verdict(self, wanted: Sense) -> Verdict {
 }
 
 // The first page brings in three words, and each of the next five adds one.
-pub fn PlainBook.met(self) -> List<Word> { Word.all[..min(@pages.size + 2, 8)] }
+pub fn PlainBook.met(self) -> List<Word> { Word.all[..min(@pages.size + 2, Word.all.size)] }
 
 pub fn PlainBook.first_pages(self, count: Int) -> PlainBook {
   shorter = PlainBook { pages: @pages[..count], cast: @cast }
@@ -110,10 +113,11 @@ pub fn PlainBook.insisting(self, wanted: Sense) -> PlainBook {
 
 // The cast that "Try another ending" gives a copy of this finished book, if there's another ending.
 pub fn PlainBook.cast_for_another_ending(self) -> List<Sense>? {
-  start = @first_pages(7)
+  start = @first_pages(ending_index)
   all_casts
     .filter(cast => @pins.all(pin => cast.has(@cast[Int(pin)])))
-    .filter(cast => start.reach(cast) == 3 * 7 and page_to_print(7, cast) != @pages[7])
+    .filter(cast => start.reach(cast) == 3 * ending_index)
+    .filter(cast => page_to_print(ending_index, cast) != @pages[ending_index])
     .min_by(cast => cast.count(sense => not @cast.has(sense)))
 }
 

@@ -1,11 +1,12 @@
 // The books that have been put away, and the moves that take a book to or from the shelf.
 import json { Json }
+import ./another_ending
 import ./book { Book, can_begin }
 import ./cast { Cast }
 import ./moves { is_insisted }
 import ./reasons { Refusal }
 import ./story { Chapter, Page }
-import ./words { Sense, Word }
+import ./words { Sense }
 
 pub const shelf_size = 12
 
@@ -15,7 +16,7 @@ pub data Shelved { number: Int, book: Book, open_at: Int }
 
 pub Shelved is Json
 
-pub fn Shelved.cover(self) -> Page { @book.pages[@book.pages.size - 1] }
+pub fn Shelved.cover(self) -> Page { @book.last_page() }
 
 // Each move names the books that the reader was shown, since another tab may have moved them. The
 // open one is named by its number, and a shelved one by all that it holds.
@@ -40,7 +41,7 @@ pub spec fn Beginning.is_possible(self, open: Book) -> Bool {
     :my_way(kept, wanted) => 1 <= kept < open.pages.size and any cast: Cast {
       cast.has(wanted) and every page in open.pages[..kept] { page.suits(cast) }
     }
-    :another_ending => open.pages.size == 8 and open.retold(7).can_avoid(open.pages[7])
+    :another_ending => another_ending.is_possible(open)
   }
 }
 
@@ -55,9 +56,7 @@ pub spec fn Beginning.leads_to(self, book: Book, was: Book) -> Bool {
       and book.pages[..kept] == was.pages[..kept]
       and Chapter.all[kept].page_for(book.cast) == book.pages[kept]
       and is_insisted(book.cast, book.pins, was.retold(kept), wanted)
-    :another_ending => book.pages == was.pages[..7]
-      and book.pins == was.pins
-      and was.retold(7).is_steered(book.cast, was.pages[7])
+    :another_ending => another_ending.is_retelling(book, was)
   }
 }
 
@@ -67,16 +66,6 @@ pub fn ShelfMove.removes(self) -> Shelved? {
     :begin(_, _, giving_away) => giving_away
     :take_down(shelved) | :give_away(shelved) => shelved
   }
-}
-
-// The pins for which "Try another ending" is refused in this book, or none if it isn't refused.
-pub fn pins_against_another_ending(book: Book) -> List<Word>? {
-  require book.is_finished()
-  claim (result is none) == Beginning.another_ending.is_possible(book)
-  claim if result is some(named) { book.retold(7).is_held_by(named, book.pages[7]) }
-
-  kept = book.pages.size - 1
-  book.retold(kept).pins_holding(book.pages[kept])
 }
 
 // "Tell it my way" is never offered in vain.

@@ -7,6 +7,9 @@ import ./words { Word }
 
 pub type Chapter = barn | yard | river | wood | lake | hall | photograph | garden
 
+// A book has one page for each chapter, and the garden's is its ending.
+pub const pages_before_ending = Int(Chapter.garden)
+
 // Where several of a chapter's pages would work, the first is printed.
 pub table Page | chapter: Chapter | title: Str {
   rafters      | :barn            | "Up in the Rafters"

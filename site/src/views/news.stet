@@ -3,6 +3,7 @@ import ../art/figure { Thumbnail }
 import ../questions
 import ../reader
 import ../rules/reasons { Flip, Refusal }
+import ../rules/story { Chapter }
 import ../rules/words { Sense, Word }
 import ./flip_notice { FlipNotice }
 
@@ -10,13 +11,13 @@ pub view NewsStrip() {
   <div id="news" role="status" tabindex="-1">
     <div class="report" class.crowded={reader.changed.size > 5} key={reader.news}>
       match reader.news {
-        :quiet => <p class="hint">{hint(reader.open_at)}</p>
+        :quiet => <p class="hint">{hint(reader.page.chapter)}</p>
         :pinned(word) => <p class="hint">
           "The {word.name} is pinned. Now it only changes if you switch it yourself."
         </p>
         :switched(wanted, flips) => <Dominoes wanted={wanted} flips={flips}/>
         :refused(refusal) => <Objection refusal={refusal}/>
-        :steered(senses) => <ol>
+        :another_ending(senses) => <ol>
           for i, sense in senses key i {
             <Domino sense={sense} turn={i}>"for a different ending"</Domino>
           }
@@ -27,19 +28,19 @@ pub view NewsStrip() {
   </div>
   if reader.news is :switched(_, flips) and not flips.is_empty() {
     <FlipNotice key={reader.news} words={flips.map(flip => flip.sense.word)}/>
-  } else if reader.news is :steered(_) {
+  } else if reader.news is :another_ending(_) {
     <FlipNotice key={reader.news} words={reader.changed}/>
   }
 }
 
-table hint(page_index: Int) -> Str {
-  0    => "Which kind of bat? Tap a colored word to switch what it means."
-  1    => "This page was picked to suit your cast. Which kind of seal is it?"
-  2    => "Like someone just as they are? Pin them, and then try to trick them into changing."
-  3    => "Turn back a page or two. The words are the same, but are the pictures?"
-  6    => "Everyone’s here! Your cast decides how the story ends."
-  7    => "A different cast gets a different ending."
-  else => "How many words can you flip with just one tap?"
+table hint(chapter: Chapter) -> Str {
+  :barn          => "Which kind of bat? Tap a colored word to switch what it means."
+  :yard          => "This page was picked to suit your cast. Which kind of seal is it?"
+  :river         => "Like someone just as they are? Pin them, and then try to trick them into changing."
+  :wood          => "Turn back a page or two. The words are the same, but are the pictures?"
+  :lake or :hall => "How many words can you flip with just one tap?"
+  :photograph    => "Everyone’s here! Your cast decides how the story ends."
+  :garden        => "A different cast gets a different ending."
 }
 
 view Dominoes(wanted: Sense, flips: [Flip]) {
@@ -77,9 +78,7 @@ view Objection(refusal: Refusal) {
       <button on.click={reader.show_obstacle()}>"Show me"</button>
     }
     if refusal.pins.is_empty() {
-      <button class="primary" on.click={questions.begin(:my_way(refusal.page, @wanted))}>
-        "Tell it my way"
-      </button>
+      <button class="primary" on.click={questions.tell_my_way(refusal)}>"Tell it my way"</button>
     } else {
       <button class="primary" on.click={reader.unpin_and_retry()}>"Unpin and try again"</button>
     }

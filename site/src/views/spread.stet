@@ -28,11 +28,11 @@ view RunningHead() {
   <div class="running-head">
     <span id="book-number" tabindex="-1">"Book {reader.number}"</span>
     if reader.is_at_end {
-      <button on.click={questions.begin(:another_ending)}>
+      <button on.click={questions.try_another_ending()}>
         <Icon name={icons.sparkles}/>"Try another ending"
       </button>
     } else if reader.open_at < reader.book.pages.size - 1 {
-      <button on.click={questions.begin(:retold(reader.open_at + 1))}>
+      <button on.click={questions.tell_again_from_here()}>
         <Icon name={icons.sparkles}/>"Tell it again from here"
       </button>
     }
