@@ -2,9 +2,9 @@
 import widgets/dialog
 import ./reader
 import ./rules/another_ending
+import ./rules/bookmark { Beginning, ShelfMove, Shelved }
 import ./rules/cast { Cast }
 import ./rules/reasons { Refusal }
-import ./rules/shelf { Beginning, ShelfMove, Shelved }
 
 // The book that's to be begun once the reader has chosen one to give away, and the number of the
 // one that was open when they asked for it.

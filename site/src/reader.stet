@@ -1,11 +1,10 @@
 // What the reader has open, and everything that they can do to it.
 import storage
 import extra/undo
-import ./rules/bookmark { Bookmark }
+import ./rules/bookmark { Bookmark, ShelfMove }
 import ./rules/cast { Cast }
 import ./rules/moves { Move, News, Step }
 import ./rules/reasons { Refusal }
-import ./rules/shelf { ShelfMove }
 import ./rules/story { Page }
 import ./rules/words { Sense, Word }
 

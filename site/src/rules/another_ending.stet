@@ -1,10 +1,9 @@
 // "Try another ending" copies a finished book without its ending, and changes as few meanings as it
 // takes for Next to print a different one. It never changes a pinned word, so pins can stop it.
 import ./book { Book }
-import ./bookmark { Bookmark }
+import ./bookmark { Bookmark, Shelved }
 import ./cast { Cast, is_in_order }
 import ./moves { News }
-import ./shelf { Shelved }
 import ./story { Chapter, pages_before_ending }
 import ./words { Sense, Word }
 

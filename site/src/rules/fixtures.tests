@@ -1,9 +1,8 @@
 // Books and bookmarks for tests to start from, and ways to read them back.
 import ./book { Book }
-import ./bookmark { Bookmark }
+import ./bookmark { Bookmark, ShelfMove, Shelved }
 import ./cast { Cast }
 import ./plain { PlainBook }
-import ./shelf { ShelfMove, Shelved }
 import ./words { Word }
 
 pub fn new_book(bookmark: Bookmark, giving_away: Shelved? = none) -> ShelfMove {

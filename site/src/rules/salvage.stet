@@ -1,8 +1,8 @@
 // Picks out all that's still good in a saved bookmark, so that a spoiled part costs only itself.
 import json { Json, RawJson }
 import ./book { Book }
+import ./bookmark { Shelved, shelf_size }
 import ./cast { Cast }
-import ./shelf { Shelved, shelf_size }
 import ./story { Page }
 
 data Parts is Json {

@@ -1,8 +1,5 @@
-import ./bookmark { Bookmark }
-import ./cast { Cast }
 import ./fixtures { as_plain, new_book, numbers, with_shelved }
 import ./plain
-import ./words { Word }
 
 test "a book comes back with its pages, its cast, its pins in their order, and its place" {
   var bookmark = Bookmark()

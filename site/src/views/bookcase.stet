@@ -3,7 +3,7 @@ import icons { Icon }
 import widgets/dialog
 import ../questions { Spot }
 import ../reader
-import ../rules/shelf { Shelved, shelf_size }
+import ../rules/bookmark { Shelved, shelf_size }
 import ../scenes/snapshot { Snapshot }
 
 // A button that counts the books on the shelf, and shows them.
