@@ -51,7 +51,7 @@ pub live changed: List<Word> = match @news {
   else => []
 }
 
-pub fn cast_of(ending: Page) -> Cast { @saved.value.cast_of(ending) }
+pub fn cast_of(ending: Page) -> Cast? { @saved.value.cast_of(ending) }
 
 pub fn has_in_place(move: ShelfMove) -> Bool { @saved.value.has_in_place(move) }
 

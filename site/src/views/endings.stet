@@ -26,8 +26,8 @@ pub view Endings() {
 
 view Ending(page: Page) {
   <li>
-    if reader.endings.has(page) {
-      <div class="frame"><Snapshot page={page} cast={reader.cast_of(page)}/></div>
+    if reader.endings.has(page) and reader.cast_of(page) is some(cast) {
+      <div class="frame"><Snapshot page={page} cast={cast}/></div>
       <b class="found">{page.title}</b>
     } else {
       <div class="frame missing">"?"</div>
