@@ -1,9 +1,11 @@
 import widgets/dialog
 import ./questions
 import ./reader
+import ./views/bookcase { FullShelf }
 import ./views/cast_list { CastList }
 import ./views/flip_notice { RealSight, Sight }
 import ./views/news { NewsStrip }
+import ./views/question_dialog { QuestionDialog }
 import ./views/save_warning { SaveWarning }
 import ./views/spread { Spread }
 import ./views/toolbar { Toolbar }
@@ -16,7 +18,8 @@ claim never uses Storage.set except [reader.make, reader.rearrange]
 // No book is begun or given away until the reader has said yes to that very move.
 claim before reader.rearrange(move) {
   move is :take_down(_)
-    or (questions.agrees_to(move) returned true and dialog.confirm returned true)
+    or (any questions.agrees_to(question) returned true { question.move() == move }
+      and dialog.confirm returned true)
 }
 
 view Page() {
@@ -29,5 +32,7 @@ view Page() {
     <Spread/>
     <NewsStrip/>
     <CastList/>
+    <FullShelf/>
+    <QuestionDialog/>
   </main>
 }

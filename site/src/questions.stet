@@ -6,30 +6,52 @@ import ./rules/bookmark { Beginning, ShelfMove, Shelved }
 import ./rules/cast { Cast }
 import ./rules/reasons { Refusal }
 
-// The book that's to be begun once the reader has chosen one to give away, and the number of the
-// one that was open when they asked for it.
-pub var waiting_for_room: (Int, Beginning)? = none
+// A book that's to be begun, and the number of the one that was open when the reader asked for it.
+pub data Request { shown: Int, beginning: Beginning }
 
-// The move that the reader is being asked about.
-var asked: ShelfMove? = none
+// Where the reader chose a book to give away, in pixels from the screen's top left corner.
+pub data Tap { x: F64, y: F64 }
 
-// A place on the screen, in pixels from its top left corner.
-pub data Spot { x: F64, y: F64 }
+// All that needs a yes. Taking a book down doesn't.
+pub type Question =
+  | begin(Request)
+  | make_room(request: Request, shelved: Shelved, tap: Tap)
+  | give_away(shelved: Shelved, tap: Tap)
 
-// Where the reader tapped to give a book away, if that's what the latest question was about.
-pub var giving_tap: Spot? = none
+// The move that a yes makes.
+pub fn Question.move(self) -> ShelfMove {
+  match self {
+    :begin(request) => :begin(request.shown, request.beginning, none)
+    :make_room(request, shelved, _) => :begin(request.shown, request.beginning, shelved)
+    :give_away(shelved, _) => :give_away(shelved)
+  }
+}
+
+pub fn Question.tap(self) -> Tap? {
+  match self {
+    :begin(_) => none
+    :make_room(_, _, tap) | :give_away(_, tap) => tap
+  }
+}
+
+// The yes-or-no question that's open.
+pub var asked: Question? = none
+
+// The request that the full shelf is open for. It stays open behind a question about one of its
+// books, so that "Keep it" goes back to the choice.
+pub var waiting_for_room: Request? = none
 
 // A question goes once another tab has moved a book that it's about, even if that's put back.
 task withdraw_question {
-  run while @asked is some(move) and not reader.has_in_place(move)
+  run while @asked is some(question) and not reader.has_in_place(question.move())
 
   ask.stop()
   @asked = none
 }
 
 task stop_waiting_for_room {
-  run while @waiting_for_room is some((shown, _))
-    and (shown != reader.number or not reader.needs_room)
+  run while @waiting_for_room is some(request)
+    and (request.shown != reader.number or not reader.needs_room)
 
   back_out()
 }
@@ -54,45 +76,40 @@ pub fn try_another_ending() {
 }
 
 fn begin(beginning: Beginning) {
-  if reader.needs_room {
-    @waiting_for_room = (reader.number, beginning)
-  } else {
-    ask(:begin(reader.number, beginning, none), none)
-  }
+  request = Request { shown: reader.number, beginning }
+  if reader.needs_room { @waiting_for_room = request } else { ask(:begin(request)) }
 }
 
-pub fn give_away(shelved: Shelved, tap: Spot) { ask(:give_away(shelved), tap) }
-
-pub fn make_room(giving_away: Shelved, tap: Spot) {
-  if @waiting_for_room is some((shown, beginning)) {
-    ask(:begin(shown, copy beginning, copy giving_away), tap)
-  }
+pub fn make_room(shelved: Shelved, tap: Tap) {
+  if @waiting_for_room is some(request) { ask(:make_room(request, shelved, tap)) }
 }
 
 pub fn back_out() { @waiting_for_room = none }
 
-action ask(move: ShelfMove, tap: Spot?) {
+pub fn give_away(shelved: Shelved, tap: Tap) { ask(:give_away(shelved, tap)) }
+
+action ask(question: Question) {
   skip if running
 
-  @asked = move
-  @giving_tap = tap
-  is_sure = await agrees_to(move)
+  @asked = question
+  is_sure = await agrees_to(question)
   @asked = none
-  if is_sure {
-    @waiting_for_room = none
-    is_made = reader.rearrange(move)
+  if not is_sure { return }
 
-    // The button that asked for a retelling isn't on the copy's page, and can't keep the focus.
-    if is_made and move is :begin(_, beginning, _) and beginning is not :afresh(_) {
-      await next_draw()
-      Window.focus(if beginning is :my_way(_, _) { "news" } else { "book-number" })
-    }
+  @waiting_for_room = none
+  move = question.move()
+  is_made = reader.rearrange(move)
+
+  // The button that asked for a retelling isn't on the copy's page, and can't keep the focus.
+  if is_made and move is :begin(_, beginning, _) and beginning is not :afresh(_) {
+    await next_draw()
+    Window.focus(if beginning is :my_way(_, _) { "news" } else { "book-number" })
   }
 }
 
-pub fn agrees_to(move: ShelfMove) -> Bool {
-  Question { title, detail, accept } = question_for(move)
-  is_giving = move.removes() is not none
+pub fn agrees_to(question: Question) -> Bool {
+  Wording { title, detail, accept } = wording_of(question)
+  is_giving = question is not :begin(_)
   await dialog.confirm(
     title,
     detail: detail,
@@ -102,11 +119,11 @@ pub fn agrees_to(move: ShelfMove) -> Bool {
   )
 }
 
-data Question { title: Text, detail: Text, accept: Text }
+data Wording { title: Text, detail: Text, accept: Text }
 
-fn question_for(move: ShelfMove) -> Question {
-  match move {
-    :begin(shown, beginning, none) => Question {
+fn wording_of(question: Question) -> Wording {
+  match question {
+    :begin(Request { shown, beginning }) => Wording {
       title: title_for(beginning),
       detail: if reader.is_worth_shelving {
         "Book {shown} will go on the shelf, just as it is.{warning_for(beginning)}"
@@ -115,12 +132,11 @@ fn question_for(move: ShelfMove) -> Question {
       },
       accept: if beginning is :afresh(_) { "Start again" } else { "Tell it again" },
     }
-    :begin(shown, beginning, some(shelved)) => parting(
+    :make_room(Request { shown, beginning }, shelved, _) => parting(
       shelved,
       " Book {shown} will go on the shelf, and a new book will begin.{warning_for(beginning)}",
     )
-    :give_away(shelved) => parting(shelved, "")
-    :take_down(_) => panic("taking a book down needs no yes")
+    :give_away(shelved, _) => parting(shelved, "")
   }
 }
 
@@ -137,8 +153,8 @@ fn warning_for(beginning: Beginning) -> Str {
   if beginning is :another_ending { " In the new book, some words may change meaning." } else { "" }
 }
 
-fn parting(shelved: Shelved, afterward: Str) -> Question {
-  Question {
+fn parting(shelved: Shelved, afterward: Str) -> Wording {
+  Wording {
     title: "Give away Book {shelved.number}?",
     detail: "“{shelved.cover().title}” will be gone for good.{afterward}",
     accept: "Give it away",

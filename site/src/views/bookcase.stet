@@ -1,7 +1,7 @@
 // The shelf, both to take a book from and to make room on.
 import icons { Icon }
 import widgets/dialog
-import ../questions { Spot }
+import ../questions { Tap }
 import ../reader
 import ../rules/bookmark { Shelved, shelf_size }
 import ../scenes/snapshot { Snapshot }
@@ -35,7 +35,7 @@ pub view Shelf() {
               <button
                 class="plain"
                 aria-label="Give away Book {shelved.number}"
-                on.click={questions.give_away(shelved, spot_of(event))}
+                on.click={questions.give_away(shelved, tap_of(event))}
               >
                 "Give away"
               </button>
@@ -48,9 +48,9 @@ pub view Shelf() {
 }
 
 pub view FullShelf() {
-  if questions.waiting_for_room is some((shown, _)) {
+  if questions.waiting_for_room is some(request) {
     <Bookcase title="The shelf is full" way_out="Keep reading" on.close={questions.back_out()}>
-      <p>"To make room for Book {shown}, choose a book to give away."</p>
+      <p>"To make room for Book {request.shown}, choose a book to give away."</p>
       <ul>
         for shelved in reader.shelf key shelved.number {
           <li>
@@ -75,7 +75,7 @@ view Bookcase(title: Str, way_out: Str, children: view(), on.close) {
   </dialog.Dialog>
 }
 
-view Cover(shelved: Shelved, verb: Str, autofocus: Bool = false, on.pick: Spot) {
+view Cover(shelved: Shelved, verb: Str, autofocus: Bool = false, on.pick: Tap) {
   live page = shelved.cover()
   live pages = "{shelved.book.pages.size} pages"
 
@@ -85,7 +85,7 @@ view Cover(shelved: Shelved, verb: Str, autofocus: Bool = false, on.pick: Spot) 
     data-book={shelved.number}
     style.--binding={shelved.number % 360 * 47}
     aria-label="{verb} Book {shelved.number}, {@page.title}, {@pages}"
-    on.click={on.pick(spot_of(event))}
+    on.click={on.pick(tap_of(event))}
   >
     <span class="book-number">"Book {shelved.number}"</span>
     <Snapshot page={@page} cast={shelved.book.cast}/>
@@ -94,4 +94,4 @@ view Cover(shelved: Shelved, verb: Str, autofocus: Bool = false, on.pick: Spot) 
   </button>
 }
 
-fn spot_of(event: PointerEvent) -> Spot { Spot { x: event.client_x, y: event.client_y } }
+fn tap_of(event: PointerEvent) -> Tap { Tap { x: event.client_x, y: event.client_y } }

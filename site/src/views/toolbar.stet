@@ -1,9 +1,8 @@
 import icons { Icon }
 import ../questions
 import ../reader
-import ./bookcase { FullShelf, Shelf }
+import ./bookcase { Shelf }
 import ./endings { Endings }
-import ./question { Question }
 
 pub view Toolbar() {
   <div class="toolbar">
@@ -16,6 +15,4 @@ pub view Toolbar() {
       <Icon name={icons.book_open}/>"New book"
     </button>
   </div>
-  <FullShelf/>
-  <Question/>
 }

@@ -4,8 +4,8 @@ import viewport
 import widgets/dialog
 import ../questions
 
-pub view Question() {
-  live tap = questions.giving_tap
+pub view QuestionDialog() {
+  live tap = questions.asked?.tap()
 
   <div
     class="question"
