@@ -132,5 +132,5 @@ test "a switch's puff of smoke is in the book, and never in the album" {
   tab.click("Make the trunk a tree trunk")
   expect tab.is_visible(css(".spread .puff"))
   tab.click("Endings 1/5")
-  expect not tab.is_visible(css(".album .puff"))
+  expect tab.count(css(".album .puff")) == 0
 }

@@ -87,7 +87,7 @@ test "a switch's puffs of smoke are in the open book, and never on a cover" {
   shelve_books(tab, 1)
   tab.click("Make the bat a wooden bat")
   open_shelf(tab)
-  expect tab.count(css(".spread .puff")) == 3 and not tab.is_visible(css("{cover(1)} .puff"))
+  expect tab.count(css(".spread .puff")) == 3 and tab.count(css("{cover(1)} .puff")) == 0
   tab.click("Back to the book")
 
   expect on_cover(tab, 1) == [:furry_bat, :jug, :chest, :wax_seal]

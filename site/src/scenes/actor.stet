@@ -1,9 +1,8 @@
 // A member of the cast, in its place in a picture.
 import ../art/figure { Figure }
 import ../art/props { Noise, Point }
-import ../reader
-import ../rules/cast { Cast }
 import ../rules/words { Ability, Sense, Word }
+import ./stage { stage }
 
 // Where a figure's feet are. The size is a percentage, and the tilt is in degrees, leaning forward.
 pub data Spot { x: Int, y: Int, size: Int = 100, faces_left: Bool = false, tilt: Int = 0 }
@@ -37,38 +36,39 @@ table noise(ability: Ability) -> Str? {
 
 // A scene says what an actor tries to do, and it's only drawn doing that if its sense is able to.
 // Tapping it is a shortcut for the pointer, since the keyboard has the words and the cards.
-pub view Actor(sense: Sense, at: Spot, tries: Ability? = none) {
-  live doing = if tries is some(ability) and sense.can(ability) { tries } else { none }
-  live turn = reader.changed.find(sense.word)
+pub view Actor(stage: stage, word: Word, at: Spot, tries: Ability? = none) {
+  live sense = stage.cast.sense(word)
+  live doing = if tries is some(ability) and @sense.can(ability) { tries } else { none }
+  live turn = stage.turn_of(word)
 
   // A measuring stick is never mirrored, since its numbers would be too.
-  live facing = if at.faces_left and sense != :measuring_stick { -1 } else { 1 }
+  live facing = if at.faces_left and @sense != :measuring_stick { -1 } else { 1 }
 
   <g
-    key={sense}
+    key={@sense}
     class="actor"
     role="presentation"
-    data-word={sense.word.name}
-    data-sense={sense.name}
+    data-word={word.name}
+    data-sense={@sense.name}
     data-doing={@doing?.name}
     transform="translate({at.x} {at.y}) scale({F64(at.size) / 100.0})"
     stroke-width={min(3.0, 380.0 / F64(at.size))}
     style.--turn={@turn else 0}
-    on.click={reader.tap(sense.word, ".spread [data-word={sense.word.name}]")}
+    on.click={stage.tap(word)}
   >
     <g class="arrival">
       <g class="motion">
         <g transform="scale({@facing} 1) rotate({at.tilt})">
-          if sense is :wooden_bat | :tower_crane { <TapMargin height={sense.height}/> }
-          <Figure sense={sense} doing={@doing} is_mirrored={@facing < 0}/>
+          if @sense is :wooden_bat | :tower_crane { <TapMargin height={@sense.height}/> }
+          <Figure sense={@sense} doing={@doing} is_mirrored={@facing < 0}/>
         </g>
       </g>
       if @doing is some(ability) and noise(ability) is some(text) {
-        <Noise at={if at.tilt == 180 { (125, 45) } else { (0, -sense.height - 14) }} text={text}/>
+        <Noise at={if at.tilt == 180 { (125, 45) } else { (0, -@sense.height - 14) }} text={text}/>
       }
     </g>
     if @turn is not none {
-      <g transform="rotate({at.tilt * @facing}) translate(0 {-sense.height / 2})"><Puff/></g>
+      <g transform="rotate({at.tilt * @facing}) translate(0 {-@sense.height / 2})"><Puff/></g>
     }
   </g>
 }
@@ -88,8 +88,8 @@ view Puff() {
 }
 
 // A row of the cast who have nothing to do on this page, so that their flips can still be seen.
-pub view Bystanders(cast: Cast, words: [Word], from: Spot, gap: Int) {
+pub view Bystanders(stage: stage, words: [Word], from: Spot, gap: Int) {
   for i, word in words key word {
-    <Actor sense={cast.sense(word)} at={Spot { ..from, x: from.x + i * gap }}/>
+    <Actor stage={stage} word={word} at={Spot { ..from, x: from.x + i * gap }}/>
   }
 }

@@ -1,28 +1,38 @@
 import ../art/props { Noise, Stream }
 import ../art/strokes { Tube }
-import ../rules/cast { Cast }
 import ./actor { Actor, Spot }
+import ./stage { stage }
 
-pub view Rafters(cast: Cast) {
+pub view Rafters(stage: stage) {
   trunk = Spot { x: 625, y: 512, size: 115, faces_left: true }
 
   <Barn/>
-  if cast.has(:furry_bat) {
-    <Actor sense={:furry_bat} at={Spot { x: 300, y: 134, size: 135, tilt: 180 }} tries={:snore}/>
+  if stage.cast.has(:furry_bat) {
+    <Actor
+      stage={stage}
+      word={:bat}
+      at={Spot { x: 300, y: 134, size: 135, tilt: 180 }}
+      tries={:snore}
+    />
   } else {
-    <Actor sense={:wooden_bat} at={Spot { x: 215, y: 99, size: 135, tilt: 85 }}/>
+    <Actor stage={stage} word={:bat} at={Spot { x: 215, y: 99, size: 135, tilt: 85 }}/>
   }
-  if cast.has(:jug) {
+  if stage.cast.has(:jug) {
     <Stream from={(362, 415)} over={(404, 420)} to={(412, 515)}/>
-    <Actor sense={:jug} at={Spot { x: 230, y: 494, size: 135, tilt: 36 }} tries={:pour}/>
+    <Actor
+      stage={stage}
+      word={:pitcher}
+      at={Spot { x: 230, y: 494, size: 135, tilt: 36 }}
+      tries={:pour}
+    />
   } else {
-    <Actor sense={:ballplayer} at={Spot { x: 270, y: 520, size: 120 }} tries={:snore}/>
+    <Actor stage={stage} word={:pitcher} at={Spot { x: 270, y: 520, size: 120 }} tries={:snore}/>
   }
-  if cast.can(:trunk, :pour) {
-    snorer = if cast.can(:bat, :snore) { (335, 225) } else { (305, 258) }
+  if stage.cast.can(:trunk, :pour) {
+    snorer = if stage.cast.can(:bat, :snore) { (335, 225) } else { (305, 258) }
     <Stream from={trunk.grip(:elephant)} over={(400, 160)} to={snorer}/>
   }
-  <Actor sense={cast.sense(:trunk)} at={trunk} tries={:pour}/>
+  <Actor stage={stage} word={:trunk} at={trunk} tries={:pour}/>
   <Noise at={(470, 548)} text="SPLOSH!" size={34}/>
 }
 

@@ -1,32 +1,34 @@
 import ../art/props { Noise }
-import ../rules/cast { Cast }
 import ../rules/words { Ability, Word }
 import ./actor { Actor, Spot }
+import ./stage { stage }
 
-pub view Wishes(cast: Cast) {
-  <ThroneRoom cast={cast} ruler_tries={:wooden}/>
-  <Actor sense={cast.sense(:pitcher)} at={Spot { x: 520, y: 520, size: 120, faces_left: true }}/>
-  <Actor sense={cast.sense(:bat)} at={Spot { x: 118, y: 530, size: 110 }} tries={:wooden}/>
+pub view Wishes(stage: stage) {
+  <ThroneRoom stage={stage} ruler_tries={:wooden}/>
+  <Actor stage={stage} word={:pitcher} at={Spot { x: 520, y: 520, size: 120, faces_left: true }}/>
+  <Actor stage={stage} word={:bat} at={Spot { x: 118, y: 530, size: 110 }} tries={:wooden}/>
 }
 
-pub view Handshake(cast: Cast) {
-  <ThroneRoom cast={cast} ruler_tries={:shake_hands}/>
+pub view Handshake(stage: stage) {
+  <ThroneRoom stage={stage} ruler_tries={:shake_hands}/>
   <Actor
-    sense={cast.sense(:fan)}
+    stage={stage}
+    word={:fan}
     at={Spot { x: 500, y: 524, size: 120, faces_left: true }}
     tries={:shake_hands}
   />
-  <Actor sense={cast.sense(:mouse)} at={Spot { x: 125, y: 530 }}/>
+  <Actor stage={stage} word={:mouse} at={Spot { x: 125, y: 530 }}/>
 }
 
-pub view Dance(cast: Cast) {
-  <ThroneRoom cast={cast} ruler_tries={:dance}/>
+pub view Dance(stage: stage) {
+  <ThroneRoom stage={stage} ruler_tries={:dance}/>
   <Actor
-    sense={cast.sense(:fan)}
+    stage={stage}
+    word={:fan}
     at={Spot { x: 510, y: 524, size: 120, faces_left: true }}
     tries={:dance}
   />
-  <Actor sense={cast.sense(:seal)} at={Spot { x: 120, y: 530, size: 90 }}/>
+  <Actor stage={stage} word={:seal} at={Spot { x: 120, y: 530, size: 90 }}/>
   for (x, y) in [(195, 190), (450, 160), (540, 185)] key x {
     <g transform="translate({x} {y})" fill="#3b2b3d">
       <path d="M0 0 v-34 l26 -7 v34 v-28 l-26 7"/>
@@ -34,18 +36,19 @@ pub view Dance(cast: Cast) {
       <circle cx="20" cy="-7" r="6"/>
     </g>
   }
-  if not cast.can(:ruler, :dance) { <Noise at={(530, 270)} text="(not one step)"/> }
+  if not stage.cast.can(:ruler, :dance) { <Noise at={(530, 270)} text="(not one step)"/> }
 }
 
-view ThroneRoom(cast: Cast, ruler_tries: Ability) {
+view ThroneRoom(stage: stage, ruler_tries: Ability) {
   <Hall/>
   <path d="M255 490 V270 Q255 200 330 178 Q405 200 405 270 V490 Z" fill="#f5c04a"/>
   <path d="M273 420 V272 Q273 218 330 200 Q387 218 387 272 V420 Z" fill="#4a9c9a"/>
   <rect x="243" y="408" width="174" height="36" rx="16" fill="#62b8b5"/>
   <Cake/>
   <Actor
-    sense={cast.sense(:ruler)}
-    at={Spot { x: 330, y: if cast.has(:queen) { 515 } else { 416 }, size: 120 }}
+    stage={stage}
+    word={:ruler}
+    at={Spot { x: 330, y: if stage.cast.has(:queen) { 515 } else { 416 }, size: 120 }}
     tries={ruler_tries}
   />
 }
@@ -75,9 +78,9 @@ const places = [
   (Word.mouse, Spot { x: 670, y: 520, faces_left: true }),
 ]
 
-pub view Portrait(cast: Cast) {
+pub view Portrait(stage: stage) {
   // The bat has found itself another rafter.
-  perch = if cast.has(:furry_bat) {
+  perch = if stage.cast.has(:furry_bat) {
     Spot { x: 385, y: 156, tilt: 180 }
   } else {
     Spot { x: 315, y: 130, tilt: 85 }
@@ -85,8 +88,8 @@ pub view Portrait(cast: Cast) {
 
   <Hall/>
   <rect x="-5" y="136" width="810" height="20" fill="#bd7b4a"/>
-  <Actor sense={cast.sense(:bat)} at={perch}/>
-  for (word, place) in places key word { <Actor sense={cast.sense(word)} at={place}/> }
+  <Actor stage={stage} word={:bat} at={perch}/>
+  for (word, place) in places key word { <Actor stage={stage} word={word} at={place}/> }
   <rect x="10" y="10" width="780" height="540" stroke="white" stroke-width="30"/>
   <path
     d="M0 0 h64 l-64 64 Z M800 0 h-64 l64 64 Z M0 560 h64 l-64 -64 Z M800 560 h-64 l64 -64 Z"

@@ -1,11 +1,11 @@
 import ../art/props { Noise, Point }
 import ../art/scenery { Castle, Cloud, Hills, Sky, Sun, Waves }
 import ../art/strokes { Tube }
-import ../rules/cast { Cast }
 import ../rules/words { Word }
 import ./actor { Actor, Spot }
+import ./stage { stage }
 
-pub view Oars(cast: Cast) {
+pub view Oars(stage: stage) {
   crew = [
     (Word.pitcher, Spot { x: 225, y: 452, size: 120 }),
     (Word.fan, Spot { x: 460, y: 452, size: 120 }),
@@ -13,13 +13,13 @@ pub view Oars(cast: Cast) {
 
   <Boat>
     for (word, seat) in crew key word {
-      <Actor sense={cast.sense(word)} at={seat} tries={:row}/>
+      <Actor stage={stage} word={word} at={seat} tries={:row}/>
     }
-    <Actor sense={cast.sense(:mouse)} at={Spot { x: 645, y: 440, size: 90 }}/>
+    <Actor stage={stage} word={:mouse} at={Spot { x: 645, y: 440, size: 90 }}/>
   </Boat>
   for (word, seat) in crew key word {
-    if not cast.can(word, :row) { continue }
-    (x, y) = seat.grip(cast.sense(word))
+    if not stage.cast.can(word, :row) { continue }
+    (x, y) = seat.grip(stage.cast.sense(word))
     <g transform="translate({x} {y})">
       <g class="oar">
         <Tube d="M0 -26 V170" color="#f1cf98" width={6}/>
@@ -29,14 +29,14 @@ pub view Oars(cast: Cast) {
   }
 }
 
-pub view Socket(cast: Cast) {
+pub view Socket(stage: stage) {
   <Boat>
-    <Sail is_full={cast.can(:fan, :plug)}/>
-    <Actor sense={cast.sense(:mouse)} at={Spot { x: 190, y: 440, size: 125 }} tries={:plug}/>
-    <Actor sense={cast.sense(:fan)} at={Spot { x: 385, y: 444, size: 125 }} tries={:plug}/>
+    <Sail is_full={stage.cast.can(:fan, :plug)}/>
+    <Actor stage={stage} word={:mouse} at={Spot { x: 190, y: 440, size: 125 }} tries={:plug}/>
+    <Actor stage={stage} word={:fan} at={Spot { x: 385, y: 444, size: 125 }} tries={:plug}/>
   </Boat>
   <rect x="250" y="462" width="42" height="36" rx="7" fill="white"/>
-  if cast.can(:fan, :plug) {
+  if stage.cast.can(:fan, :plug) {
     <path d="M344 436 C300 430 330 484 271 480" stroke-width="4"/>
     <Gust from={(465, 320)}/>
   } else {
@@ -49,16 +49,16 @@ pub view Socket(cast: Cast) {
   <Noise at={(180, 265)} text="Click!" size={34}/>
 }
 
-pub view Gale(cast: Cast) {
+pub view Gale(stage: stage) {
   trunk = Spot { x: 220, y: 444 }
 
   <Boat>
     <Sail is_full={true}/>
-    <Actor sense={cast.sense(:trunk)} at={trunk} tries={:blow}/>
-    <Actor sense={cast.sense(:fan)} at={Spot { x: 440, y: 444 }} tries={:blow}/>
+    <Actor stage={stage} word={:trunk} at={trunk} tries={:blow}/>
+    <Actor stage={stage} word={:fan} at={Spot { x: 440, y: 444 }} tries={:blow}/>
   </Boat>
-  if cast.can(:trunk, :blow) { <Gust from={(392, 180)}/> }
-  if cast.can(:fan, :blow) { <Gust from={(502, 340)}/> }
+  if stage.cast.can(:trunk, :blow) { <Gust from={(392, 180)}/> }
+  if stage.cast.can(:fan, :blow) { <Gust from={(502, 340)}/> }
   <Noise at={(400, 100)} text="WHOOSH!" size={38}/>
 }
 

@@ -1,29 +1,29 @@
 import ../art/props { Noise }
 import ../art/scenery { Castle, Cloud, Hills, Sky, Sun, Waves }
 import ../art/strokes { Tube }
-import ../rules/cast { Cast }
 import ../rules/words { Sense, Word }
 import ./actor { Actor, Bystanders, Spot }
+import ./stage { stage }
 
 const rope: Literal = "#f1cf98"
 
-pub view Airlift(cast: Cast) {
-  crane = if cast.has(:tower_crane) {
+pub view Airlift(stage: stage) {
+  crane = if stage.cast.has(:tower_crane) {
     Spot { x: 255, y: 420, size: 122 }
   } else {
     Spot { x: 262, y: 420, size: 150 }
   }
 
-  (x, y) = crane.grip(cast.sense(:crane))
-  pitcher = cast.sense(:pitcher)
+  (x, y) = crane.grip(stage.cast.sense(:crane))
+  pitcher = stage.cast.sense(:pitcher)
 
   <River/>
   <ellipse cx={x + 20} cy="480" rx="56" ry="10" fill="#4fa9e0" stroke="none"/>
   <Tube d="M{x} {y} v44" color={rope} width={2}/>
-  <Actor sense={cast.sense(:crane)} at={crane} tries={:hold}/>
-  <Actor sense={pitcher} at={Spot { x, y: y + 34 + pitcher.height }}/>
+  <Actor stage={stage} word={:crane} at={crane} tries={:hold}/>
+  <Actor stage={stage} word={:pitcher} at={Spot { x, y: y + 34 + pitcher.height }}/>
   <Bystanders
-    cast={cast}
+    stage={stage}
     words={[:trunk, :seal, :bat]}
     from={Spot { x: 72, y: 525, size: 55 }}
     gap={88}
@@ -31,8 +31,8 @@ pub view Airlift(cast: Cast) {
   <Noise at={(570, 165)} text="Heave-ho!" size={30}/>
 }
 
-pub view Ferry(cast: Cast) {
-  (flyer, rider) = if cast.can(:crane, :fly) {
+pub view Ferry(stage: stage) {
+  (flyer, rider) = if stage.cast.can(:crane, :fly) {
     (Word.crane, Word.bat)
   } else {
     (Word.bat, Word.crane)
@@ -40,38 +40,39 @@ pub view Ferry(cast: Cast) {
 
   <River/>
   <Bystanders
-    cast={cast}
+    stage={stage}
     words={[:trunk, :pitcher]}
     from={Spot { x: 80, y: 410, size: 60 }}
     gap={125}
   />
   <Tube d="M552 440 Q600 380 606 246" color={rope} width={2}/>
   <Tube d="M552 490 v-56 M290 505 H570 M284 488 H564" color="#bd7b4a" width={14}/>
-  <Actor sense={cast.sense(rider)} at={Spot { x: 350, y: 480, size: 90 }}/>
-  <Actor sense={cast.sense(:seal)} at={Spot { x: 478, y: 480, size: 80 }}/>
+  <Actor stage={stage} word={rider} at={Spot { x: 350, y: 480, size: 90 }}/>
+  <Actor stage={stage} word={:seal} at={Spot { x: 478, y: 480, size: 80 }}/>
   if flyer == :crane {
-    <Actor sense={cast.sense(flyer)} at={Spot { x: 596, y: 248, tilt: 38 }} tries={:fly}/>
+    <Actor stage={stage} word={flyer} at={Spot { x: 596, y: 248, tilt: 38 }} tries={:fly}/>
   } else {
     <Actor
-      sense={cast.sense(flyer)}
+      stage={stage}
+      word={flyer}
       at={Spot { x: 612, y: 250, size: 140, tilt: 12 }}
       tries={:fly}
     />
   }
 }
 
-pub view Ride(cast: Cast) {
-  (afloat, seat) = riding(cast.sense(:trunk))
+pub view Ride(stage: stage) {
+  (afloat, seat) = riding(stage.cast.sense(:trunk))
 
   <Sky color="#bfe7fa"/>
   <Sun x={690} y={85}/>
   <Cloud x={90} y={120}/>
   <Hills y={300} color="#b9e2a2"/>
   <Waves y={365} color="#7fcdf4"/>
-  <Actor sense={cast.sense(:trunk)} at={afloat}/>
-  <Actor sense={cast.sense(:crane)} at={seat}/>
+  <Actor stage={stage} word={:trunk} at={afloat}/>
+  <Actor stage={stage} word={:crane} at={seat}/>
   <Bystanders
-    cast={cast}
+    stage={stage}
     words={[:pitcher, :seal]}
     from={Spot { x: 95, y: 515, size: 85, tilt: 10 }}
     gap={600}

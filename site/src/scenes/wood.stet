@@ -1,40 +1,47 @@
 import ../art/props { Noise }
 import ../art/scenery { Hills, Sky }
 import ../art/strokes { Tube }
-import ../rules/cast { Cast }
 import ./actor { Actor, Bystanders, Spot }
+import ./stage { stage }
 
-pub view Whiskers(cast: Cast) {
+pub view Whiskers(stage: stage) {
   leader = Spot { x: 585, y: 515, size: 170 }
   follower = Spot { x: 270, y: 515, size: 170 }
-  mouse_leads = cast.can(:mouse, :whiskers)
+  mouse_leads = stage.cast.can(:mouse, :whiskers)
 
   <Wood/>
   <Bystanders
-    cast={cast}
+    stage={stage}
     words={[:crane, :trunk, :pitcher, :bat]}
     from={Spot { x: 70, y: 372, size: 52 }}
     gap={115}
   />
   <rect width="800" height="560" fill="#120d33" opacity="0.4" stroke="none"/>
   <Actor
-    sense={cast.sense(:seal)}
+    stage={stage}
+    word={:seal}
     at={if mouse_leads { follower } else { leader }}
     tries={:whiskers}
   />
   <Actor
-    sense={cast.sense(:mouse)}
+    stage={stage}
+    word={:mouse}
     at={if mouse_leads { leader } else { follower }}
     tries={:whiskers}
   />
 }
 
-pub view Umbrella(cast: Cast) {
+pub view Umbrella(stage: stage) {
   crane = Spot { x: 170, y: 510, size: 135 }
-  (x, y) = crane.grip(cast.sense(:crane))
+  (x, y) = crane.grip(stage.cast.sense(:crane))
 
   <Wood/>
-  <Bystanders cast={cast} words={[:bat, :trunk]} from={Spot { x: 50, y: 372, size: 48 }} gap={490}/>
+  <Bystanders
+    stage={stage}
+    words={[:bat, :trunk]}
+    from={Spot { x: 50, y: 372, size: 48 }}
+    gap={490}
+  />
   <g transform="translate({x + 26} {y + 96}) rotate(-15)">
     <Tube d="M0 -98 V46 a11 11 0 0 1 -22 0" color="#f1cf98" width={3}/>
     <path
@@ -43,32 +50,34 @@ pub view Umbrella(cast: Cast) {
     />
     <path d="M0 -78 Q-48 -62 -54 0 q27 -22 54 0 q27 -22 54 0 Q48 -62 0 -78 Z" fill="#ffe9a8"/>
   </g>
-  <Actor sense={cast.sense(:crane)} at={crane} tries={:hold}/>
-  <Actor sense={cast.sense(:mouse)} at={Spot { x: x + 60, y: 535, size: 120 }} tries={:sneeze}/>
+  <Actor stage={stage} word={:crane} at={crane} tries={:hold}/>
+  <Actor stage={stage} word={:mouse} at={Spot { x: x + 60, y: 535, size: 120 }} tries={:sneeze}/>
   <Actor
-    sense={cast.sense(:pitcher)}
+    stage={stage}
+    word={:pitcher}
     at={Spot { x: 670, y: 525, size: 115, faces_left: true }}
     tries={:sneeze}
   />
 }
 
-pub view Thunder(cast: Cast) {
+pub view Thunder(stage: stage) {
   <Wood/>
   <path d="M370 -5 L318 110 H372 L336 226 L460 80 H400 L452 -5 Z" fill="#ffe14d"/>
   <Noise at={(610, 120)} text="BOOM!" size={64}/>
   <Bystanders
-    cast={cast}
+    stage={stage}
     words={[:bat, :pitcher]}
     from={Spot { x: 360, y: 375, size: 48 }}
     gap={85}
   />
-  <Actor sense={cast.sense(:mouse)} at={Spot { x: 200, y: 515, size: 170 }} tries={:squeal}/>
+  <Actor stage={stage} word={:mouse} at={Spot { x: 200, y: 515, size: 170 }} tries={:squeal}/>
   <Actor
-    sense={cast.sense(:seal)}
+    stage={stage}
+    word={:seal}
     at={Spot { x: 610, y: 515, size: 170, faces_left: true }}
     tries={:squeal}
   />
-  if not cast.can(:mouse, :squeal) { <Noise at={(410, 480)} text="(not a peep)"/> }
+  if not stage.cast.can(:mouse, :squeal) { <Noise at={(410, 480)} text="(not a peep)"/> }
 }
 
 view Wood() {

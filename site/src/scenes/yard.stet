@@ -1,12 +1,12 @@
 import ../art/props { Noise }
 import ../art/scenery { Castle, Cloud, Flowers, Hills, Sky, Sun }
-import ../rules/cast { Cast }
 import ./actor { Actor, Bystanders, Spot }
+import ./stage { stage }
 
-pub view Pancakes(cast: Cast) {
+pub view Pancakes(stage: stage) {
   <Yard/>
   <Bystanders
-    cast={cast}
+    stage={stage}
     words={[:pitcher, :trunk]}
     from={Spot { x: 345, y: 325, size: 50 }}
     gap={120}
@@ -22,14 +22,15 @@ pub view Pancakes(cast: Cast) {
   />
   <path d="M40 460 H760"/>
   <Invitation x={165} y={428}/>
-  <Actor sense={cast.sense(:seal)} at={Spot { x: 165, y: 434, size: 120 }} tries={:eat}/>
+  <Actor stage={stage} word={:seal} at={Spot { x: 165, y: 434, size: 120 }} tries={:eat}/>
   <Actor
-    sense={cast.sense(:bat)}
+    stage={stage}
+    word={:bat}
     at={Spot { x: 655, y: 434, size: 120, faces_left: true }}
     tries={:eat}
   />
-  <Plate x={335} is_eaten={cast.can(:seal, :eat)}/>
-  <Plate x={490} is_eaten={cast.can(:bat, :eat)}/>
+  <Plate x={335} is_eaten={stage.cast.can(:seal, :eat)}/>
+  <Plate x={490} is_eaten={stage.cast.can(:bat, :eat)}/>
 }
 
 view Plate(x: Int, is_eaten: Bool) {
@@ -60,26 +61,27 @@ view Plate(x: Int, is_eaten: Bool) {
   </g>
 }
 
-pub view Delivery(cast: Cast) {
+pub view Delivery(stage: stage) {
   trunk = Spot { x: 265, y: 520, size: 112 }
-  (x, y) = trunk.grip(cast.sense(:trunk))
+  (x, y) = trunk.grip(stage.cast.sense(:trunk))
 
   <Yard/>
-  <Actor sense={cast.sense(:bat)} at={barn_roof}/>
+  <Actor stage={stage} word={:bat} at={barn_roof}/>
   <Invitation x={460} y={500}/>
-  <Actor sense={cast.sense(:trunk)} at={trunk} tries={:hold}/>
-  <Actor sense={cast.sense(:seal)} at={Spot { x, y: y - 4, size: 112 }} tries={:clap}/>
+  <Actor stage={stage} word={:trunk} at={trunk} tries={:hold}/>
+  <Actor stage={stage} word={:seal} at={Spot { x, y: y - 4, size: 112 }} tries={:clap}/>
   <Actor
-    sense={cast.sense(:pitcher)}
+    stage={stage}
+    word={:pitcher}
     at={Spot { x: 665, y: 520, size: 112, faces_left: true }}
     tries={:clap}
   />
 }
 
-pub view Runaway(cast: Cast) {
+pub view Runaway(stage: stage) {
   <Yard/>
-  <Actor sense={cast.sense(:bat)} at={barn_roof}/>
-  <Actor sense={cast.sense(:trunk)} at={Spot { x: 310, y: 385, size: 68 }}/>
+  <Actor stage={stage} word={:bat} at={barn_roof}/>
+  <Actor stage={stage} word={:trunk} at={Spot { x: 310, y: 385, size: 68 }}/>
   <Invitation x={140} y={480}/>
   <path
     d="M145 475 Q220 360 300 490 Q360 410 415 500 Q450 455 485 505"
@@ -87,10 +89,11 @@ pub view Runaway(cast: Cast) {
     stroke-width="5"
     stroke-dasharray="2 14"
   />
-  <Actor sense={cast.sense(:seal)} at={Spot { x: 590, y: 498, size: 145, tilt: 14 }}/>
+  <Actor stage={stage} word={:seal} at={Spot { x: 590, y: 498, size: 145, tilt: 14 }}/>
   <Actor
-    sense={cast.sense(:pitcher)}
-    at={Spot { x: 535, y: 520, size: 145, faces_left: cast.has(:ballplayer) }}
+    stage={stage}
+    word={:pitcher}
+    at={Spot { x: 535, y: 520, size: 145, faces_left: stage.cast.has(:ballplayer) }}
   />
 }
 

@@ -9,7 +9,14 @@ import ../scenes/picture { Picture }
 
 pub view Spread() {
   <div class="spread">
-    <div class="picture-side"><Picture page={reader.page} cast={reader.book.cast}/></div>
+    <div class="picture-side">
+      <Picture
+        page={reader.page}
+        cast={reader.book.cast}
+        changed={reader.changed}
+        on.tap={reader.tap(value, ".spread [data-word={value.name}]")}
+      />
+    </div>
     <div class="text-side">
       <RunningHead/>
       <article key={(reader.number, reader.page)}>
