@@ -29,10 +29,10 @@ view Page() {
       <h1>"Which Kind of " <em>"Bat"</em> "?"</h1>
       <Toolbar/>
     </header>
+    <FullShelf/>
+    <QuestionDialog/>
     <Spread/>
     <NewsStrip/>
     <CastList/>
-    <FullShelf/>
-    <QuestionDialog/>
   </main>
 }
