@@ -10,6 +10,30 @@ const first_page: List<Text> = [
   "The snoring went on until — SPLOSH! — water poured out of the pitcher or the trunk.",
 ]
 
+test "the example in README.md goes as it's shown" {
+  tab = open_tab("/")
+  expect title(tab) == "Up in the Rafters"
+  tap_word(tab, "bat", 1)
+  expect tab.texts(css(".domino p")) == [
+    "The bat is a wooden bat because you said so!",
+    "The pitcher is a baseball player so that the bat or the pitcher can snore, but not both (page 1)",
+    "The trunk is an elephant’s trunk so that the pitcher or the trunk can pour (page 1)",
+  ]
+
+  tab.click("Undo")
+  tab.click("Pin the trunk")
+  tap_word(tab, "bat", 1)
+  expect tab.texts(css(".why > *")) == [
+    "The bat can’t be a wooden bat! Page 1 says:",
+    first_page[2],
+    "That only works if the pitcher or the trunk can pour. The pin on the trunk is in the way.",
+  ]
+
+  tab.click("Unpin and try again")
+  turn_pages(tab, 1)
+  expect title(tab) == "Pancakes First"
+}
+
 test "tapping a word changes meanings everywhere, and no printed word" {
   tab = open_tab("/")
   expect printed(tab) == first_page
